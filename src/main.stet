@@ -1,0 +1,37 @@
+// A UDP server that gives wheelchair routes. README.md describes the protocol and the map.
+import cli
+import error
+import net
+import serving
+import system
+import tasks
+import server/saved_state
+import ./elevators { database }
+import ./server
+
+data Options is cli.Cli {
+  listen: net.Address,  // where phones and operators send their requests
+  data: cli.File,       // the folder in which to save which elevators are closed
+}
+
+fn serve_until_stopped(address: net.Address) {
+  _serving = serving.begin()
+  socket = net.listen_udp(address.host, address.port)
+  Console.line("listening on {address}")
+  was_told_to_stop = tasks.cancel_when(
+    () => {
+      server.serve(socket)
+      tasks.is_canceled()
+    },
+    () => { _ = Signal.wait_for_term() },
+  )
+  if not was_told_to_stop { fail error.other("the socket failed") }
+}
+
+fn main() {
+  system.private_file_modes()
+  options = cli.read<Options>("step-free")
+  with saved_state.Store = database.open_in(options.data.path()) {
+    database.upkeep().run(() => serve_until_stopped(options.listen))
+  }
+}
