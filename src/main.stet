@@ -7,20 +7,23 @@ import system
 import tasks
 import server/saved_state
 import ./elevators { database }
+import ./map_files
 import ./server
+import ./town { Town }
 
 data Options is cli.Cli {
   listen: net.Address,  // where phones and operators send their requests
+  map: cli.File,        // the folder that holds places.csv and segments.csv
   data: cli.File,       // the folder in which to save which elevators are closed
 }
 
-fn serve_until_stopped(address: net.Address) {
+fn serve_until_stopped(address: net.Address, town: Town) {
   _serving = serving.begin()
   socket = net.listen_udp(address.host, address.port)
   Console.line("listening on {address}")
   was_told_to_stop = tasks.cancel_when(
     () => {
-      server.serve(socket)
+      server.serve(socket, town)
       tasks.is_canceled()
     },
     () => { _ = Signal.wait_for_term() },
@@ -31,7 +34,8 @@ fn serve_until_stopped(address: net.Address) {
 fn main() {
   system.private_file_modes()
   options = cli.read<Options>("step-free")
+  town = map_files.load(options.map.path())
   with saved_state.Store = database.open_in(options.data.path()) {
-    database.upkeep().run(() => serve_until_stopped(options.listen))
+    database.upkeep().run(() => serve_until_stopped(options.listen, town))
   }
 }

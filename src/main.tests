@@ -3,8 +3,16 @@ import server/scenarios { checkpoint, send_sigterm, udp_connect_to, write_bytes 
 
 with scenarios
 
+const places: [u8] = embed "../demo/lisbon/places.csv"
+const segments: [u8] = embed "../demo/lisbon/segments.csv"
+
 fn with_server(scenario: fn()) {
-  scenarios.run(main, settings: ["--listen", "127.0.0.1:8090", "--data", "data"], scenario)
+  scenarios.run(
+    main,
+    settings: ["--listen", "127.0.0.1:8090", "--map", "map", "--data", "data"],
+    files: [("map/places.csv", places), ("map/segments.csv", segments)],
+    scenario,
+  )
 }
 
 // Sends one datagram, and returns the reply, which is empty if there wasn't one.
@@ -22,6 +30,7 @@ test "an elevator is open until it's marked" {
     expect ask("a STATUS santa-justa") == "a ELEVATOR santa-justa open 0\n"
     expect ask("b STATUS") == "b BAD arguments\n"
     expect ask("c STATUS glória") == "c BAD elevator\n"
+    expect ask("d STATUS bica") == "d UNKNOWN bica\n"
   })
 }
 

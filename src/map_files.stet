@@ -1,0 +1,96 @@
+// Reads a Town from places.csv and segments.csv. One bad row rejects the whole map, since a figure
+// that we guessed could send someone where they can't go.
+import csv
+import io
+import ./ids { Id }
+import ./town { Cobbles, Incline, Kind, Length, Millimeters, Name, Place, Segment, Slope, Town }
+
+type Latitude = F64 where -90.0 <= it <= 90.0
+type Longitude = F64 where -180.0 <= it <= 180.0
+type MapSlope = Slope where it <= 1000
+
+data PlaceRow is csv.Csv { id: Id, latitude: Latitude, longitude: Longitude, rest: Bool }
+
+data SegmentRow is csv.Csv {
+  id: Id,
+  from: Id,
+  to: Id,
+  kind: Kind,
+  elevator: Id?,
+  length: Length,
+  slope_up: MapSlope,
+  slope_down: MapSlope,
+  curb_up: Millimeters,
+  curb_down: Millimeters,
+  width: Millimeters,
+  cobbles: Text,
+  name: Name,
+}
+
+pub data BadMap { file: Text, problem: Text }
+
+pub BadMap is Shown {
+  fn text(self) -> LogLine { "bad map: {@file}: {@problem}" }
+}
+
+pub fn load(folder: Path) -> Town {
+  parse(io.read_text("{folder}/places.csv"), io.read_text("{folder}/segments.csv"))
+}
+
+pub fn parse(places_csv: Str, segments_csv: Str) -> Town {
+  var town = Town.new()
+  add_places(edit town, places_csv) catch e { fail BadMap { file: "places.csv", problem: "{e}" } }
+  add_segments(edit town, segments_csv) catch e {
+    fail BadMap { file: "segments.csv", problem: "{e}" }
+  }
+
+  town
+}
+
+data BadRow { id: Id, problem: LogLine }
+
+BadRow is Shown {
+  fn text(self) -> LogLine { "{@id} {@problem}" }
+}
+
+fn add_places(edit town: Town, text: Str) {
+  for row in csv.decode<PlaceRow>(text, ',') {
+    PlaceRow { id, latitude, longitude, rest } = row
+    if town.find_place(id) is not none { fail BadRow { id, problem: "is listed twice" } }
+    town.add_place(Place { id, latitude, longitude, is_resting_place: rest })
+  }
+}
+
+fn add_segments(edit town: Town, text: Str) {
+  var seen = Set<Text>()
+  for row in csv.decode<SegmentRow>(text, ',') {
+    if not seen.add(row.id) { fail BadRow { id: row.id, problem: "is listed twice" } }
+    town.add_segment(row.to_segment(town))
+  }
+}
+
+fn SegmentRow.to_segment(self, town: Town) -> Segment {
+  id = @id
+  from = town.find_place(@from) else fail BadRow { id, problem: "starts at an unknown place" }
+  to = town.find_place(@to) else fail BadRow { id, problem: "ends at an unknown place" }
+  if from == to { fail BadRow { id, problem: "ends where it starts" } }
+  if (@kind is :elevator) != (@elevator is not none) {
+    fail BadRow { id, problem: "must name an elevator if, and only if, that's its kind" }
+  }
+
+  cobbles = Cobbles.from_word(@cobbles)
+    else fail BadRow { id, problem: "must have none, flat or rough as its cobbles" }
+  Segment {
+    id,
+    from,
+    to,
+    kind: @kind,
+    elevator: @elevator,
+    length: @length,
+    up: Incline { slope: @slope_up, curb: @curb_up },
+    down: Incline { slope: @slope_down, curb: @curb_down },
+    width: @width,
+    cobbles,
+    name: @name,
+  }
+}

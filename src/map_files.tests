@@ -1,0 +1,69 @@
+import ./town { Direction }
+
+const two_places = "id,latitude,longitude,rest\na,38.7,-9.1,yes\nb,38.8,-9.1,no\n"
+
+const header =
+  "id,from,to,kind,elevator,length,slope_up,slope_down,curb_up,curb_down,width,cobbles,name\n"
+
+fn problem_with(places: Str, segment_rows: Str) -> Text {
+  _ = parse(places, header + segment_rows) catch e { return "{e.file}: {e.problem}" }
+  "none"
+}
+
+test "each column reaches its own field" {
+  town = parse(two_places, header + "s,a,b,elevator,lift,12.5,8.33,2,30,40,900,flat,\"Sé, east\"")
+  expect town.places.map(place => place.is_resting_place) == [true, false]
+  expect town.find_place("b") == 1 and town.find_place("c") is none
+  expect town.has_elevator("lift") and not town.has_elevator("s")
+  expect town.ways_into[0] == [Direction { segment: 0, from: 1, to: 0 }]
+  expect town.ways_into[1] == [Direction { segment: 0, from: 0, to: 1 }]
+  expect town.segments[0] == Segment {
+    id: "s",
+    from: 0,
+    to: 1,
+    kind: :elevator,
+    elevator: "lift",
+    length: 12.5,
+    up: Incline { slope: 8.33, curb: 30 },
+    down: Incline { slope: 2, curb: 40 },
+    width: 900,
+    cobbles: :flat,
+    name: "Sé, east",
+  }
+}
+
+test "a bad segment rejects the map" {
+  for (rows, expected) in [
+    ("s,c,b,ramp,,1,0,0,0,0,900,none,", "starts at an unknown place"),
+    ("s,a,c,ramp,,1,0,0,0,0,900,none,", "ends at an unknown place"),
+    ("s,a,a,ramp,,1,0,0,0,0,900,none,", "ends where it starts"),
+    ("s,a,b,escalator,,1,0,0,0,0,900,none,", "kind"),
+    ("s,a,b,elevator,,1,0,0,0,0,900,none,", "must name an elevator"),
+    ("s,a,b,ramp,lift,1,0,0,0,0,900,none,", "must name an elevator"),
+    ("s,a,b,ramp,,0,0,0,0,0,900,none,", "length"),
+    ("s,a,b,ramp,,1,,0,0,0,900,none,", "slope_up"),
+    ("s,a,b,ramp,,1,8.004,0,0,0,900,none,", "slope_up"),
+    ("s,a,b,ramp,,1,0,-9,0,0,900,none,", "slope_down"),
+    ("s,a,b,ramp,,1,0,0,0,-90,900,none,", "curb_down"),
+    ("s,a,b,ramp,,1,0,0,0,0,,none,", "width"),
+    ("s,a,b,ramp,,1,0,0,0,0,900,,", "cobbles"),
+    ("s,a,b,ramp,,1,0,0,0,0,900,none,\"two\nlines\"", "name"),
+    ("s,a,b,ramp,,1,0,0,0,0,900,none,\ns,b,a,ramp,,1,0,0,0,0,900,none,", "is listed twice"),
+  ] {
+    problem = problem_with(two_places, rows)
+    expect problem.starts_with("segments.csv") and problem.contains(expected)
+  }
+}
+
+test "a bad place rejects the map" {
+  for (row, expected) in [
+    ("a,0,0,no", "is listed twice"),
+    ("c d,0,0,no", "no spaces"),
+    ("c,91,0,no", "latitude"),
+    ("c,0,NaN,no", "longitude"),
+    ("c,0,0,", "rest"),
+  ] {
+    problem = problem_with(two_places + row, "")
+    expect problem.starts_with("places.csv") and problem.contains(expected)
+  }
+}

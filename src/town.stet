@@ -1,0 +1,80 @@
+// The sidewalk map. Places and segments are referred to by their indexes in the Town's lists.
+import ./ids { Id }
+
+pub type Percent = Decimal(2)
+pub type Slope = Percent where it >= 0
+pub type Millimeters = Int where it >= 0
+pub type Meters = Decimal(2)
+
+// No segment is free to travel, so each reply brings the traveler closer.
+pub type Length = Meters where 0 < it <= 100_000
+
+// A name ends a line of a reply, so it mustn't be able to begin another.
+pub type Name = Text
+  where it.size <= 100 and not it.chars.any(char => char.is_unsafe_to_print()),
+    "must be at most 100 bytes, with no control characters"
+
+pub type Kind = sidewalk | crossing | ramp | stairs | elevator
+
+pub table Cobbles | word: Str | roughness: Int {
+  absent          | "none"    | 0
+  flat            | "flat"    | 1
+  rough           | "rough"   | 2
+}
+
+pub fn Cobbles.from_word(word: Str) -> Cobbles? { Cobbles.all.first_where(it => it.word == word) }
+
+pub data Place { id: Id, latitude: F64, longitude: F64, is_resting_place: Bool }
+
+// The steepest slope and the tallest curb, either going up or going down.
+pub data Incline { slope: Slope, curb: Millimeters }
+
+// A segment can be traveled either way. `up` and `down` are as met on the way from `from` to `to`.
+pub data Segment {
+  id: Id,
+  from: Size,
+  to: Size,
+  kind: Kind,
+  elevator: Id?,  // An elevator with more than two stops has several segments.
+  length: Length,
+  up: Incline,
+  down: Incline,
+  width: Millimeters,
+  cobbles: Cobbles,
+  name: Name,
+} where from != to and (kind is :elevator) == (elevator is not none)
+
+// One segment, traveled one way.
+pub data Direction { segment: Size, from: Size, to: Size }
+
+pub type Town {
+  pub readonly places: List<Place> = [],
+  pub readonly segments: List<Segment> = [],
+  pub readonly ways_into: List<List<Direction>> = [],  // for each place
+  place_indexes: Map<Text, Size> = Map(),
+  elevators: Set<Text> = Set(),
+}
+
+pub fn Town.new() -> Town { Town {} }
+
+pub fn Town.find_place(self, id: Str) -> Size? { @place_indexes.get(id) }
+
+pub fn Town.has_elevator(self, id: Str) -> Bool { @elevators.has(id) }
+
+pub fn Town.add_place(edit self, take place: Place) {
+  require @find_place(place.id) is none
+
+  @place_indexes[place.id] = @places.size
+  @places.push(place)
+  @ways_into.push([])
+}
+
+pub fn Town.add_segment(edit self, take segment: Segment) {
+  require segment.from < @places.size, segment.to < @places.size
+
+  (from, to) = (segment.from, segment.to)
+  @ways_into[to].push(Direction { segment: @segments.size, from, to })
+  @ways_into[from].push(Direction { segment: @segments.size, from: to, to: from })
+  if segment.elevator is some(elevator) { _ = @elevators.add(elevator) }
+  @segments.push(segment)
+}
