@@ -19,3 +19,19 @@ pub const database = saved_state.Database<State>.new()
 pub fn State.latest_mark(self, elevator: Str) -> Mark {
   @marks.get(elevator) else Mark { condition: :open, number: 0 }
 }
+
+// Records a mark if it's the elevator's next one, so a late or replayed packet changes nothing.
+// Returns whether the mark now stands, which is also true of a repeat of the latest.
+pub fn State.record(edit self, elevator: Str, mark: Mark) -> Bool {
+  spec before = (old self).latest_mark(elevator)
+  claim @latest_mark(elevator) == if mark.number == before.number + 1 { mark } else { before }
+  claim result == (@latest_mark(elevator) == mark)
+  claim every other: Text {
+    if other != elevator { @latest_mark(other) == (old self).latest_mark(other) }
+  }
+
+  latest = @latest_mark(elevator)
+  if mark.number != latest.number + 1 { return mark == latest }
+  @marks.put(elevator, mark)
+  true
+}

@@ -8,8 +8,8 @@ import tasks
 import server/saved_state
 import ./elevators { database }
 import ./map_files
-import ./server
-import ./town { Town }
+import ./operators
+import ./server { Server }
 
 data Options is cli.Cli {
   listen: net.Address,  // where phones and operators send their requests
@@ -17,13 +17,10 @@ data Options is cli.Cli {
   data: cli.File,       // the folder in which to save which elevators are closed
 }
 
-fn serve_until_stopped(address: net.Address, town: Town) {
-  _serving = serving.begin()
-  socket = net.listen_udp(address.host, address.port)
-  Console.line("listening on {address}")
+fn serve_until_stopped(server: Server) {
   was_told_to_stop = tasks.cancel_when(
     () => {
-      server.serve(socket, town)
+      server.serve()
       tasks.is_canceled()
     },
     () => { _ = Signal.wait_for_term() },
@@ -34,8 +31,13 @@ fn serve_until_stopped(address: net.Address, town: Town) {
 fn main() {
   system.private_file_modes()
   options = cli.read<Options>("step-free")
+  operator_key = operators.read_key()
   town = map_files.load(options.map.path())
   with saved_state.Store = database.open_in(options.data.path()) {
-    database.upkeep().run(() => serve_until_stopped(options.listen, town))
+    _serving = serving.begin()
+    socket = net.listen_udp(options.listen.host, options.listen.port)
+    server = Server { socket, town, operator_key }
+    Console.line("listening on {options.listen}")
+    database.upkeep().run(() => serve_until_stopped(server))
   }
 }

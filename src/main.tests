@@ -1,15 +1,28 @@
 // These tests run the real main on a simulated network, disk and clock.
-import server/scenarios { checkpoint, send_sigterm, udp_connect_to, write_bytes }
+import codec
+import sha256
+import server/scenarios {
+  checkpoint, kill, power_loss, set_disk_fault, start, send_sigterm, udp_connect_to, write_bytes,
+}
 
 with scenarios
 
+const operator_key = "a key that is only for tests"
 const places: [u8] = embed "../demo/lisbon/places.csv"
 const segments: [u8] = embed "../demo/lisbon/segments.csv"
 
 fn with_server(scenario: fn()) {
   scenarios.run(
     main,
-    settings: ["--listen", "127.0.0.1:8090", "--map", "map", "--data", "data"],
+    settings: [
+      "--listen",
+      "127.0.0.1:8090",
+      "--map",
+      "map",
+      "--data",
+      "data",
+      "OPERATOR_KEY={operator_key}",
+    ],
     files: [("map/places.csv", places), ("map/segments.csv", segments)],
     scenario,
   )
@@ -23,6 +36,15 @@ fn send(client: Str, datagram: [u8]) -> Text {
 
 fn ask(request: Str, size: Size = 1200, client: Str = "phone") -> Text {
   send(client, request.pad_end(size))
+}
+
+fn signature(message: Str, key: Str = operator_key) -> Text {
+  codec.hex(sha256.hmac(key, message).to_send())
+}
+
+// `arguments` is an elevator, a condition and a number.
+fn mark(arguments: Str, client: Str = "operator") -> Text {
+  ask("m MARK {arguments} {signature("MARK {arguments}")}", client: client)
 }
 
 test "an elevator is open until it's marked" {
@@ -59,5 +81,84 @@ test "SIGTERM stops the server at once" {
     since = checkpoint()
     send_sigterm()
     expect since.exit_codes() == [0] and checkpoint().at - since.at < 1000
+  })
+}
+
+test "the server doesn't start without a long enough key" {
+  with_server(() => {
+    kill()
+    since = checkpoint()
+    start([each("OPERATOR_KEY=", "OPERATOR_KEY=short")])
+    expect since.exit_codes() == [2]
+  })
+}
+
+test "a repeated mark is confirmed again, and a late or early one changes nothing" {
+  with_server(() => {
+    for arguments in [
+      "castelo closed 1", "castelo closed 1", "castelo open 2", "castelo closed 3",
+    ] {
+      expect mark(arguments) == "m MARKED {arguments}\n"
+    }
+
+    for number in [0, 2, 3, 5] {
+      expect mark("castelo open {number}") == "m CONFLICT castelo closed 3\n"
+    }
+
+    expect mark("castelo ajar 4") == "m BAD mark\n"
+    expect mark("castelo open 99999999999999999999") == "m BAD mark\n"
+    expect mark("bica closed 1") == "m UNKNOWN bica\n"
+    expect ask("a STATUS santa-justa") == "a ELEVATOR santa-justa open 0\n"
+  })
+}
+
+test "a mark needs the operator's signature on all of its parts" {
+  with_server(() => {
+    _ = mark("castelo closed 1")
+    for forged in [
+      signature("MARK castelo open 2", key: "some other long secret"),
+      signature("MARK santa-justa open 2"),
+      signature("MARK castelo closed 2"),
+      signature("MARK castelo open 1"),
+      signature("MARK castelo open 2").first_bytes(2),
+    ] {
+      expect ask("a MARK castelo open 2 {forged}") == "a DENIED\n"
+    }
+
+    expect ask("a MARK castelo open 2 xyz") == "a BAD signature\n"
+    expect ask("a STATUS castelo") == "a ELEVATOR castelo closed 1\n"
+  })
+}
+
+test "of two operators who disagree at the same time, one wins and the other is told" {
+  with_server(() => {
+    replies = simulate(only: [], () => {
+      tasks.map(["open", "closed"], condition => mark("castelo {condition} 1", client: condition))
+    })
+
+    winner = ask("a STATUS castelo").trim_prefix("a ELEVATOR ")
+    expect replies.sorted() == ["m CONFLICT {winner}", "m MARKED {winner}"]
+  })
+}
+
+test "a mark that can't be saved isn't confirmed" {
+  with_server(() => {
+    set_disk_fault(:full)
+    expect mark("castelo closed 1") == "m RETRY\n"
+    set_disk_fault(:ok)
+    expect mark("castelo closed 1") == "m MARKED castelo closed 1\n"
+  })
+}
+
+test "whatever fails, a confirmed closure is kept" {
+  with_server(() => {
+    confirmation = "m MARKED castelo closed 1\n"
+    if simulate(() => mark("castelo closed 1")) != confirmation {
+      expect mark("castelo closed 1", client: "retry") == confirmation
+    }
+
+    power_loss()
+    start([])
+    expect ask("a STATUS castelo") == "a ELEVATOR castelo closed 1\n"
   })
 }

@@ -1,4 +1,6 @@
 // Reads a datagram, which holds `TAG VERB ARGUMENTS` and then spaces as padding.
+import codec
+import ./elevators { Condition, Mark }
 import ./ids { Id, is_printable }
 
 // The sender chooses a tag, and the reply repeats it.
@@ -7,11 +9,12 @@ pub type Tag = Text where 1 <= it.size <= 16 and is_printable(it)
 // No reply has one of these as its second word, so two servers can't keep answering each other.
 pub table Verb | word: Str {
   status       | "STATUS"
+  mark         | "MARK"
 }
 
 pub data Envelope { tag: Tag, verb: Verb, arguments: List<Text> }
 
-pub type Request = status(elevator: Id)
+pub type Request = status(elevator: Id) | mark(elevator: Id, mark: Mark, signature: List<u8>)
 
 // `part` is the name of what's missing or malformed.
 pub data BadRequest { part: Text }
@@ -30,7 +33,19 @@ pub fn open(datagram: [u8]) -> Envelope? {
 pub fn parse(envelope: Envelope) -> Request {
   match (envelope.verb, envelope.arguments[..]) {
     (:status, [elevator]) => :status(parse_id(elevator, "elevator"))
+    (:mark, [elevator, condition, number, signature]) => :mark(
+      parse_id(elevator, "elevator"),
+      parse_mark(condition, number) else fail BadRequest { part: "mark" },
+      codec.from_hex(signature) else fail BadRequest { part: "signature" },
+    )
     else => fail BadRequest { part: "arguments" }
+  }
+}
+
+fn parse_mark(condition: Str, number: Str) -> Mark? {
+  Mark {
+    condition: try Condition.from_name(condition),
+    number: try Size.of(try number.parse_digits(10)),
   }
 }
 

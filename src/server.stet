@@ -1,54 +1,66 @@
 // Answers each datagram with at most one datagram.
+import keys
 import net
 import tasks
-import ./elevators { database }
+import ./elevators { database, Mark }
+import ./operators
 import ./requests { Envelope }
 import ./town { Town }
 
 const min_request_size = 256
 const max_request_size = 2048
 
+pub data Server { socket: net.Socket, town: Town, operator_key: keys.Key }
+
 data Datagram { sender: net.Peer, bytes: List<u8> }
 
 // Returns when it's canceled, or when the socket fails.
-pub fn serve(socket: net.Socket, town: Town) {
+pub fn Server.serve(self) {
   tasks.workers<Datagram>(
     limits: tasks.request_limits,
-    () => receive(socket),
-    datagram => answer(socket, town, datagram),
+    () => @receive(),
+    datagram => @answer(datagram),
   )
 }
 
-fn receive(socket: net.Socket) -> tasks.Next<Datagram> {
+fn Server.receive(self) -> tasks.Next<Datagram> {
   var bytes = List<u8>()
-  match Udp.receive(socket, edit bytes, max_request_size) {
+  match Udp.receive(@socket, edit bytes, max_request_size) {
     :ok(_, sender) => :ok(Datagram { sender, bytes })
     :refused | :timed_out => :not_yet
     :closed | :canceled | :malformed => :done
   }
 }
 
-fn answer(socket: net.Socket, town: Town, datagram: Datagram) {
+fn Server.answer(self, datagram: Datagram) {
   // A sender's address can be forged, so nobody is sent more bytes than came in their name.
   claim before Udp.reply(_, _, bytes) { bytes.size <= datagram.bytes.size }
   claim Udp.reply.calls.size <= 1
 
   envelope = requests.open(datagram.bytes) else return
-  reply = "{envelope.tag} {respond(town, envelope, datagram)}"
+  reply = "{envelope.tag} {@respond(envelope, datagram)}"
 
   // If the reply is lost, the sender asks again.
-  if reply.size <= datagram.bytes.size { _ = Udp.reply(socket, datagram.sender, reply) }
+  if reply.size <= datagram.bytes.size { _ = Udp.reply(@socket, datagram.sender, reply) }
 }
 
 // Returns the reply, without its tag.
-fn respond(town: Town, envelope: Envelope, datagram: Datagram) -> Text {
+fn Server.respond(self, envelope: Envelope, datagram: Datagram) -> Text {
   if datagram.bytes.size < min_request_size { return "PAD {min_request_size}\n" }
   request = requests.parse(envelope) catch e { return "BAD {e.part}\n" }
   match request {
-    :status(elevator) => {
-      if not town.has_elevator(elevator) { return "UNKNOWN {elevator}\n" }
-      mark = database.state().latest_mark(elevator)
-      "ELEVATOR {elevator} {mark.condition.name} {mark.number}\n"
+    :status(elevator) | :mark(elevator, _, _) if not @town.has_elevator(elevator) =>
+      "UNKNOWN {elevator}\n"
+    :status(elevator) => "ELEVATOR {describe(elevator, database.state().latest_mark(elevator))}\n"
+    :mark(elevator, mark, signature) => match operators.submit(
+      @operator_key, elevator, mark, signature,
+    ) {
+      :recorded => "MARKED {describe(elevator, mark)}\n"
+      :out_of_turn => "CONFLICT {describe(elevator, database.state().latest_mark(elevator))}\n"
+      :denied => "DENIED\n"
+      :unconfirmed => "RETRY\n"
     }
   }
 }
+
+fn describe(elevator: Str, mark: Mark) -> Text { "{elevator} {mark.condition.name} {mark.number}" }
