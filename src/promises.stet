@@ -1,0 +1,32 @@
+// What a traveler is promised, in the terms that the claims use. None of this runs. It calls none
+// of the code that it judges, so that one slip can't change both.
+import ./access { Access }
+import ./town { Direction, Town }
+
+// The direction goes from one end of its segment to the other.
+pub spec fn is_on_map(town: Town, direction: Direction) -> Bool {
+  segment = town.segments.get(direction.segment) else return false
+  (direction.from == segment.from and direction.to == segment.to)
+    or (direction.from == segment.to and direction.to == segment.from)
+}
+
+pub spec fn is_passable(town: Town, access: Access, direction: Direction) -> Bool {
+  if not is_on_map(town, direction) { return false }
+  segment = town.segments[direction.segment]
+  limits = access.limits
+  climb = if direction.to == segment.to { segment.up } else { segment.down }
+  descent = if direction.to == segment.to { segment.down } else { segment.up }
+
+  is_too_steep = climb.slope > limits.up.slope or descent.slope > limits.down.slope
+  is_too_tall = climb.curb > limits.up.curb or descent.curb > limits.down.curb
+  is_too_narrow = segment.width < limits.width
+  is_too_rough = match segment.cobbles {
+    :absent => false
+    :flat => limits.cobbles is :absent
+    :rough => limits.cobbles is not :rough
+  }
+
+  is_closed = segment.elevator is some(elevator) and access.closed_elevators.has(elevator)
+  segment.kind is not :stairs
+    and not (is_too_steep or is_too_tall or is_too_narrow or is_too_rough or is_closed)
+}
