@@ -78,3 +78,7 @@ pub fn Town.add_segment(edit self, take segment: Segment) {
   if segment.elevator is some(elevator) { _ = @elevators.add(elevator) }
   @segments.push(segment)
 }
+
+pub fn Town.length_of(self, route: [Direction]) -> Meters {
+  route.sum(direction => @segments[direction.segment].length)
+}
