@@ -17,7 +17,7 @@ fn is_within(incline: Incline, limit: Incline) -> Bool {
 }
 
 pub fn Access.allows(self, town: Town, direction: Direction) -> Bool {
-  proved require promises.is_on_map(town, direction)
+  proved require promises.is_on_map(town.segments, direction)
   claim result == promises.is_passable(town, self, direction)
 
   segment = town.segments[direction.segment]

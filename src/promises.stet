@@ -1,17 +1,18 @@
 // What a traveler is promised, in the terms that the claims use. None of this runs. It calls none
 // of the code that it judges, so that one slip can't change both.
 import ./access { Access }
-import ./town { Direction, Town }
+import ./search { Trip }
+import ./town { Direction, Segment, Town }
 
 // The direction goes from one end of its segment to the other.
-pub spec fn is_on_map(town: Town, direction: Direction) -> Bool {
-  segment = town.segments.get(direction.segment) else return false
+pub spec fn is_on_map(segments: [Segment], direction: Direction) -> Bool {
+  segment = segments.get(direction.segment) else return false
   (direction.from == segment.from and direction.to == segment.to)
     or (direction.from == segment.to and direction.to == segment.from)
 }
 
 pub spec fn is_passable(town: Town, access: Access, direction: Direction) -> Bool {
-  if not is_on_map(town, direction) { return false }
+  if not is_on_map(town.segments, direction) { return false }
   segment = town.segments[direction.segment]
   limits = access.limits
   climb = if direction.to == segment.to { segment.up } else { segment.down }
@@ -29,4 +30,25 @@ pub spec fn is_passable(town: Town, access: Access, direction: Direction) -> Boo
   is_closed = segment.elevator is some(elevator) and access.closed_elevators.has(elevator)
   segment.kind is not :stairs
     and not (is_too_steep or is_too_tall or is_too_narrow or is_too_rough or is_closed)
+}
+
+// Where a traveler who starts at `from` is, after the first `count` directions.
+pub spec fn place_after(from: Int, directions: [Direction], count: Int) -> Int {
+  directions.get(count - 1)?.to else from
+}
+
+// Each direction is passable, and starts where the one before it left the traveler.
+pub spec fn can_follow(town: Town, access: Access, from: Int, directions: [Direction]) -> Bool {
+  every i, direction in directions {
+    is_passable(town, access, direction) and direction.from == place_after(from, directions, i)
+  }
+}
+
+pub spec fn is_route(town: Town, trip: Trip, directions: [Direction]) -> Bool {
+  can_follow(town, trip.access, trip.from, directions)
+    and place_after(trip.from, directions, directions.size) == trip.to
+}
+
+pub spec fn has_route(town: Town, trip: Trip) -> Bool {
+  any directions: List<Direction> { is_route(town, trip, directions) }
 }

@@ -1,5 +1,6 @@
 // The sidewalk map. Places and segments are referred to by their indexes in the Town's lists.
 import ./ids { Id }
+import ./promises
 
 pub type Percent = Decimal(2)
 pub type Slope = Percent where it >= 0
@@ -54,6 +55,27 @@ pub type Town {
   place_indexes: Map<Text, Size> = Map(),
   elevators: Set<Text> = Set(),
 }
+  claim @ways_into.size == @places.size
+  claim every id, index in @place_indexes { index < @places.size and @places[index].id == id }
+
+  // `ways_into` has both directions of each segment, and nothing else.
+  claim every index, segment in @segments {
+    segment.from < @places.size
+      and segment.to < @places.size
+      and @ways_into[segment.to].has(Direction {
+        segment: index,
+        from: segment.from,
+        to: segment.to,
+      })
+      and @ways_into[segment.from].has(Direction {
+        segment: index,
+        from: segment.to,
+        to: segment.from,
+      })
+  }
+  claim every place, ways in @ways_into {
+    every way in ways { way.to == place and promises.is_on_map(@segments, way) }
+  }
 
 pub fn Town.new() -> Town { Town {} }
 
