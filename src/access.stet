@@ -24,12 +24,7 @@ pub fn Access.allows(self, town: Town, direction: Direction) -> Bool {
   if segment.kind is :stairs { return false }
   if segment.elevator is some(elevator) and @closed_elevators.has(elevator) { return false }
 
-  (up, down) = if direction.from == segment.from {
-    (segment.up, segment.down)
-  } else {
-    (segment.down, segment.up)
-  }
-
+  (up, down) = segment.inclines_from(direction.from)
   is_within(up, @limits.up)
     and is_within(down, @limits.down)
     and segment.width >= @limits.width

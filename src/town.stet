@@ -45,6 +45,11 @@ pub data Segment {
   name: Name,
 } where from != to and (kind is :elevator) == (elevator is not none)
 
+// What goes up and what goes down, for someone who sets out from this end of the segment.
+pub fn Segment.inclines_from(self, end: Size) -> (Incline, Incline) {
+  if end == @from { (@up, @down) } else { (@down, @up) }
+}
+
 // One segment, traveled one way.
 pub data Direction { segment: Size, from: Size, to: Size }
 

@@ -1,0 +1,43 @@
+// Writes each direction as a line: `SEGMENT TO KIND HEADING METERS SLOPE NAME`.
+import ./town { Direction, Meters, Place, Slope, Town }
+
+pub fn lines(town: Town, directions: [Direction]) -> Text {
+  directions.map(direction => line(town, direction)).join("")
+}
+
+pub fn line(town: Town, direction: Direction) -> Text {
+  segment = town.segments[direction.segment]
+  from = town.places[direction.from]
+  to = town.places[direction.to]
+  (up, down) = segment.inclines_from(direction.from)
+
+  var text = "{segment.id} {to.id} {segment.kind.name} {heading(from, to)}"
+  text.add(" {meters(segment.length)} {slopes(up.slope, down.slope)}")
+  if not segment.name.is_empty() { text.add(" {segment.name}") }
+  text + "\n"
+}
+
+pub fn meters(length: Meters) -> Text { length.text().without_trailing_zeros() }
+
+fn percent(slope: Slope) -> Text { slope.text().without_trailing_zeros() }
+
+fn slopes(up: Slope, down: Slope) -> Text {
+  match (up > 0, down > 0) {
+    (false, false) => "0"
+    (true, false) => "+{percent(up)}"
+    (false, true) => "-{percent(down)}"
+    (true, true) => "+{percent(up)}/-{percent(down)}"
+  }
+}
+
+const compass_points: List<Text> = ["N", "NE", "E", "SE", "S", "SW", "W", "NW"]
+
+// Over the length of a segment, the ground is as good as flat.
+fn heading(from: Place, to: Place) -> Text {
+  north = (to.latitude - from.latitude).to_radians()
+  east = (to.longitude - from.longitude).to_radians().sin() * from.latitude.to_radians().cos()
+  if north == 0.0 and east == 0.0 { return "-" }
+  eighths =
+    (east.atan2(north).to_degrees() / 45.0).round().to_int() else panic("coordinates are finite")
+  compass_points[eighths.floor_mod(8)]
+}
