@@ -52,3 +52,13 @@ pub spec fn is_route(town: Town, trip: Trip, directions: [Direction]) -> Bool {
 pub spec fn has_route(town: Town, trip: Trip) -> Bool {
   any directions: List<Direction> { is_route(town, trip, directions) }
 }
+
+// The directions are the start of a whole route, and they end at a resting place.
+pub spec fn leads_to_rest(town: Town, trip: Trip, directions: [Direction]) -> Bool {
+  last = directions.last() else return false
+  town.places.get(last.to)?.is_resting_place == true
+    and can_follow(town, trip.access, trip.from, directions)
+    and any route: List<Direction> {
+      is_route(town, trip, route) and directions.is_prefix_of(route)
+    }
+}
