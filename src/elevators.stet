@@ -20,6 +20,14 @@ pub fn State.latest_mark(self, elevator: Str) -> Mark {
   @marks.get(elevator) else Mark { condition: :open, number: 0 }
 }
 
+pub fn State.closed_elevators(self) -> Set<Text> {
+  claim every elevator: Text {
+    result.has(elevator) == (@latest_mark(elevator).condition is :closed)
+  }
+
+  Set.of(@marks.all().keys().filter(elevator => @latest_mark(elevator).condition is :closed))
+}
+
 // Records a mark if it's the elevator's next one, so a late or replayed packet changes nothing.
 // Returns whether the mark now stands, which is also true of a repeat of the latest.
 pub fn State.record(edit self, elevator: Str, mark: Mark) -> Bool {

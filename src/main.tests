@@ -162,3 +162,65 @@ test "whatever fails, a confirmed closure is kept" {
     expect ask("a STATUS castelo") == "a ELEVATOR castelo closed 1\n"
   })
 }
+
+const manual_chair = "slope_up=5 slope_down=8 curb_up=20 curb_down=50 width=800 cobbles=flat"
+const power_chair = "slope_up=10 slope_down=10 curb_up=50 curb_down=50 width=900 cobbles=rough"
+
+test "a closed elevator is avoided until it's opened again" {
+  with_server(() => {
+    by_elevator = """
+      a ARRIVE 384
+      5 justa sidewalk SE 160 -1 Rua Augusta
+      7 justa-foot sidewalk SW 80 0 Rua de Santa Justa
+      8 justa-top elevator - 30 0 Elevador de Santa Justa
+      9 carmo ramp W 114 -3 Passadiço do Carmo
+
+      """
+    expect ask("a ROUTE rossio carmo {manual_chair}") == by_elevator
+
+    // This chair can come down the hill, but can't climb it.
+    _ = mark("santa-justa closed 1")
+    expect ask("a ROUTE rossio carmo {manual_chair}") == "a NO-ROUTE\n"
+    expect ask("a ROUTE carmo rossio {manual_chair}").starts_with("a ARRIVE 1241\n10 chiado ")
+
+    _ = mark("santa-justa open 2")
+    expect ask("a ROUTE rossio carmo {manual_chair}") == by_elevator
+  })
+}
+
+test "travelers who ask at the same time each get a route for their own limits" {
+  with_server(() => {
+    replies = simulate(only: [], () => {
+      tasks.map(
+        [manual_chair, power_chair],
+        chair => ask("a ROUTE rossio carmo {chair}", client: chair),
+      )
+    })
+
+    // The power chair is too wide for the elevator, but can climb the hill.
+    expect replies[0].starts_with("a ARRIVE 384\n") and replies[1].starts_with("a ARRIVE 1241\n")
+  })
+}
+
+test "a small packet ends at a resting place, and the next one goes on from there" {
+  with_server(() => {
+    expect ask("a ROUTE rossio chiado {manual_chair}", size: 256) == """
+      a REST 594
+      5 justa sidewalk SE 160 -1 Rua Augusta
+      7 justa-foot sidewalk SW 80 0 Rua de Santa Justa
+      8 justa-top elevator - 30 0 Elevador de Santa Justa
+      9 carmo ramp W 114 -3 Passadiço do Carmo
+
+      """
+    expect ask("b ROUTE carmo chiado {manual_chair}", size: 256)
+      == "b ARRIVE 210\n10 chiado sidewalk SW 210 +2/-4 Rua Serpa Pinto\n"
+  })
+}
+
+test "a place that isn't on the map is named, and isn't taken for a lack of routes" {
+  with_server(() => {
+    expect ask("a ROUTE porto carmo {manual_chair}") == "a UNKNOWN porto\n"
+    expect ask("a ROUTE carmo faro {manual_chair}") == "a UNKNOWN faro\n"
+    expect ask("a ROUTE carmo carmo {manual_chair}") == "a ARRIVE 0\n"
+  })
+}

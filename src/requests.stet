@@ -1,20 +1,30 @@
 // Reads a datagram, which holds `TAG VERB ARGUMENTS` and then spaces as padding.
 import codec
+import ./access { Limits }
 import ./elevators { Condition, Mark }
 import ./ids { Id, is_printable }
+import ./town { Cobbles, Incline, Millimeters, Percent, Slope }
+
+const limit_count = 6
 
 // The sender chooses a tag, and the reply repeats it.
 pub type Tag = Text where 1 <= it.size <= 16 and is_printable(it)
 
 // No reply has one of these as its second word, so two servers can't keep answering each other.
 pub table Verb | word: Str {
+  route        | "ROUTE"
   status       | "STATUS"
   mark         | "MARK"
 }
 
 pub data Envelope { tag: Tag, verb: Verb, arguments: List<Text> }
 
-pub type Request = status(elevator: Id) | mark(elevator: Id, mark: Mark, signature: List<u8>)
+pub data RouteRequest { from: Id, to: Id, limits: Limits }
+
+pub type Request =
+  | route(RouteRequest)
+  | status(elevator: Id)
+  | mark(elevator: Id, mark: Mark, signature: List<u8>)
 
 // `part` is the name of what's missing or malformed.
 pub data BadRequest { part: Text }
@@ -32,6 +42,11 @@ pub fn open(datagram: [u8]) -> Envelope? {
 
 pub fn parse(envelope: Envelope) -> Request {
   match (envelope.verb, envelope.arguments[..]) {
+    (:route, [from, to, ..]) => :route(RouteRequest {
+      from: parse_id(from, "from"),
+      to: parse_id(to, "to"),
+      limits: parse_limits(envelope.arguments[2..]),
+    })
     (:status, [elevator]) => :status(parse_id(elevator, "elevator"))
     (:mark, [elevator, condition, number, signature]) => :mark(
       parse_id(elevator, "elevator"),
@@ -40,6 +55,44 @@ pub fn parse(envelope: Envelope) -> Request {
     )
     else => fail BadRequest { part: "arguments" }
   }
+}
+
+// Each limit has to be given exactly once, as `name=value`. There are no defaults, and a limit that
+// we don't know is refused, since ignoring it would relax it.
+fn parse_limits(words: [Text]) -> Limits {
+  limits = Limits {
+    up: Incline {
+      slope: parse_slope(words, "slope_up"),
+      curb: parse_millimeters(words, "curb_up"),
+    },
+    down: Incline {
+      slope: parse_slope(words, "slope_down"),
+      curb: parse_millimeters(words, "curb_down"),
+    },
+    width: parse_millimeters(words, "width"),
+    cobbles: Cobbles.from_word(value_of(words, "cobbles")) else fail BadRequest { part: "cobbles" },
+  }
+
+  if words.size != limit_count { fail BadRequest { part: "arguments" } }
+  limits
+}
+
+fn value_of(words: [Text], name: Str) -> Text {
+  for word in words {
+    (key, value) = word.cut('=')
+    if key == name and value is some(text) { return text }
+  }
+
+  fail BadRequest { part: name }
+}
+
+fn parse_slope(words: [Text], name: Str) -> Slope {
+  percent = Percent.read(value_of(words, name)) else fail BadRequest { part: name }
+  Slope.of(percent) else fail BadRequest { part: name }
+}
+
+fn parse_millimeters(words: [Text], name: Str) -> Millimeters {
+  value_of(words, name).parse_digits(10) else fail BadRequest { part: name }
 }
 
 fn parse_mark(condition: Str, number: Str) -> Mark? {

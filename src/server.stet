@@ -5,14 +5,20 @@ import tasks
 import ./elevators { database, Mark }
 import ./operators
 import ./requests { Envelope }
+import ./routes
 import ./town { Town }
 
 const min_request_size = 256
 const max_request_size = 2048
 
+// With its headers, this fits in the 1,280 bytes that any IPv6 network carries in one piece.
+const max_reply_size = 1200
+
 pub data Server { socket: net.Socket, town: Town, operator_key: keys.Key }
 
 data Datagram { sender: net.Peer, bytes: List<u8> }
+
+fn Datagram.reply_room(self) -> Size { min(@bytes.size, max_reply_size) }
 
 // Returns when it's canceled, or when the socket fails.
 pub fn Server.serve(self) {
@@ -34,14 +40,14 @@ fn Server.receive(self) -> tasks.Next<Datagram> {
 
 fn Server.answer(self, datagram: Datagram) {
   // A sender's address can be forged, so nobody is sent more bytes than came in their name.
-  claim before Udp.reply(_, _, bytes) { bytes.size <= datagram.bytes.size }
+  claim before Udp.reply(_, _, bytes) { bytes.size <= datagram.bytes.size and bytes.size <= 1200 }
   claim Udp.reply.calls.size <= 1
 
   envelope = requests.open(datagram.bytes) else return
   reply = "{envelope.tag} {@respond(envelope, datagram)}"
 
   // If the reply is lost, the sender asks again.
-  if reply.size <= datagram.bytes.size { _ = Udp.reply(@socket, datagram.sender, reply) }
+  if reply.size <= datagram.reply_room() { _ = Udp.reply(@socket, datagram.sender, reply) }
 }
 
 // Returns the reply, without its tag.
@@ -49,6 +55,8 @@ fn Server.respond(self, envelope: Envelope, datagram: Datagram) -> Text {
   if datagram.bytes.size < min_request_size { return "PAD {min_request_size}\n" }
   request = requests.parse(envelope) catch e { return "BAD {e.part}\n" }
   match request {
+    :route(route) =>
+      routes.answer(@town, route, database.state().closed_elevators(), datagram.reply_room())
     :status(elevator) | :mark(elevator, _, _) if not @town.has_elevator(elevator) =>
       "UNKNOWN {elevator}\n"
     :status(elevator) => "ELEVATOR {describe(elevator, database.state().latest_mark(elevator))}\n"

@@ -1,0 +1,34 @@
+// Answers a request for a route.
+import ./access { Access }
+import ./planner { Leg }
+import ./requests { RouteRequest }
+import ./search { Trip }
+import ./town { Town }
+import ./wording
+
+// This much of a packet is kept for the first line, so where a leg ends doesn't depend on the tag.
+const first_line_room = 48
+
+// Returns the reply, without its tag.
+pub fn answer(
+  town: Town,
+  request: RouteRequest,
+  closed_elevators: Set<Text>,
+  packet_size: Size,
+) -> Text {
+  require packet_size >= first_line_room
+
+  from = town.find_place(request.from) else return "UNKNOWN {request.from}\n"
+  to = town.find_place(request.to) else return "UNKNOWN {request.to}\n"
+  trip = Trip { from, to, access: Access { limits: request.limits, closed_elevators } }
+  match planner.plan(town, trip, packet_size - first_line_room) {
+    :arrive(leg) => describe(town, "ARRIVE", leg)
+    :rest(leg) => describe(town, "REST", leg)
+    :no_route => "NO-ROUTE\n"
+    :no_rest => "NO-REST\n"
+  }
+}
+
+fn describe(town: Town, ending: Str, leg: Leg) -> Text {
+  "{ending} {wording.meters(leg.route_length)}\n" + wording.lines(town, leg.directions)
+}
