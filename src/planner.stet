@@ -11,7 +11,7 @@ pub type Plan =
   | arrive(Leg)
   | rest(Leg)
   | no_route
-  | no_rest  // There's a route, but its resting places are too far apart for the room.
+  | no_rest  // There are routes, but each has resting places that are too far apart for the room.
 
 pub fn plan(town: Town, trip: Trip, room: Size) -> Plan {
   require trip.from < town.places.size, trip.to < town.places.size
@@ -22,10 +22,13 @@ pub fn plan(town: Town, trip: Trip, room: Size) -> Plan {
     :no_rest => has_route(town, trip)
   }
 
-  route = search.shortest_route(town, trip) else return :no_route
+  var route = search.shortest_route(town, trip) else return :no_route
 
   // Later legs count too, or we'd send the traveler off only to strand them halfway.
-  if not can_split(town, route, room) { return :no_rest }
+  if not can_split(town, route, room) {
+    route = search.shortest_route(town, trip, room) else return :no_rest
+  }
+
   count = first_leg_size(town, route, room) else panic("the route can be split")
   leg = Leg { directions: route[..count], route_length: town.length_of(route) }
   if count == route.size { :arrive(leg) } else { :rest(leg) }

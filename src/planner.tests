@@ -1,4 +1,5 @@
 import ./samples { sidewalk, town_of, traveler }
+import ./town { Segment }
 
 const line_size = "s0-1 p1 sidewalk - 10 0 Rua Direita\n".size
 
@@ -38,4 +39,21 @@ test "nobody is sent to a resting place from which the directions can't go on" {
 test "a trip may have no route, or need no directions" {
   expect summary(town_of(2, [], []), 0, 1, line_size) == "no route"
   expect summary(town_of(2, [], []), 1, 1, line_size) == "arrive [] of 0 m"
+}
+
+test "a longer route is taken if only its directions fit" {
+  var town = street([])
+  town.add_segment(Segment { ..sidewalk(1, 5), length: 70 })
+  expect summary(town, 0, 6, 6 * line_size) == "arrive [1, 2, 3, 4, 5, 6] of 60 m"
+  expect summary(town, 0, 6, 5 * line_size) == "arrive [1, 5, 6] of 90 m"
+}
+
+test "a route may turn aside to a resting place and come back, but not by stairs" {
+  segments = List.filled_by(6, i => sidewalk(i, i + 1))
+  town = town_of(8, [7], segments + [sidewalk(3, 7)])
+  expect summary(town, 0, 6, 4 * line_size) == "rest [1, 2, 3, 7] of 80 m"
+  expect summary(town, 7, 6, 4 * line_size) == "arrive [3, 4, 5, 6] of 40 m"
+
+  stairs = Segment { ..sidewalk(3, 7), kind: :stairs }
+  expect summary(town_of(8, [7], segments + [stairs]), 0, 6, 4 * line_size) == "no rest"
 }

@@ -5,61 +5,77 @@ part proofs/search
 import ./access { Access }
 import ./promises { can_follow, has_route, is_passable, is_route, place_after }
 import ./town { Direction, Meters, Town }
+import ./wording
 
 pub data Trip { from: Size, to: Size, access: Access }
 
-// A way from `place` to the destination. The destination's own has no first step.
-data Trail { place: Size, length: Meters, first_step: Step? }
+// A way from `place` to the destination. The destination's own has no first step. `bytes` is the
+// size of its directions as far as its first resting place, and is only counted if there's a
+// `room`.
+data Trail { place: Size, length: Meters, bytes: Size, first_step: Step? }
 
 // `onward` is the index of the settled trail that this step leads to.
 data Step { direction: Direction, onward: Size }
 
 fn is_shorter(a: Trail, b: Trail) -> Bool { a.length < b.length }
 
-pub fn shortest_route(town: Town, trip: Trip) -> List<Direction>? {
+// With a `room`, this only considers routes whose directions take at most that many bytes between
+// resting places. A place can then be settled again, by a longer trail that takes fewer bytes.
+pub fn shortest_route(town: Town, trip: Trip, room: Size? = none) -> List<Direction>? {
   require trip.from < town.places.size, trip.to < town.places.size
-  claim if result is some(route) { is_route(town, trip, route) } else { not has_route(town, trip) }
+  claim if result is some(route) { is_route(town, trip, route) }
+  claim if result is none and room is none { not has_route(town, trip) }
 
-  var is_settled = List.filled(town.places.size, false)
+  var fewest_bytes = List<Size?>.filled(town.places.size, none)  // of each place's settled trails
   var settled = List<Trail>(), queue = Heap<Trail>()
-  queue.push(Trail { place: trip.to, length: 0, first_step: none }, is_shorter)
+  queue.push(Trail { place: trip.to, length: 0, bytes: 0, first_step: none }, is_shorter)
   while queue.pop(is_shorter) is some(trail) {
-    invariant is_settled.size == town.places.size and not is_settled[trip.from]
+    invariant fewest_bytes.size == town.places.size and not is_settled(fewest_bytes, trip.from)
     invariant are_sound(town, trip, settled, settled)
-      and are_sound(town, trip, queue.items(), settled)
-    invariant is_found(trip.to, is_settled, queue.items())
-    invariant every place, ways in town.ways_into {
-      if is_settled[place] { are_tried(town, trip, ways, is_settled, queue.items()) }
-    }
+    invariant are_sound(town, trip, queue.items(), settled)
+    invariant room is not none or misses_nothing(town, trip, fewest_bytes, queue.items(), none)
 
     if trail.place == trip.from { return follow(town, trip, trail, settled) }
-    if is_settled[trail.place] { continue }
-    is_settled[trail.place] = true
+    if is_outdone(trail.bytes, fewest_bytes[trail.place]) { continue }
+    fewest_bytes[trail.place] = trail.bytes
     onward = settled.size
     settled.push(trail)
 
-    for at, direction in town.ways_into[trail.place] {
+    ways = town.ways_into[trail.place]
+    for at, direction in ways {
       invariant are_sound(town, trip, queue.items(), settled)
-      invariant is_found(trip.to, is_settled, queue.items())
-      invariant every place, ways in town.ways_into {
-        if is_settled[place] and place != trail.place {
-          are_tried(town, trip, ways, is_settled, queue.items())
-        }
-      }
+      invariant room is not none
+        or misses_nothing(town, trip, fewest_bytes, queue.items(), trail.place)
+      invariant room is not none or are_tried(town, trip, ways[..at], fewest_bytes, queue.items())
 
-      invariant are_tried(town, trip, town.ways_into[trail.place][..at], is_settled, queue.items())
-
-      if is_settled[direction.from] or not trip.access.allows(town, direction) { continue }
-      length = trail.length + town.segments[direction.segment].length
-      queue.push(
-        Trail { place: direction.from, length, first_step: Step { direction, onward } },
-        is_shorter,
-      )
+      if is_outdone(trail.bytes, fewest_bytes[direction.from]) { continue }
+      if not trip.access.allows(town, direction) { continue }
+      queue.push(trail.extended(town, Step { direction, onward }, room) else continue, is_shorter)
     }
   }
 
-  proof no_route_enters(town, trip, is_settled)
+  prove if room is none { not has_route(town, trip) } by {
+    no_route_enters(town, trip, fewest_bytes)
+  }
+
   none
+}
+
+// Trails are settled from shortest to longest, so a later one can only be better by its bytes.
+fn is_outdone(bytes: Size, fewest: Size?) -> Bool { fewest is some(earlier) and earlier <= bytes }
+
+// The trail that takes `step` and then this one, unless it runs out of room.
+fn Trail.extended(self, town: Town, step: Step, room: Size?) -> Trail? {
+  direction = step.direction
+  var bytes: Size = 0
+  if room is some(limit) {
+    needed = @bytes + wording.line(town, direction).size
+    if needed > limit { return none }
+    if not town.places[direction.from].is_resting_place { bytes = needed }
+  }
+
+  length = @length + town.segments[direction.segment].length
+  Trail { place: direction.from, length, bytes, first_step: step }
 }
 
 fn follow(town: Town, trip: Trip, trail: Trail, settled: [Trail]) -> List<Direction> {
