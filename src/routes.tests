@@ -1,0 +1,148 @@
+// Plays a phone that follows the replies' text through random towns, and compares what it's told
+// with a slow model.
+import random
+import ./samples { sidewalk, town_of, traveler }
+import ./town { Direction, Meters, Percent, Segment }
+
+const place_count = 10
+
+// Most segments join nearby places, so that routes are long. Many are just within or just beyond
+// one of the sample traveler's limits, and many routes tie.
+fn random_segment(edit rng: random.Rng, index: Int) -> Segment {
+  from = index % place_count
+  var segment = sidewalk(from, (from + 1 + rng.below(2)) % place_count)
+  segment.id = "{index}"
+  segment.length = Meters.units(100 + 100 * rng.below(3))
+  segment.name = "x".repeat(1 + rng.below(60))
+  excess = rng.below(2)
+  match rng.below(9) {
+    0 => segment.up.slope = Percent.units(500 + 300 * rng.below(2) + excess)
+    1 => segment.down.slope = Percent.units(500 + 300 * rng.below(2) + excess)
+    2 => segment.up.curb = 20 + 30 * rng.below(2) + excess
+    3 => segment.down.curb = 20 + 30 * rng.below(2) + excess
+    4 => segment.width = 800 - excess
+    5 => segment.cobbles = if excess == 1 { :rough } else { :flat }
+    6 => segment.kind = if excess == 1 { :stairs } else { :ramp }
+    7 => segment = Segment {
+      ..segment,
+      kind: :elevator,
+      elevator: if excess == 1 { "broken" } else { "working" },
+    }
+    else => {}
+  }
+
+  segment
+}
+
+// Whether the sample traveler can use a segment from this end.
+fn can_use(segment: Segment, end: Size) -> Bool {
+  suits_going = segment.up.slope <= 5
+    and segment.up.curb <= 20
+    and segment.down.slope <= 8
+    and segment.down.curb <= 50
+  suits_returning = segment.down.slope <= 5
+    and segment.down.curb <= 20
+    and segment.up.slope <= 8
+    and segment.up.curb <= 50
+  ((end == segment.from and suits_going) or (end == segment.to and suits_returning))
+    and segment.width >= 800
+    and segment.cobbles is not :rough
+    and segment.kind is not :stairs
+    and segment.elevator != "broken"
+}
+
+// Spreads out from the start, keeping the least length for each place and each number of bytes that
+// have been used since the last resting place.
+fn least_length(town: Town, from: Size, to: Size, room: Size?) -> Meters? {
+  var lengths = Map<(Size, Int), Meters>(), pending = Deque<(Size, Int, Meters)>()
+  pending.push_back((from, 0, 0))
+  while pending.pop_front() is some((here, used, length)) {
+    if lengths.get((here, used)) is some(known) and known <= length { continue }
+    lengths[(here, used)] = length
+    carried = if town.places[here].is_resting_place { 0 } else { used }
+    for index, segment in town.segments {
+      if not can_use(segment, here) { continue }
+      there = if here == segment.from { segment.to } else { segment.from }
+      var needed = 0
+      if room is some(limit) {
+        needed =
+          carried + wording.line(town, Direction { segment: index, from: here, to: there }).size
+        if needed > limit { continue }
+      }
+
+      pending.push_back((there, needed, length + segment.length))
+    }
+  }
+
+  lengths.filter_map((key, length) => if key.0 == to { length } else { none }).min()
+}
+
+data Progress { place: Size, length: Meters = 0 }
+
+fn Progress.follow(edit self, town: Town, line: Str) {
+  words = line.words().list()
+  segment = town.segments.first_where(it => it.id == words[0]) else panic("no such segment")
+  expect can_use(segment, @place)
+  @place = if @place == segment.from { segment.to } else { segment.from }
+  expect words[1] == "p{@place}"
+  @length += segment.length
+}
+
+type Journey = direct | with_rests | detour | no_route | no_rest
+
+fn ask(town: Town, from: Size, to: Size, room: Size) -> Text {
+  request = RouteRequest { from: "p{from}", to: "p{to}", limits: traveler().limits }
+  reply = answer(town, request, traveler().closed_elevators, room + 48)
+  expect "the-longest-tags {reply}".size <= room + 48
+  reply
+}
+
+fn travel(town: Town, from: Size, to: Size, room: Size) -> Journey {
+  shortest = least_length(town, from, to, none) else {
+    expect ask(town, from, to, room) == "NO-ROUTE\n"
+    return :no_route
+  }
+
+  expected = least_length(town, from, to, room) else {
+    expect ask(town, from, to, room) == "NO-REST\n"
+    return :no_rest
+  }
+
+  var progress = Progress { place: from }, replies = 0
+  while progress.place != to {
+    reply = ask(town, progress.place, to, room)
+    replies += 1
+    lines = reply.lines()
+    length_left = expected - progress.length
+    expect lines.size > 1
+    for line in lines[1..] { progress.follow(town, line) }
+
+    ending = if progress.place == to { "ARRIVE" } else { "REST" }
+    expect lines[0] == "{ending} {length_left.units / 100}"
+    expect progress.place == to or town.places[progress.place].is_resting_place
+  }
+
+  expect progress.length == expected
+  if expected > shortest { :detour } else if replies > 1 { :with_rests } else { :direct }
+}
+
+fn random_journey(seed: u64) -> Journey {
+  var rng = random.new(seed)
+  segments = List.filled_by(18, index => random_segment(edit rng, index))
+  resting_places = List.filled_by(4, _ => rng.below(place_count))
+  travel(
+    town_of(place_count, resting_places, segments),
+    0,
+    1 + rng.below(place_count - 1),
+    90 + rng.below(120),
+  )
+}
+
+test "asking again at each rest leads to the destination, by the model's length" (seed: u64) {
+  _ = random_journey(seed)
+}
+
+test "the random towns give every kind of journey" {
+  journeys = List.filled_by(600, seed => random_journey(u64(seed)))
+  for kind in Journey.all { expect journeys.count(journey => journey == kind) >= 10 }
+}
