@@ -43,3 +43,13 @@ pub fn State.record(edit self, elevator: Str, mark: Mark) -> Bool {
   @marks.put(elevator, mark)
   true
 }
+
+// Passes the closed elevators to `answer`. If another one is closed while that waits, its result
+// might lead there, so it's called again.
+pub fn avoiding_closures(answer: fn(Set<Text>) -> Text?) -> Text? {
+  loop {
+    avoided = database.state().closed_elevators()
+    reply = try answer(avoided)
+    if avoided.has_all(database.state().closed_elevators()) { return reply }
+  }
+}

@@ -1,12 +1,14 @@
 // Answers each datagram with at most one datagram.
+import cores
 import keys
 import net
 import tasks
 import ./elevators { database, Mark }
 import ./operators
-import ./requests { Envelope }
+import ./requests { Envelope, RouteRequest }
 import ./routes
 import ./town { Town }
+import ./turns
 
 const min_request_size = 256
 const max_request_size = 2048
@@ -23,6 +25,7 @@ fn Datagram.reply_room(self) -> Size { min(@bytes.size, max_reply_size) }
 // Returns when it's canceled, or when the socket fails.
 pub fn Server.serve(self) {
   tasks.workers<Datagram>(
+    max_tasks: 2 * turns.max_searches,  // Searches can't take the tasks that marks need.
     limits: tasks.request_limits,
     () => @receive(),
     datagram => @answer(datagram),
@@ -55,8 +58,7 @@ fn Server.respond(self, envelope: Envelope, datagram: Datagram) -> Text {
   if datagram.bytes.size < min_request_size { return "PAD {min_request_size}\n" }
   request = requests.parse(envelope) catch e { return "BAD {e.part}\n" }
   match request {
-    :route(route) =>
-      routes.answer(@town, route, database.state().closed_elevators(), datagram.reply_room())
+    :route(route) => @find_route(route, datagram) else "RETRY\n"
     :status(elevator) | :mark(elevator, _, _) if not @town.has_elevator(elevator) =>
       "UNKNOWN {elevator}\n"
     :status(elevator) => "ELEVATOR {describe(elevator, database.state().latest_mark(elevator))}\n"
@@ -69,6 +71,18 @@ fn Server.respond(self, envelope: Envelope, datagram: Datagram) -> Text {
       :unconfirmed => "RETRY\n"
     }
   }
+}
+
+// Searches on another thread, so that this one stays free for marks.
+fn Server.find_route(self, request: RouteRequest, datagram: Datagram) -> Text? {
+  sender = datagram.sender.endpoint() else panic("a UDP sender has an address")
+  town = @town
+  packet_size = datagram.reply_room()
+  turns.run(sender.address, () => {
+    elevators.avoiding_closures(closed => {
+      cores.compute(() => routes.answer(town, request, closed, packet_size))
+    })
+  })
 }
 
 fn describe(elevator: Str, mark: Mark) -> Text { "{elevator} {mark.condition.name} {mark.number}" }

@@ -1,0 +1,20 @@
+fn search_for(sender: Addr, duration: Duration) -> Text? {
+  run(sender, () => if tasks.sleep(duration) is :woke { "found" } else { none })
+}
+
+test "a burst from one address is all answered" {
+  replies = tasks.map_index(100, _ => search_for(:v4(1), 10ms))
+  expect replies.all(reply => reply == "found")
+}
+
+test "a sender who floods the server is turned away, and doesn't hold up another" {
+  start = Clock.monotonic()
+  (flood, _) = tasks.all(
+    () => tasks.map_index(2 * max_searches, i => search_for(:v6(1, u64(i)), 1m)),
+    () => {
+      _ = tasks.sleep(100ms)
+      expect search_for(:v6(2, 0), 10ms) == "found" and Clock.monotonic() - start < 1s
+    },
+  )
+  expect flood.all(reply => reply is none) and Clock.monotonic() - start < 6s
+}
