@@ -1,0 +1,101 @@
+#!/usr/bin/env python3
+"""Runs the built server on a map the size of a city: 250,000 places and 499,000 segments."""
+import hmac
+import os
+import random
+import socket
+import subprocess
+import time
+
+SIDE = 500
+CORNER = SIDE * SIDE - 1
+KEY = "a key that is only for tests"
+PORT = int(os.environ["PORT"])
+CHAIR = "slope_up=5 slope_down=8 curb_up=20 curb_down=50 width=800 cobbles=flat"
+
+
+def write_map():
+    """Writes a grid, and a tower that only an elevator reaches. Returns the grid's details."""
+    rng = random.Random(1)
+    rests = {place for place in range(SIDE * SIDE) if rng.random() < 0.02}
+    ends = [(place, place + 1) for place in range(SIDE * SIDE) if (place + 1) % SIDE]
+    ends += [(place, place + SIDE) for place in range(SIDE * SIDE - SIDE)]
+    segments = [(a, b, rng.randint(5, 60), round(rng.gauss(0, 4))) for a, b in ends]
+    os.mkdir("map")
+    with open("map/places.csv", "w") as file:
+        file.write("id,latitude,longitude,rest\ntower,38.7,-9.2,yes\n")
+        for place in range(SIDE * SIDE):
+            row, column = divmod(place, SIDE)
+            file.write(f"{place},{38.7 + row / 5000:.4f},{column / 5000 - 9.2:.4f},{place in rests}\n")
+    with open("map/segments.csv", "w") as file:
+        file.write("id,from,to,kind,elevator,length,slope_up,slope_down,curb_up,curb_down,")
+        file.write("width,cobbles,name\nlift,0,tower,elevator,lift,9,0,0,0,0,900,none,\n")
+        for index, (a, b, length, slope) in enumerate(segments):
+            file.write(f"{index},{a},{b},sidewalk,,{length},{max(slope, 0)},{max(-slope, 0)},")
+            file.write(f"0,0,1500,flat,Rua {a // SIDE}\n")
+    return rests, segments
+
+
+def connect():
+    client = socket.socket(type=socket.SOCK_DGRAM)
+    client.connect(("127.0.0.1", PORT))
+    client.settimeout(20)
+    return client
+
+
+def ask(request):
+    with connect() as client:
+        client.send(f"t {request}".encode().ljust(2048))
+        reply = client.recv(65536)
+    assert len(reply) <= 1200, len(reply)
+    return reply.decode().removeprefix("t ")
+
+
+def cross_town(rests, segments):
+    here, ending, replies, expected_length = 0, "REST", 0, None
+    start = time.monotonic()
+    while ending == "REST":
+        first, *lines = ask(f"ROUTE {here} {CORNER} {CHAIR}").splitlines()
+        assert lines, first
+        ending, length_left = first.split()
+        assert expected_length in (None, int(length_left)), first
+        expected_length = int(length_left)
+        for line in lines:
+            index, there = map(int, line.split()[:2])
+            a, b, length, slope = segments[index]
+            assert {here, there} == {a, b} and -8 <= (slope if here == a else -slope) <= 5, line
+            here = there
+            expected_length -= length
+        assert here in rests or ending == "ARRIVE", first
+        replies += 1
+    assert here == CORNER and expected_length == 0
+    print(f"crossed town in {replies} replies and {time.monotonic() - start:.1f} s")
+
+
+def close_elevator_during_flood():
+    assert ask(f"ROUTE 0 tower {CHAIR}") == "ARRIVE 9\nlift tower elevator - 9 0\n"
+    with connect() as flooder:
+        for _ in range(3000):
+            flooder.send(f"f ROUTE 0 {CORNER} {CHAIR}".encode().ljust(1200))
+            time.sleep(0.0005)
+        time.sleep(0.5)  # The mark mustn't be lost to a full socket buffer.
+        mark = "MARK lift closed 1"
+        signature = hmac.new(KEY.encode(), mark.encode(), "sha256").hexdigest()
+        start = time.monotonic()
+        assert ask(f"{mark} {signature}") == "MARKED lift closed 1\n"
+        print(f"a mark took {time.monotonic() - start:.3f} s during a flood")
+        time.sleep(6)  # By now, every search in the flood has had its 5 seconds.
+    assert ask(f"ROUTE 0 tower {CHAIR}") == "NO-ROUTE\n"
+
+
+rests, segments = write_map()
+command = [os.environ["PROGRAM"], "--listen", f"127.0.0.1:{PORT}", "--map", "map", "--data", "data"]
+server = subprocess.Popen(command, env={**os.environ, "OPERATOR_KEY": KEY}, stdout=subprocess.PIPE)
+try:
+    assert server.stdout.readline().startswith(b"listening")
+    cross_town(rests, segments)
+    close_elevator_during_flood()
+    server.terminate()
+    assert server.wait(10) == 0
+finally:
+    server.kill()

@@ -1,0 +1,37 @@
+#!/bin/sh
+# Runs the demo client against the built server, and kills the server after a closure.
+set -e
+demo=$(dirname "$0")/../demo
+export OPERATOR_KEY="a key that is only for tests"
+
+start() {
+  rm -f ready
+  mkfifo ready
+  "$PROGRAM" --listen "127.0.0.1:$PORT" --map "$demo/lisbon" --data data > ready &
+  server=$!
+  read -r _ < ready
+}
+
+expect() {
+  expected=$1
+  shift
+  reply=$("$demo/client.py" --port "$PORT" "$@" | sed -n 1p)
+  [ "$reply" = "$expected" ] || { echo "$*: expected $expected, but got $reply"; exit 1; }
+}
+
+trap 'kill $server' EXIT
+chair="slope_up=5 slope_down=8 curb_up=20 curb_down=50 width=800 cobbles=flat"
+start
+expect "ARRIVE 384" ROUTE rossio carmo "$chair"
+expect "REST 594" --size 256 ROUTE rossio chiado "$chair"
+expect "MARKED santa-justa closed 1" MARK santa-justa closed 1
+
+kill -KILL $server
+wait $server || true
+start
+expect "NO-ROUTE" ROUTE rossio carmo "$chair"
+expect "ARRIVE 1241" ROUTE carmo rossio "$chair"
+
+trap - EXIT
+kill $server
+wait $server
