@@ -2,7 +2,7 @@
 import ./promises { has_route, is_route, leads_to_rest }
 import ./search { Trip }
 import ./town { Direction, Meters, Town }
-import ./wording
+import ./wording { size_of }
 
 // The part of a route that's in one reply. `route_length` also counts the parts that are to come.
 pub data Leg { directions: List<Direction>, route_length: Meters }
@@ -21,6 +21,8 @@ pub fn plan(town: Town, trip: Trip, room: Size) -> Plan {
     :no_route => not has_route(town, trip)
     :no_rest => has_route(town, trip)
   }
+
+  claim if result is :arrive(leg) | :rest(leg) { size_of(town, leg.directions) <= room }
 
   var route = search.shortest_route(town, trip) else return :no_route
 
@@ -51,8 +53,15 @@ fn first_leg_size(town: Town, route: [Direction], room: Size) -> Size? {
     0 < count < route.size and town.places[route[count - 1].to].is_resting_place
   }
 
+  claim if result is some(count) { size_of(town, route[..count]) <= room }
+
   var used = 0, count_to_rest: Size? = none
   for at, direction in route {
+    invariant used == size_of(town, route[..at]) and used <= room
+    invariant if count_to_rest is some(count) {
+      count <= at and size_of(town, route[..count]) <= room
+    }
+
     used += wording.line(town, direction).size
     if used > room { return count_to_rest }
     if town.places[direction.to].is_resting_place { count_to_rest = at + 1 }

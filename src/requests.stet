@@ -5,10 +5,11 @@ import ./elevators { Condition, Mark }
 import ./ids { Id, is_printable }
 import ./town { Cobbles, Incline, Millimeters, Percent, Slope }
 
+pub const max_tag_size = 16
 const limit_count = 6
 
 // The sender chooses a tag, and the reply repeats it.
-pub type Tag = Text where 1 <= it.size <= 16 and is_printable(it)
+pub type Tag = Text where 1 <= it.size <= max_tag_size and is_printable(it)
 
 // No reply has one of these as its second word, so two servers can't keep answering each other.
 pub table Verb | word: Str {

@@ -9,6 +9,9 @@ import ./wording
 // This much of a packet is kept for the first line, so where a leg ends doesn't depend on the tag.
 const first_line_room = 48
 
+// This holds the first line and the longest direction that a map can give.
+pub const min_packet_size = 256
+
 // Returns the reply, without its tag.
 pub fn answer(
   town: Town,
@@ -16,7 +19,10 @@ pub fn answer(
   closed_elevators: Set<Text>,
   packet_size: Size,
 ) -> Text {
-  require packet_size >= first_line_room
+  require packet_size >= min_packet_size
+
+  // The reply fits in its packet, along with the longest tag and a space.
+  claim requests.max_tag_size + 1 + result.size <= packet_size
 
   from = town.find_place(request.from) else return "UNKNOWN {request.from}\n"
   to = town.find_place(request.to) else return "UNKNOWN {request.to}\n"

@@ -1,8 +1,9 @@
 // Plays a phone that follows the replies' text through random towns, and compares what it's told
 // with a slow model.
 import random
+import ./access { Limits }
 import ./samples { sidewalk, town_of, traveler }
-import ./town { Direction, Meters, Percent, Segment }
+import ./town { Direction, Incline, Meters, Percent, Place, Segment }
 
 const place_count = 10
 
@@ -13,7 +14,7 @@ fn random_segment(edit rng: random.Rng, index: Int) -> Segment {
   var segment = sidewalk(from, (from + 1 + rng.below(2)) % place_count)
   segment.id = "{index}"
   segment.length = Meters.units(100 + 100 * rng.below(3))
-  segment.name = "x".repeat(1 + rng.below(60))
+  segment.name = "x".repeat(40 + rng.below(61))
   excess = rng.below(2)
   match rng.below(9) {
     0 => segment.up.slope = Percent.units(500 + 300 * rng.below(2) + excess)
@@ -134,7 +135,7 @@ fn random_journey(seed: u64) -> Journey {
     town_of(place_count, resting_places, segments),
     0,
     1 + rng.below(place_count - 1),
-    90 + rng.below(120),
+    208 + rng.below(200),
   )
 }
 
@@ -145,4 +146,27 @@ test "asking again at each rest leads to the destination, by the model's length"
 test "the random towns give every kind of journey" {
   journeys = List.filled_by(600, seed => random_journey(u64(seed)))
   for kind in Journey.all { expect journeys.count(journey => journey == kind) >= 10 }
+}
+
+test "the longest direction fits in the smallest packet" {
+  var town = town_of(1, [], [])
+  id = "i".repeat(32)
+  town.add_place(Place { id, latitude: 38.8, longitude: -9.0, is_resting_place: false })
+  cliff = Incline { slope: 999.99, curb: 0 }
+  town.add_segment(Segment {
+    ..sidewalk(0, 1),
+    id,
+    length: 99_999.99,
+    up: cliff,
+    down: cliff,
+    name: "n".repeat(100),
+  })
+
+  request = RouteRequest {
+    from: "p0",
+    to: id,
+    limits: Limits { ..traveler().limits, up: cliff, down: cliff },
+  }
+
+  expect answer(town, request, Set(), min_packet_size).starts_with("ARRIVE 99999.99\n")
 }

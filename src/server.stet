@@ -10,7 +10,7 @@ import ./routes
 import ./town { Town }
 import ./turns
 
-const min_request_size = 256
+const min_request_size = routes.min_packet_size
 const max_request_size = 2048
 
 // With its headers, this fits in the 1,280 bytes that any IPv6 network carries in one piece.

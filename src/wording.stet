@@ -1,8 +1,21 @@
 // Writes each direction as a line: `SEGMENT TO KIND HEADING METERS SLOPE NAME`.
 import ./town { Direction, Meters, Place, Slope, Town }
 
+pub spec fn size_of(town: Town, directions: [Direction]) -> Int {
+  directions.sum(direction => line(town, direction).size)
+}
+
 pub fn lines(town: Town, directions: [Direction]) -> Text {
-  directions.map(direction => line(town, direction)).join("")
+  claim result.size == size_of(town, directions)
+
+  var text = ""
+  for at, direction in directions {
+    invariant text.size == size_of(town, directions[..at])
+
+    text.add(line(town, direction))
+  }
+
+  text
 }
 
 pub fn line(town: Town, direction: Direction) -> Text {
@@ -17,7 +30,13 @@ pub fn line(town: Town, direction: Direction) -> Text {
   text + "\n"
 }
 
-pub fn meters(length: Meters) -> Text { length.text().without_trailing_zeros() }
+pub fn meters(length: Meters) -> Text {
+  claim result.size <= 23
+
+  text = length.text()
+  prove text.size <= 23
+  text.without_trailing_zeros()
+}
 
 fn percent(slope: Slope) -> Text { slope.text().without_trailing_zeros() }
 
