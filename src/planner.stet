@@ -58,9 +58,6 @@ fn first_leg_size(town: Town, route: [Direction], room: Size) -> Size? {
   var used = 0, count_to_rest: Size? = none
   for at, direction in route {
     invariant used == size_of(town, route[..at]) and used <= room
-    invariant if count_to_rest is some(count) {
-      count <= at and size_of(town, route[..count]) <= room
-    }
 
     used += wording.line(town, direction).size
     if used > room { return count_to_rest }

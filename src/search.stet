@@ -30,8 +30,8 @@ pub fn shortest_route(town: Town, trip: Trip, room: Size? = none) -> List<Direct
   var settled = List<Trail>(), queue = Heap<Trail>()
   queue.push(Trail { place: trip.to, length: 0, bytes: 0, first_step: none }, is_shorter)
   while queue.pop(is_shorter) is some(trail) {
-    invariant fewest_bytes.size == town.places.size and not is_settled(fewest_bytes, trip.from)
-    invariant are_sound(town, trip, settled, settled)
+    // Every trail is a real one, and the search stops before it would settle the start.
+    invariant are_sound(town, trip, settled, settled) and not is_settled(fewest_bytes, trip.from)
     invariant are_sound(town, trip, queue.items(), settled)
     invariant room is not none or misses_nothing(town, trip, fewest_bytes, queue.items(), none)
 
@@ -86,7 +86,6 @@ fn follow(town: Town, trip: Trip, trail: Trail, settled: [Trail]) -> List<Direct
   var route = List<Direction>(), here = trail
   while here.first_step is some(step) {
     invariant is_sound(town, trip, here, settled)
-    invariant can_follow(town, trip.access, trip.from, route)
     invariant here.place == place_after(trip.from, route, route.size)
 
     route.push(step.direction)

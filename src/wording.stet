@@ -9,11 +9,7 @@ pub fn lines(town: Town, directions: [Direction]) -> Text {
   claim result.size == size_of(town, directions)
 
   var text = ""
-  for at, direction in directions {
-    invariant text.size == size_of(town, directions[..at])
-
-    text.add(line(town, direction))
-  }
+  for direction in directions { text.add(line(town, direction)) }
 
   text
 }

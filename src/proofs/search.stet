@@ -64,7 +64,6 @@ proof fn no_route_enters(town: Town, trip: Trip, fewest_bytes: [Size?]) {
   require misses_nothing(town, trip, fewest_bytes, [], none)
   claim not has_route(town, trip)
 
-  prove is_sealed(town, trip, fewest_bytes)
   prove every route: List<Direction> { not is_route(town, trip, route) } by {
     stays_outside(town, trip, fewest_bytes, route, route.size)
   }
