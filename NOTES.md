@@ -14,3 +14,17 @@
 5. I'm told that there's no route exactly when there is none. No limit of mine is relaxed, rounded or filled in for me.
 6. An elevator that an operator closed stays closed until an operator opens it, despite crashes and forged, repeated or late packets.
 7. Nobody can use the server to flood me: a reply is never larger than its request.
+
+## Other rules
+- Of each packet, 48 bytes are kept for the first line, and the directions have to fit in the rest. Directions that don't fit end at the last resting place that does.
+- A resting place leads on to the destination for the same limits, packet size and closures. If an elevator closes meanwhile, the next reply may be a detour or `NO-ROUTE`.
+- A trip from a place to itself is `ARRIVE 0`, with no directions.
+- Limits apply to elevators too, such as to the width of their doors. Closing an elevator closes all of its segments.
+- A slope with more than two decimals is refused and not rounded, in a request or in the map. So is a limit that's unknown or given twice.
+- A segment joins two different places, is over 0 and at most 100,000 meters long, and has slopes of at most 1,000%. Other columns in the map's files are ignored.
+- The map is read only at startup. Marks are kept by the elevator's id, so a new map has to keep those ids, or a closed elevator would count as open.
+- Repeating an elevator's latest mark confirms it again. To be sure that an `open` which got no reply can't take effect later, send `closed` with the same number.
+- OPERATOR_KEY needs at least 16 bytes. Change it if the data folder is lost, since old marks could then be replayed.
+- A datagram gets no reply if it's over 2,048 bytes, lacks a tag and a known verb, or is smaller than its `PAD` reply would be.
+- A search gets `RETRY` if it isn't done in 5 seconds, if its address (for IPv6, its /64) already has 128 under way, or if the server has 1,024.
+- At SIGTERM the server stops at once, and a request in progress may get no reply.

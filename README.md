@@ -1,3 +1,84 @@
 # Step-Free Way Across Town
 
-A UDP server that gives wheelchair routes. So far it only reports on elevators.
+A UDP server that finds the shortest wheelchair route within a traveler's own limits on slopes, curbs, widths and cobblestones, avoiding stairs and closed elevators. The directions come in one packet. If they don't fit, they end at a level resting place, and the phone asks again from there.
+
+## Running it
+
+    stet build
+    export OPERATOR_KEY=$(openssl rand -hex 16)
+    tmp/main --listen 127.0.0.1:7070 --map demo/lisbon --data data &
+
+`--data` is the folder where closures are saved. The demo map has real street names but **invented figures**, so don't travel by it. The demo client tags, pads and signs requests:
+
+    $ chair="slope_up=5 slope_down=8 curb_up=20 curb_down=50 width=800 cobbles=flat"
+    $ demo/client.py --size 256 ROUTE rossio chiado $chair
+    REST 594
+    5 justa sidewalk SE 160 -1 Rua Augusta
+    7 justa-foot sidewalk SW 80 0 Rua de Santa Justa
+    8 justa-top elevator - 30 0 Elevador de Santa Justa
+    9 carmo ramp W 114 -3 Passadiço do Carmo
+    $ demo/client.py --size 256 ROUTE carmo chiado $chair
+    ARRIVE 210
+    10 chiado sidewalk SW 210 +2/-4 Rua Serpa Pinto
+    $ demo/client.py MARK santa-justa closed 1
+    MARKED santa-justa closed 1
+    $ demo/client.py ROUTE rossio chiado $chair
+    NO-ROUTE
+
+## The protocol
+
+A request is one datagram of text: `TAG VERB ARGUMENTS`. The tag is 1 to 16 printable ASCII characters of your choice, and the reply begins with it. If no reply comes, send the request again. Nothing is encrypted, and replies aren't signed, so use a random tag.
+
+**Pad each request with spaces to the size of the reply that you want,** from 256 to 1,200 bytes. A reply is never larger than its request, so forging a sender's address gains an attacker nothing.
+
+| Request | Reply | Meaning |
+|-|-|-|
+| `ROUTE FROM TO LIMITS` | `ARRIVE METERS`, then directions | They end at TO. |
+| | `REST METERS`, then directions | They end at a resting place. Ask again from there. METERS is the whole way to TO. |
+| | `NO-ROUTE` | There's none within these limits. |
+| | `NO-REST` | There are routes, but their resting places are too far apart for this size of packet. |
+| `STATUS ID` | `ELEVATOR ID open\|closed N` | N counts the elevator's marks so far. |
+| `MARK ID open\|closed N SIGNATURE` | `MARKED ID open\|closed N` | The mark is on disk. |
+| | `CONFLICT ID open\|closed N` | Your N wasn't one more than that of the latest mark, which is shown. |
+| | `DENIED` | SIGNATURE isn't the HMAC-SHA-256, in hex, of the four words before it under OPERATOR_KEY. |
+| Any | `UNKNOWN ID` | The map has no such place or elevator. |
+| | `BAD PART` | That part of the request is missing or malformed. |
+| | `PAD 256` | The request is too short. |
+| | `RETRY` | The server is too busy, or can't tell whether it saved the mark. |
+
+All six limits are required, in any order. A segment that exactly meets one is within it.
+
+| Limit | Value |
+|-|-|
+| `slope_up=`, `slope_down=` | The steepest slope, in percent, with up to two decimals |
+| `curb_up=`, `curb_down=` | The tallest curb, in millimeters |
+| `width=` | The narrowest passage, in millimeters |
+| `cobbles=` | The roughest cobblestones: `none`, `flat` or `rough` |
+
+Each direction is a line, `SEGMENT TO KIND HEADING METERS SLOPE NAME`, and starts at the previous line's TO. HEADING is a compass point, or `-` for straight up or down. SLOPE is the steepest climb and descent.
+
+## The map
+
+A map is a folder with two CSV files, like those in demo/lisbon. Ids are 1 to 32 printable ASCII characters, with no spaces. The server won't start if any row is bad.
+
+- **places.csv** has `id`, `latitude`, `longitude` and `rest`, which is `yes` for a level resting place and otherwise `no`.
+- **segments.csv** has `id`, `from`, `to`, `kind` (sidewalk, crossing, ramp, stairs or elevator), `elevator` (its id, for that kind only), `length` (in meters), a column for each of the six limits, and `name` (up to 100 bytes, or empty). Up and down are as met going from `from` to `to`, and are swapped on the way back.
+
+A map of 250,000 places and 499,000 segments loads in under a second and takes about 200 MB. A request from corner to corner takes about a second.
+
+## What's proved, and what's tested
+
+Proved, for every map and all limits:
+- A planned route has no stairs, no segment that breaks a limit in the direction of travel, and no elevator that was closed when the search began.
+- Its first direction starts at the traveler's place, and each other one where the previous one ended.
+- The directions end at the destination, or at a resting place along a route to it.
+- The planner finds that there's no route exactly when there is none.
+- A reply to `ROUTE` fits in its packet. No reply is larger than its request or than 1,200 bytes.
+- A mark changes only its own elevator, and only if it has the next number. `MARK` saves nothing until a signature check has passed.
+
+Only tested:
+- Reading the map and the requests, and wording the replies.
+- That a route is the shortest whose directions can be sent, that asking again at each rest gets you there, and that `NO-REST` is only said when no route can be split. These are compared with a slow model on random towns. That the whole of the shortest route can be split is checked on every request.
+- That an elevator which is closed during a search is avoided too.
+- That a signature covers the whole mark, and that a confirmed mark survives crashes and power cuts.
+- That a flood of searches doesn't hold up marks or other senders.
