@@ -27,7 +27,7 @@ data SegmentRow is csv.Csv {
   name: Name,
 }
 
-pub data BadMap { file: Text, problem: Text }
+pub data BadMap { file: Text, problem: LogLine }
 
 pub BadMap is Shown {
   fn text(self) -> LogLine { "bad map: {@file}: {@problem}" }
