@@ -69,7 +69,7 @@ A map of 250,000 places and 499,000 segments loads in under a second and takes a
 ## What's proved, and what's tested
 
 Proved, for every map and all limits:
-- A planned route has no stairs, no segment that breaks a limit in the direction of travel, and no elevator that was closed when the search began.
+- A planned route has no stairs, no segment that breaks a limit in the direction of travel, and none of the elevators that the planner was told are closed.
 - Its first direction starts at the traveler's place, and each other one where the previous one ended.
 - The directions end at the destination, or at a resting place along a route to it.
 - The planner finds that there's no route exactly when there is none.
@@ -77,8 +77,8 @@ Proved, for every map and all limits:
 - A mark changes only its own elevator, and only if it has the next number. `MARK` saves nothing until a signature check has passed.
 
 Only tested:
-- Reading the map and the requests, and wording the replies.
-- That a route is the shortest whose directions can be sent, that asking again at each rest gets you there, and that `NO-REST` is only said when no route can be split. These are compared with a slow model on random towns. That the whole of the shortest route can be split is checked on every request.
+- Reading the map and the requests, passing the limits and closures to the planner, and wording its answer.
+- That a route is the shortest whose directions can be sent, that directions which fit are sent whole, that asking again at each rest gets you there, and that `NO-REST` is only said when no route can be split. Routes are compared with a slow model on random towns.
 - That an elevator which is closed during a search is avoided too.
 - That a signature covers the whole mark, and that a confirmed mark survives crashes and power cuts.
 - That a flood of searches doesn't hold up marks or other senders.
