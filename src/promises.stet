@@ -1,8 +1,9 @@
-// What a traveler is promised, in the terms that the claims use. None of this runs. It calls none
-// of the code that it judges, so that one slip can't change both.
+// What a traveler is promised, in the terms that the claims use. None of this runs. Apart from the
+// wording of a line, it calls none of the code that it judges, so that one slip can't change both.
 import ./access { Access }
 import ./search { Trip }
 import ./town { Direction, Segment, Town }
+import ./wording
 
 // The direction goes from one end of its segment to the other.
 pub spec fn is_on_map(segments: [Segment], direction: Direction) -> Bool {
@@ -51,6 +52,35 @@ pub spec fn is_route(town: Town, trip: Trip, directions: [Direction]) -> Bool {
 
 pub spec fn has_route(town: Town, trip: Trip) -> Bool {
   any directions: List<Direction> { is_route(town, trip, directions) }
+}
+
+// Lengths in claims are in centimeters.
+pub spec fn length_of(town: Town, direction: Direction) -> Int {
+  town.segments.get(direction.segment)?.length.units else 0
+}
+
+pub spec fn distance(town: Town, directions: [Direction]) -> Int {
+  claim result >= 0
+
+  directions.sum(direction => length_of(town, direction))
+}
+
+pub spec fn is_rest(town: Town, place: Int) -> Bool {
+  town.places.get(place)?.is_resting_place == true
+}
+
+// The size of the lines up to the first resting place that they reach, or else of them all.
+pub spec fn bytes_to_rest(town: Town, directions: [Direction]) -> Int {
+  claim result >= 0
+
+  first = directions.first() else return 0
+  wording.line_size(town, first)
+    + if is_rest(town, first.to) { 0 } else { bytes_to_rest(town, directions[1..]) }
+}
+
+// From anywhere along the route, the lines up to the next resting place or the end fit in `room`.
+pub spec fn can_send(town: Town, route: [Direction], room: Int) -> Bool {
+  route.is_empty() or (bytes_to_rest(town, route) <= room and can_send(town, route[1..], room))
 }
 
 // The directions are the start of a whole route, and they end at a resting place.

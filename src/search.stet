@@ -3,7 +3,10 @@
 part proofs/search
 
 import ./access { Access }
-import ./promises { can_follow, has_route, is_passable, is_route, place_after }
+import ./promises {
+  bytes_to_rest, can_follow, can_send, distance, is_passable, is_rest, is_route, length_of,
+  place_after,
+}
 import ./town { Direction, Meters, Town }
 import ./wording
 
@@ -11,31 +14,63 @@ pub data Trip { from: Size, to: Size, access: Access }
 
 // A way from `place` to the destination. The destination's own has no first step. `bytes` is the
 // size of its directions as far as its first resting place, and is only counted if there's a
-// `room`.
-data Trail { place: Size, length: Meters, bytes: Size, first_step: Step? }
+// `room`. `route` is all of its directions.
+data Trail {
+  place: Size,
+  length: Meters,
+  bytes: Size,
+  first_step: Step?,
+  route: ProofOnly<List<Direction>>,
+}
 
 // `onward` is the index of the settled trail that this step leads to.
 data Step { direction: Direction, onward: Size }
 
 fn is_shorter(a: Trail, b: Trail) -> Bool { a.length < b.length }
 
+pub spec fn fits(town: Town, route: [Direction], room: Size?) -> Bool {
+  if room is some(limit) { can_send(town, route, limit) } else { true }
+}
+
 // With a `room`, this only considers routes whose directions take at most that many bytes between
 // resting places. A place can then be settled again, by a longer trail that takes fewer bytes.
 pub fn shortest_route(town: Town, trip: Trip, room: Size? = none) -> List<Direction>? {
   require trip.from < town.places.size, trip.to < town.places.size
-  claim if result is some(route) { is_route(town, trip, route) }
-  claim if result is none and room is none { not has_route(town, trip) }
+  claim if result is some(route) { is_route(town, trip, route) and fits(town, route, room) }
+
+  // It misses no route, and none is shorter.
+  claim every other: List<Direction> {
+    if is_route(town, trip, other) and fits(town, other, room) {
+      result is some(route) and distance(town, route) <= distance(town, other)
+    }
+  }
 
   var fewest_bytes = List<Size?>.filled(town.places.size, none)  // of each place's settled trails
   var settled = List<Trail>(), queue = Heap<Trail>()
-  queue.push(Trail { place: trip.to, length: 0, bytes: 0, first_step: none }, is_shorter)
+  queue.push(
+    Trail { place: trip.to, length: 0, bytes: 0, first_step: none, route: proof_only([]) },
+    is_shorter,
+  )
+  spec var reached = 0  // the length of the latest trail to leave the queue
   while queue.pop(is_shorter) is some(trail) {
     // Every trail is a real one, and the search stops before it would settle the start.
-    invariant are_sound(town, trip, settled, settled) and not is_settled(fewest_bytes, trip.from)
-    invariant are_sound(town, trip, queue.items(), settled)
-    invariant room is not none or misses_nothing(town, trip, fewest_bytes, queue.items(), none)
+    invariant are_sound(town, trip, room, settled, settled)
+    invariant are_sound(town, trip, room, queue.items(), settled)
+    invariant every done in settled { done.place != trip.from }
 
-    if trail.place == trip.from { return follow(town, trip, trail, settled) }
+    // Trails are settled from shortest to longest, and no way to extend one has been overlooked.
+    invariant is_heap(queue.items(), is_shorter)
+    invariant are_in_order(settled, reached, queue.items())
+    invariant are_recorded(fewest_bytes, settled)
+    invariant is_matched(trip.to, 0, 0, settled, queue.items())
+    invariant are_extended(town, trip, room, settled.size, settled, queue.items())
+
+    spec reached = trail.length.units
+    if trail.place == trip.from {
+      proof none_is_shorter(town, trip, room, settled, queue.items() + [trail], reached)
+      return follow(town, trip, room, trail, settled)
+    }
+
     if is_outdone(trail.bytes, fewest_bytes[trail.place]) { continue }
     fewest_bytes[trail.place] = trail.bytes
     onward = settled.size
@@ -43,10 +78,14 @@ pub fn shortest_route(town: Town, trip: Trip, room: Size? = none) -> List<Direct
 
     ways = town.ways_into[trail.place]
     for at, direction in ways {
-      invariant are_sound(town, trip, queue.items(), settled)
-      invariant room is not none
-        or misses_nothing(town, trip, fewest_bytes, queue.items(), trail.place)
-      invariant room is not none or are_tried(town, trip, ways[..at], fewest_bytes, queue.items())
+      invariant are_sound(town, trip, room, queue.items(), settled)
+      invariant is_heap(queue.items(), is_shorter)
+      invariant are_in_order(settled, reached, queue.items())
+      invariant is_matched(trip.to, 0, 0, settled, queue.items())
+      invariant are_extended(town, trip, room, onward, settled, queue.items())
+      invariant every way in ways[..at] {
+        is_tried(town, trip, room, trail, way, settled, queue.items())
+      }
 
       if is_outdone(trail.bytes, fewest_bytes[direction.from]) { continue }
       if not trip.access.allows(town, direction) { continue }
@@ -54,8 +93,10 @@ pub fn shortest_route(town: Town, trip: Trip, room: Size? = none) -> List<Direct
     }
   }
 
-  prove if room is none { not has_route(town, trip) } by {
-    no_route_enters(town, trip, fewest_bytes)
+  prove every other: List<Direction> {
+    not (is_route(town, trip, other) and fits(town, other, room))
+  } by {
+    none_is_shorter(town, trip, room, settled, [], distance(town, other) + 1)
   }
 
   none
@@ -75,18 +116,25 @@ fn Trail.extended(self, town: Town, step: Step, room: Size?) -> Trail? {
   }
 
   length = @length + town.segments[direction.segment].length
-  Trail { place: direction.from, length, bytes, first_step: step }
+  Trail {
+    place: direction.from,
+    length,
+    bytes,
+    first_step: step,
+    route: proof_only([direction] + @route),
+  }
 }
 
-fn follow(town: Town, trip: Trip, trail: Trail, settled: [Trail]) -> List<Direction> {
-  proved require trail.place == trip.from and is_sound(town, trip, trail, settled)
-  proved require are_sound(town, trip, settled, settled)
-  claim is_route(town, trip, result)
+fn follow(town: Town, trip: Trip, room: Size?, trail: Trail, settled: [Trail]) -> List<Direction> {
+  proved require trail.place == trip.from and is_sound(town, trip, room, trail, settled)
+  proved require are_sound(town, trip, room, settled, settled)
+  claim is_route(town, trip, result) and result == trail.route
 
   var route = List<Direction>(), here = trail
   while here.first_step is some(step) {
-    invariant is_sound(town, trip, here, settled)
+    invariant is_sound(town, trip, room, here, settled)
     invariant here.place == place_after(trip.from, route, route.size)
+    invariant route + here.route == trail.route
 
     route.push(step.direction)
     here = settled[step.onward]

@@ -1,8 +1,14 @@
 // Writes each direction as a line: `SEGMENT TO KIND HEADING METERS SLOPE NAME`.
 import ./town { Direction, Meters, Place, Slope, Town }
 
+pub spec fn line_size(town: Town, direction: Direction) -> Int {
+  claim result >= 0
+
+  line(town, direction).size
+}
+
 pub spec fn size_of(town: Town, directions: [Direction]) -> Int {
-  directions.sum(direction => line(town, direction).size)
+  directions.sum(direction => line_size(town, direction))
 }
 
 pub fn lines(town: Town, directions: [Direction]) -> Text {

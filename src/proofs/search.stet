@@ -1,86 +1,133 @@
-// Why the search finds only real routes, and finds one whenever there is one.
+// Why the search finds only real routes, and why no other route is shorter.
 part of search
 
-spec fn is_sound(town: Town, trip: Trip, trail: Trail, settled: [Trail]) -> Bool {
-  step = trail.first_step else return trail.place == trip.to
+// What a trail counts in `bytes`, if it takes `route` from `place`.
+spec fn bytes_from(town: Town, room: Size?, place: Int, route: [Direction]) -> Int {
+  if room is none or is_rest(town, place) { 0 } else { bytes_to_rest(town, route) }
+}
+
+spec fn is_sound(town: Town, trip: Trip, room: Size?, trail: Trail, settled: [Trail]) -> Bool {
+  is_linked(town, trip, trail, settled)
+    and fits(town, trail.route, room)
+    and trail.length.units == distance(town, trail.route)
+    and trail.bytes == bytes_from(town, room, trail.place, trail.route)
+}
+
+spec fn is_linked(town: Town, trip: Trip, trail: Trail, settled: [Trail]) -> Bool {
+  step = trail.first_step else return trail.place == trip.to and trail.route.is_empty()
   is_passable(town, trip.access, step.direction)
     and step.direction.from == trail.place
     and step.onward < settled.size
     and step.direction.to == settled[step.onward].place
+    and trail.route == [step.direction] + settled[step.onward].route
 }
 
-spec fn are_sound(town: Town, trip: Trip, trails: [Trail], settled: [Trail]) -> Bool {
-  every trail in trails { is_sound(town, trip, trail, settled) }
+spec fn are_sound(town: Town, trip: Trip, room: Size?, trails: [Trail], settled: [Trail]) -> Bool {
+  every trail in trails { is_sound(town, trip, room, trail, settled) }
 }
 
-spec fn is_settled(fewest_bytes: [Size?], place: Int) -> Bool {
-  0 <= place < fewest_bytes.size and fewest_bytes[place] is not none
+// The search has gone as far as the length `reached`, and no further.
+spec fn are_in_order(settled: [Trail], reached: Int, queue: [Trail]) -> Bool {
+  (every trail in settled { trail.length.units <= reached })
+    and every trail in queue { reached <= trail.length.units }
 }
 
-spec fn is_found(place: Int, fewest_bytes: [Size?], queue: [Trail]) -> Bool {
-  is_settled(fewest_bytes, place) or any trail in queue { trail.place == place }
-}
-
-spec fn are_tried(
-  town: Town,
-  trip: Trip,
-  ways: [Direction],
-  fewest_bytes: [Size?],
-  queue: [Trail],
-) -> Bool {
-  every way in ways {
-    if is_passable(town, trip.access, way) { is_found(way.from, fewest_bytes, queue) }
+// One of the trails starts at `place`, and is no longer and takes no more bytes than this.
+spec fn has_match(trails: [Trail], place: Int, length: Int, bytes: Int) -> Bool {
+  any trail in trails {
+    trail.place == place and trail.length.units <= length and trail.bytes <= bytes
   }
 }
 
-// The search has found the destination, and tried the ways into each settled place but `current`.
-spec fn misses_nothing(
-  town: Town,
-  trip: Trip,
-  fewest_bytes: [Size?],
-  queue: [Trail],
-  current: Size?,
-) -> Bool {
-  is_found(trip.to, fewest_bytes, queue) and every place, ways in town.ways_into {
-    if is_settled(fewest_bytes, place) and place != current {
-      are_tried(town, trip, ways, fewest_bytes, queue)
+spec fn is_matched(place: Int, length: Int, bytes: Int, settled: [Trail], queue: [Trail]) -> Bool {
+  has_match(settled, place, length, bytes) or has_match(queue, place, length, bytes)
+}
+
+// Each figure in `fewest_bytes` is that of a settled trail.
+spec fn are_recorded(fewest_bytes: [Size?], settled: [Trail]) -> Bool {
+  every place, fewest in fewest_bytes {
+    if fewest is some(bytes) {
+      any trail in settled { trail.place == place and trail.bytes == bytes }
     }
   }
 }
 
-// No passable direction leads into the settled places from outside them.
-spec fn is_sealed(town: Town, trip: Trip, fewest_bytes: [Size?]) -> Bool {
-  every way: Direction {
-    if is_passable(town, trip.access, way) and is_settled(fewest_bytes, way.to) {
-      is_settled(fewest_bytes, way.from)
-    }
-  }
-}
-
-// Once the queue is empty, the settled places are sealed, with the destination inside them and the
-// traveler outside.
-proof fn no_route_enters(town: Town, trip: Trip, fewest_bytes: [Size?]) {
-  require fewest_bytes.size == town.places.size, not is_settled(fewest_bytes, trip.from)
-  require misses_nothing(town, trip, fewest_bytes, [], none)
-  claim not has_route(town, trip)
-
-  prove every route: List<Direction> { not is_route(town, trip, route) } by {
-    stays_outside(town, trip, fewest_bytes, route, route.size)
-  }
-}
-
-proof fn stays_outside(
+// If the traveler could take `way` and then `trail`, the search has a trail that's as good.
+spec fn is_tried(
   town: Town,
   trip: Trip,
-  fewest_bytes: [Size?],
-  route: [Direction],
+  room: Size?,
+  trail: Trail,
+  way: Direction,
+  settled: [Trail],
+  queue: [Trail],
+) -> Bool {
+  if not is_passable(town, trip.access, way) { return true }
+  needed = trail.bytes + wording.line_size(town, way)
+  if room is some(limit) and needed > limit { return true }
+  bytes = if room is none or is_rest(town, way.from) { 0 } else { needed }
+  is_matched(way.from, trail.length.units + length_of(town, way), bytes, settled, queue)
+}
+
+// Every way into each of the first `count` settled trails has been tried.
+spec fn are_extended(
+  town: Town,
+  trip: Trip,
+  room: Size?,
   count: Int,
-) {
-  require is_sealed(town, trip, fewest_bytes), not is_settled(fewest_bytes, trip.from)
-  require 0 <= count <= route.size
-  claim if can_follow(town, trip.access, trip.from, route) {
-    not is_settled(fewest_bytes, place_after(trip.from, route, count))
+  settled: [Trail],
+  queue: [Trail],
+) -> Bool {
+  every i, trail in settled {
+    every way: Direction {
+      if i < count and way.to == trail.place {
+        is_tried(town, trip, room, trail, way, settled, queue)
+      }
+    }
   }
+}
 
-  if count > 0 { stays_outside(town, trip, fewest_bytes, route, count - 1) }
+// A route that's shorter than every queued trail would have been settled by now.
+proof fn none_is_shorter(
+  town: Town,
+  trip: Trip,
+  room: Size?,
+  settled: [Trail],
+  queue: [Trail],
+  reached: Int,
+) {
+  require every trail in settled { trail.place != trip.from }
+  require every trail in queue { reached <= trail.length.units }
+  require is_matched(trip.to, 0, 0, settled, queue)
+  require are_extended(town, trip, room, settled.size, settled, queue)
+  claim every route: List<Direction> {
+    if is_route(town, trip, route) and fits(town, route, room) { reached <= distance(town, route) }
+  } by {
+    is_settled_by_now(town, trip, room, settled, queue, reached, trip.from, route)
+  }
+}
+
+proof fn is_settled_by_now(
+  town: Town,
+  trip: Trip,
+  room: Size?,
+  settled: [Trail],
+  queue: [Trail],
+  reached: Int,
+  from: Int,
+  route: [Direction],
+) {
+  require every trail in queue { reached <= trail.length.units }
+  require is_matched(trip.to, 0, 0, settled, queue)
+  require are_extended(town, trip, room, settled.size, settled, queue)
+  require can_follow(town, trip.access, from, route),
+    place_after(from, route, route.size) == trip.to
+  require fits(town, route, room), distance(town, route) < reached
+  decreases route.size
+  claim has_match(settled, from, distance(town, route), bytes_from(town, room, from, route))
+
+  if route.first() is some(way) {
+    prove distance(town, route) == length_of(town, way) + distance(town, route[1..])
+    is_settled_by_now(town, trip, room, settled, queue, reached, way.to, route[1..])
+  }
 }
