@@ -1,5 +1,10 @@
 // Chooses what to tell a traveler, given that the directions have `room` bytes to fit in.
-import ./promises { has_route, is_route, leads_to_rest }
+part proofs/planner
+
+import ./promises {
+  bytes_to_rest, can_follow, can_send, can_stop_after, distance, has_route, has_route_to_send,
+  is_best_route, is_first_leg, is_rest, is_route, place_after,
+}
 import ./search { Trip }
 import ./town { Direction, Meters, Town }
 import ./wording { size_of }
@@ -13,16 +18,31 @@ pub type Plan =
   | no_route
   | no_rest  // There are routes, but each has resting places that are too far apart for the room.
 
+// The leg is the first of a best route, and the route goes on after it.
+pub spec fn leads_to_rest(town: Town, trip: Trip, room: Size, leg: Leg) -> Bool {
+  any route: promises.Route {
+    is_best_route(town, trip, room, route)
+      and is_first_leg(town, route, room, leg.directions)
+      and leg.directions.size < route.size
+      and leg.route_length.units == distance(town, route)
+  }
+}
+
 pub fn plan(town: Town, trip: Trip, room: Size) -> Plan {
   require trip.from < town.places.size, trip.to < town.places.size
   claim match result {
-    :arrive(leg) => is_route(town, trip, leg.directions)
-    :rest(leg) => leads_to_rest(town, trip, leg.directions)
+    :arrive(leg) => is_best_route(town, trip, room, leg.directions)
+      and leg.route_length.units == distance(town, leg.directions)
+    :rest(leg) => leads_to_rest(town, trip, room, leg)
     :no_route => not has_route(town, trip)
-    :no_rest => has_route(town, trip)
+    :no_rest => has_route(town, trip) and not has_route_to_send(town, trip, room)
   }
 
-  claim if result is :arrive(leg) | :rest(leg) { size_of(town, leg.directions) <= room }
+  // Whatever route they're taken from, the directions can be followed, and they fit.
+  claim if result is :arrive(leg) | :rest(leg) {
+    can_follow(town, trip.access, trip.from, leg.directions)
+      and size_of(town, leg.directions) <= room
+  }
 
   var route = search.shortest_route(town, trip) else return :no_route
 
@@ -31,15 +51,42 @@ pub fn plan(town: Town, trip: Trip, room: Size) -> Plan {
     route = search.shortest_route(town, trip, room) else return :no_rest
   }
 
+  prove is_best_route(town, trip, room, route)
+
+  // So the panic can't happen.
+  prove any count in 0..=route.size { can_stop_after(town, route, room, count) } by {
+    has_first_leg(town, route, room)
+  }
+
   count = first_leg_size(town, route, room) else panic("the route can be split")
   leg = Leg { directions: route[..count], route_length: town.length_of(route) }
   if count == route.size { :arrive(leg) } else { :rest(leg) }
 }
 
+// With the same limits, closures and room, a traveler who asks again at a rest is given directions
+// again. What's left is shorter by just what they've traveled, so they arrive in the end.
+pub proof fn asking_again_leads_on(town: Town, trip: Trip, room: Size) {
+  require trip.from < town.places.size, trip.to < town.places.size
+  claim if plan(town, trip, room) returns :rest(leg)
+      and leg.directions.last() is some(last)
+      and plan(town, Trip { ..trip, from: last.to }, room) returns again {
+    again is :arrive(next) | :rest(next)
+      and next.route_length.units == leg.route_length.units - distance(town, leg.directions)
+      and 0 <= next.route_length < leg.route_length
+  }
+
+  if plan(town, trip, room) returns :rest(leg) { leads_on(town, trip, room, leg) }
+}
+
 fn can_split(town: Town, route: [Direction], room: Size) -> Bool {
+  claim if result { can_send(town, route, room) }
+
   var remaining = route
   while not remaining.is_empty() {
+    invariant if can_send(town, remaining, room) { can_send(town, route, room) }
+
     count = first_leg_size(town, remaining, room) else return false
+    proof can_send_leg(town, remaining, room, count)
     remaining = remaining[count..]
   }
 
@@ -49,15 +96,21 @@ fn can_split(town: Town, route: [Direction], room: Size) -> Bool {
 // How many directions to send: all if they fit, or else those up to the last resting place that
 // fits.
 fn first_leg_size(town: Town, route: [Direction], room: Size) -> Size? {
-  claim if result is some(count) and count != route.size {
-    0 < count < route.size and town.places[route[count - 1].to].is_resting_place
+  claim if result is some(count) { can_stop_after(town, route, room, count) }
+  claim every other in 0..=route.size {
+    if can_stop_after(town, route, room, other) { result is some(count) and other <= count }
   }
-
-  claim if result is some(count) { size_of(town, route[..count]) <= room }
 
   var used = 0, count_to_rest: Size? = none
   for at, direction in route {
     invariant used == size_of(town, route[..at]) and used <= room
+    invariant if count_to_rest is some(count) {
+      count <= at and can_stop_after(town, route, room, count)
+    }
+
+    invariant every i in 0..at {
+      if is_rest(town, route[i].to) { count_to_rest is some(count) and i < count }
+    }
 
     used += wording.line(town, direction).size
     if used > room { return count_to_rest }

@@ -5,6 +5,9 @@ import ./search { Trip }
 import ./town { Direction, Segment, Town }
 import ./wording
 
+// A list of any size, so that two routes can always be joined.
+pub type Route = ProofOnly<List<Direction>>
+
 // The direction goes from one end of its segment to the other.
 pub spec fn is_on_map(segments: [Segment], direction: Direction) -> Bool {
   segment = segments.get(direction.segment) else return false
@@ -51,7 +54,7 @@ pub spec fn is_route(town: Town, trip: Trip, directions: [Direction]) -> Bool {
 }
 
 pub spec fn has_route(town: Town, trip: Trip) -> Bool {
-  any directions: List<Direction> { is_route(town, trip, directions) }
+  any directions: Route { is_route(town, trip, directions) }
 }
 
 // Lengths in claims are in centimeters.
@@ -83,12 +86,35 @@ pub spec fn can_send(town: Town, route: [Direction], room: Int) -> Bool {
   route.is_empty() or (bytes_to_rest(town, route) <= room and can_send(town, route[1..], room))
 }
 
-// The directions are the start of a whole route, and they end at a resting place.
-pub spec fn leads_to_rest(town: Town, trip: Trip, directions: [Direction]) -> Bool {
-  last = directions.last() else return false
-  town.places.get(last.to)?.is_resting_place == true
-    and can_follow(town, trip.access, trip.from, directions)
-    and any route: List<Direction> {
-      is_route(town, trip, route) and directions.is_prefix_of(route)
+pub spec fn has_route_to_send(town: Town, trip: Trip, room: Int) -> Bool {
+  any route: Route { is_route(town, trip, route) and can_send(town, route, room) }
+}
+
+// The shortest of the routes that can be sent.
+pub spec fn is_best_route(town: Town, trip: Trip, room: Int, route: [Direction]) -> Bool {
+  is_route(town, trip, route) and can_send(town, route, room) and every other: Route {
+    if is_route(town, trip, other) and can_send(town, other, room) {
+      distance(town, route) <= distance(town, other)
+    }
+  }
+}
+
+// The first `count` directions fit, and are the whole route or end at a resting place.
+pub spec fn can_stop_after(town: Town, route: [Direction], room: Int, count: Int) -> Bool {
+  (count == route.size or (0 < count < route.size and is_rest(town, route[count - 1].to)))
+    and wording.size_of(town, route[..count]) <= room
+}
+
+// The directions are the start of the route, and go as far along it as they can.
+pub spec fn is_first_leg(
+  town: Town,
+  route: [Direction],
+  room: Int,
+  directions: [Direction],
+) -> Bool {
+  directions.is_prefix_of(route)
+    and can_stop_after(town, route, room, directions.size)
+    and every more in directions.size + 1..=route.size {
+      not can_stop_after(town, route, room, more)
     }
 }

@@ -39,7 +39,7 @@ pub fn shortest_route(town: Town, trip: Trip, room: Size? = none) -> List<Direct
   claim if result is some(route) { is_route(town, trip, route) and fits(town, route, room) }
 
   // It misses no route, and none is shorter.
-  claim every other: List<Direction> {
+  claim every other: promises.Route {
     if is_route(town, trip, other) and fits(town, other, room) {
       result is some(route) and distance(town, route) <= distance(town, other)
     }
@@ -93,7 +93,7 @@ pub fn shortest_route(town: Town, trip: Trip, room: Size? = none) -> List<Direct
     }
   }
 
-  prove every other: List<Direction> {
+  prove every other: promises.Route {
     not (is_route(town, trip, other) and fits(town, other, room))
   } by {
     none_is_shorter(town, trip, room, settled, [], distance(town, other) + 1)

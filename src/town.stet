@@ -107,5 +107,7 @@ pub fn Town.add_segment(edit self, take segment: Segment) {
 }
 
 pub fn Town.length_of(self, route: [Direction]) -> Meters {
+  claim result.units == promises.distance(self, route)
+
   route.sum(direction => @segments[direction.segment].length)
 }

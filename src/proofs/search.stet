@@ -100,7 +100,7 @@ proof fn none_is_shorter(
   require every trail in queue { reached <= trail.length.units }
   require is_matched(trip.to, 0, 0, settled, queue)
   require are_extended(town, trip, room, settled.size, settled, queue)
-  claim every route: List<Direction> {
+  claim every route: promises.Route {
     if is_route(town, trip, route) and fits(town, route, room) { reached <= distance(town, route) }
   } by {
     is_settled_by_now(town, trip, room, settled, queue, reached, trip.from, route)
