@@ -1,6 +1,7 @@
 // Answers a request for a route.
 import ./access { Access }
-import ./planner { Leg }
+import ./planner { Leg, Plan }
+import ./promises { has_route }
 import ./requests { RouteRequest }
 import ./search { Trip }
 import ./town { Town }
@@ -11,6 +12,21 @@ const first_line_room = 48
 
 // This holds the first line and the longest direction that a map can give.
 pub const min_packet_size = 256
+
+spec fn has_place(town: Town, id: Str) -> Bool {
+  any place in town.places { place.id == id }
+}
+
+spec fn tells(town: Town, plan: Plan, reply: [u8]) -> Bool {
+  match plan {
+    :arrive(leg) =>
+      reply == "ARRIVE {wording.meters(leg.route_length)}\n" + wording.text_of(town, leg.directions)
+    :rest(leg) =>
+      reply == "REST {wording.meters(leg.route_length)}\n" + wording.text_of(town, leg.directions)
+    :no_route => reply == "NO-ROUTE\n"
+    :no_rest => reply == "NO-REST\n"
+  }
+}
 
 // Returns the reply, without its tag.
 pub fn answer(
@@ -23,6 +39,23 @@ pub fn answer(
 
   // The reply fits in its packet, along with the longest tag and a space.
   claim requests.max_tag_size + 1 + result.size <= packet_size
+
+  // It tells the plan for the request's own places and limits, and for these closures.
+  claim every from, start in town.places {
+    every to, end in town.places {
+      if start.id == request.from and end.id == request.to {
+        trip = Trip { from, to, access: Access { limits: request.limits, closed_elevators } }
+        tells(town, planner.plan(town, trip, packet_size - 48), result)
+          and (result == "NO-ROUTE\n") == not has_route(town, trip)
+      }
+    }
+  }
+
+  claim if not has_place(town, request.from) {
+    result == "UNKNOWN {request.from}\n"
+  } else if not has_place(town, request.to) {
+    result == "UNKNOWN {request.to}\n"
+  }
 
   from = town.find_place(request.from) else return "UNKNOWN {request.from}\n"
   to = town.find_place(request.to) else return "UNKNOWN {request.to}\n"

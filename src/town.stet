@@ -62,6 +62,12 @@ pub type Town {
 }
   claim @ways_into.size == @places.size
   claim every id, index in @place_indexes { index < @places.size and @places[index].id == id }
+  claim every index, place in @places { @place_indexes.get(place.id) == index }
+
+  // Every elevator that a route could use is one that an operator can close.
+  claim every segment in @segments {
+    if segment.elevator is some(elevator) { @elevators.has(elevator) }
+  }
 
   // `ways_into` has both directions of each segment, and nothing else.
   claim every index, segment in @segments {
@@ -84,9 +90,20 @@ pub type Town {
 
 pub fn Town.new() -> Town { Town {} }
 
-pub fn Town.find_place(self, id: Str) -> Size? { @place_indexes.get(id) }
+pub fn Town.find_place(self, id: Str) -> Size? {
+  claim if result is some(index) { index < @places.size and @places[index].id == id }
+  claim every index, place in @places {
+    if place.id == id { result == index }
+  }
 
-pub fn Town.has_elevator(self, id: Str) -> Bool { @elevators.has(id) }
+  @place_indexes.get(id)
+}
+
+pub fn Town.has_elevator(self, id: Str) -> Bool {
+  claim if @segments.any(segment => segment.elevator == id) { result }
+
+  @elevators.has(id)
+}
 
 pub fn Town.add_place(edit self, take place: Place) {
   require @find_place(place.id) is none

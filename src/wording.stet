@@ -11,7 +11,13 @@ pub spec fn size_of(town: Town, directions: [Direction]) -> Int {
   directions.sum(direction => line_size(town, direction))
 }
 
+// Each direction's line, once and in order.
+pub spec fn text_of(town: Town, directions: [Direction]) -> [u8] {
+  directions.flat_map(direction => line(town, direction).bytes)
+}
+
 pub fn lines(town: Town, directions: [Direction]) -> Text {
+  claim result == text_of(town, directions)
   claim result.size == size_of(town, directions)
 
   var text = ""
@@ -21,6 +27,10 @@ pub fn lines(town: Town, directions: [Direction]) -> Text {
 }
 
 pub fn line(town: Town, direction: Direction) -> Text {
+  // The first two words are the segment to take, and the place that it leads to.
+  claim result.starts_with("{town.segments[direction.segment].id} {town.places[direction.to].id} ")
+  claim result.ends_with("\n")
+
   segment = town.segments[direction.segment]
   from = town.places[direction.from]
   to = town.places[direction.to]
