@@ -44,6 +44,22 @@ pub fn State.record(edit self, elevator: Str, mark: Mark) -> Bool {
   true
 }
 
+// These are just the elevators that were closed at one of the times that the state was read.
+pub spec fn were_closed(elevators: Set<Text>) -> Bool {
+  any saved_state.Database<State>.state returned state {
+    every elevator: Text {
+      elevators.has(elevator) == (state.latest_mark(elevator).condition is :closed)
+    }
+  }
+}
+
+// These include every elevator that was closed when the state was last read.
+pub spec fn has_latest_closures(elevators: Set<Text>) -> Bool {
+  last saved_state.Database<State>.state returned state and every elevator: Text {
+    if state.latest_mark(elevator).condition is :closed { elevators.has(elevator) }
+  }
+}
+
 // Passes the closed elevators to `answer`. If another one is closed while that waits, its result
 // might lead there, so it's called again.
 pub fn avoiding_closures(answer: fn(Set<Text>) -> Text?) -> Text? {

@@ -11,6 +11,9 @@ import ./map_files
 import ./operators
 import ./server { Server }
 
+// Every datagram is sent by Server.answer, so its claims cover all that the server sends.
+claim never uses Udp except [net.listen_udp, Udp.receive, server.Server.answer]
+
 data Options is cli.Cli {
   listen: net.Address,  // where phones and operators send their requests
   map: cli.File,        // the folder that holds places.csv and segments.csv

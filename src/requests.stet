@@ -28,7 +28,7 @@ pub type Request =
   | mark(elevator: Id, mark: Mark, signature: List<u8>)
 
 // `part` is the name of what's missing or malformed.
-pub data BadRequest { part: Text }
+pub data BadRequest { part: Text } where part.size <= 16
 
 // Returns none if the datagram isn't in this protocol.
 pub fn open(datagram: [u8]) -> Envelope? {

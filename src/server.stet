@@ -3,6 +3,7 @@ import cores
 import keys
 import net
 import tasks
+import server/saved_state
 import ./elevators { database, Mark }
 import ./operators
 import ./requests { Envelope, RouteRequest }
@@ -21,6 +22,10 @@ pub data Server { socket: net.Socket, town: Town, operator_key: keys.Key }
 data Datagram { sender: net.Peer, bytes: List<u8> }
 
 fn Datagram.reply_room(self) -> Size { min(@bytes.size, max_reply_size) }
+
+spec fn has_room_for(datagram: Datagram, response: [u8]) -> Bool {
+  requests.max_tag_size + 1 + response.size <= datagram.reply_room()
+}
 
 // Returns when it's canceled, or when the socket fails.
 pub fn Server.serve(self) {
@@ -46,6 +51,18 @@ fn Server.answer(self, datagram: Datagram) {
   claim before Udp.reply(_, _, bytes) { bytes.size <= datagram.bytes.size and bytes.size <= 1200 }
   claim Udp.reply.calls.size <= 1
 
+  // A padded request is answered. What's sent is its own response, to its sender and under its tag.
+  claim if requests.open(datagram.bytes) is not none and datagram.bytes.size >= 256 {
+    Udp.reply called
+  }
+
+  claim before Udp.reply(_, to, bytes) {
+    identical(to, datagram.sender)
+      and requests.open(datagram.bytes) is some(opened)
+      and last Server.respond(self, opened, datagram) returned response
+      and bytes == "{opened.tag} {response}"
+  }
+
   envelope = requests.open(datagram.bytes) else return
   reply = "{envelope.tag} {@respond(envelope, datagram)}"
 
@@ -55,6 +72,12 @@ fn Server.answer(self, datagram: Datagram) {
 
 // Returns the reply, without its tag.
 fn Server.respond(self, envelope: Envelope, datagram: Datagram) -> Text {
+  claim if datagram.bytes.size >= 256 { has_room_for(datagram, result) }
+  claim if datagram.bytes.size >= 256 and requests.parse(envelope) returns :route(asked) {
+    last Server.find_route(self, asked, datagram) returned found
+      and result == (found else "RETRY\n")
+  }
+
   if datagram.bytes.size < min_request_size { return "PAD {min_request_size}\n" }
   request = requests.parse(envelope) catch e { return "BAD {e.part}\n" }
   match request {
@@ -73,16 +96,36 @@ fn Server.respond(self, envelope: Envelope, datagram: Datagram) -> Text {
   }
 }
 
-// Searches on another thread, so that this one stays free for marks.
+// Returns none if the server is too busy.
 fn Server.find_route(self, request: RouteRequest, datagram: Datagram) -> Text? {
+  claim if result is some(reply) { has_room_for(datagram, reply) }
+
+  // The reply was worked out for this request, and for the closures in a saved state. The state was
+  // read again after the search, and the reply also avoids every elevator that was closed by then.
+  claim if result is not none {
+    after search returned some(_) { saved_state.Database.state called }
+  }
+
+  claim if result is some(reply) {
+    any routes.answer(town, asked, avoided, size) returned text {
+      text == reply
+        and identical(town, @town)
+        and asked == request
+        and size == datagram.reply_room()
+        and elevators.were_closed(avoided)
+        and elevators.has_latest_closures(avoided)
+    }
+  }
+
   sender = datagram.sender.endpoint() else panic("a UDP sender has an address")
-  town = @town
-  packet_size = datagram.reply_room()
   turns.run(sender.address, () => {
-    elevators.avoiding_closures(closed => {
-      cores.compute(() => routes.answer(town, request, closed, packet_size))
-    })
+    elevators.avoiding_closures(closed => search(@town, request, closed, datagram.reply_room()))
   })
+}
+
+// This runs on another thread, so that the server's own stays free for marks.
+fn search(town: Town, request: RouteRequest, closed: Set<Text>, packet_size: Size) -> Text? {
+  cores.compute(() => routes.answer(town, request, closed, packet_size))
 }
 
 fn describe(elevator: Str, mark: Mark) -> Text { "{elevator} {mark.condition.name} {mark.number}" }
