@@ -51,6 +51,10 @@ def ask(request):
     return reply.decode().removeprefix("t ")
 
 
+def signed(mark):
+    return f"{mark} {hmac.new(KEY.encode(), mark.encode(), 'sha256').hexdigest()}"
+
+
 def cross_town(rests, segments):
     here, ending, replies, expected_length = 0, "REST", 0, None
     start = time.monotonic()
@@ -72,17 +76,33 @@ def cross_town(rests, segments):
     print(f"crossed town in {replies} replies and {time.monotonic() - start:.1f} s")
 
 
+def close_elevator_during_search():
+    """A search from the far corner takes about a second. In a scene, it would take no time."""
+    route = f"ROUTE {CORNER} tower {CHAIR}"
+    for number in range(1, 10, 2):
+        with connect() as client:  # Replies to one socket show which was sent first.
+            client.send(f"r {route}".encode().ljust(1200))
+            time.sleep(0.1)
+            client.send(f"m {signed(f'MARK lift closed {number}')}".encode().ljust(1200))
+            replies = [client.recv(65536).decode() for _ in range(2)]
+        assert ask(signed(f"MARK lift open {number + 1}")) == f"MARKED lift open {number + 1}\n"
+        if replies[0].startswith("m "):
+            assert replies == [f"m MARKED lift closed {number}\n", "r NO-ROUTE\n"], replies
+            assert ask(route).startswith("REST ")
+            return
+    raise AssertionError("no mark was saved before its search had ended")
+
+
 def close_elevator_during_flood():
     assert ask(f"ROUTE 0 tower {CHAIR}") == "ARRIVE 9\nlift tower elevator - 9 0\n"
+    number = int(ask("STATUS lift").split()[-1]) + 1
     with connect() as flooder:
         for _ in range(3000):
             flooder.send(f"f ROUTE 0 {CORNER} {CHAIR}".encode().ljust(1200))
             time.sleep(0.0005)
         time.sleep(0.5)  # The mark mustn't be lost to a full socket buffer.
-        mark = "MARK lift closed 1"
-        signature = hmac.new(KEY.encode(), mark.encode(), "sha256").hexdigest()
         start = time.monotonic()
-        assert ask(f"{mark} {signature}") == "MARKED lift closed 1\n"
+        assert ask(signed(f"MARK lift closed {number}")) == f"MARKED lift closed {number}\n"
         print(f"a mark took {time.monotonic() - start:.3f} s during a flood")
         time.sleep(6)  # By now, every search in the flood has had its 5 seconds.
     assert ask(f"ROUTE 0 tower {CHAIR}") == "NO-ROUTE\n"
@@ -94,6 +114,7 @@ server = subprocess.Popen(command, env={**os.environ, "OPERATOR_KEY": KEY}, stdo
 try:
     assert server.stdout.readline().startswith(b"listening")
     cross_town(rests, segments)
+    close_elevator_during_search()
     close_elevator_during_flood()
     server.terminate()
     assert server.wait(10) == 0
