@@ -11,12 +11,27 @@ pub type State { marks: store.Table<Text, Mark> = store.Table() }
 pub State is store.Tables
 
 pub State is saved_state.Stored {
-  fn rules(_before: State, _after: State, edit _tx: saved_state.Tx) {}
+  // Whatever code changes the state, no mark is removed, and each gives way only to the next. So a
+  // number is never used twice, and an old packet can never apply again.
+  fn rules(before: State, after: State, edit tx: saved_state.Tx) {
+    are_in_turn = after.marks.all_changes(before.marks, (_, earlier, later) => {
+      later is some(mark) and mark.number == (earlier?.number else 0) + 1
+    })
+
+    kept_turns = tx.keeps_rule("a mark is only replaced by the elevator's next one", are_in_turn)
+    proved require kept_turns
+  }
 }
 
 pub const database = saved_state.Database<State>.new()
 
 pub fn State.latest_mark(self, elevator: Str) -> Mark {
+  claim if @marks.row(elevator) is some(saved) {
+    result == saved
+  } else {
+    result.condition is :open and result.number == 0
+  }
+
   @marks.get(elevator) else Mark { condition: :open, number: 0 }
 }
 

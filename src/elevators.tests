@@ -17,3 +17,24 @@ test "an elevator that's closed during a search is avoided too" {
     expect reply == "avoids bica"
   }
 }
+
+// Whether the store takes this change, after bica's second mark has closed it.
+fn is_saved(change: pure fn(edit State)) -> Bool {
+  var before = State {}
+  before.marks.put("bica", Mark { condition: :closed, number: 2 })
+  var after = copy before, tx = saved_state.fake_tx("", Moment.epoch())
+  change(edit after)
+  saved_state.run_rules(before, after, edit tx)
+  tx.broken_rule is none
+}
+
+test "the store takes only an elevator's next mark, even from code that skips `record`" {
+  mark = Mark { condition: each(Condition.all), number: each(0..=4) }
+  is_repeat = mark == Mark { condition: :closed, number: 2 }
+  expect is_saved(state => state.marks.put("bica", mark)) == (mark.number == 3 or is_repeat)
+  expect is_saved(state => state.marks.put("lavra", mark)) == (mark.number == 1)
+}
+
+test "the store never lets a mark be removed" {
+  expect not is_saved(state => { _ = state.marks.remove("bica") })
+}
