@@ -14,6 +14,14 @@ import ./server { Server }
 // Every datagram is sent by Server.answer, so its claims cover all that the server sends.
 claim never uses Udp except [net.listen_udp, Udp.receive, server.Server.answer]
 
+// The saved state is changed only by a mark that has been checked against the operators' key.
+claim never uses saved_state.Database.change except [operators.save]
+claim never uses operators.save except [operators.submit]
+
+claim before operators.submit(key, _, _, _) {
+  any operators.read_key returned operator_key { identical(key, operator_key) }
+}
+
 data Options is cli.Cli {
   listen: net.Address,  // where phones and operators send their requests
   map: cli.File,        // the folder that holds places.csv and segments.csv

@@ -13,12 +13,34 @@ pub type Outcome =
   | unconfirmed  // It may or may not have been saved, and is safe to send again.
 
 pub fn read_key() -> keys.Key {
+  claim if succeeds {
+    last Keys.get("OPERATOR_KEY") returned some(found) and identical(found, result)
+  }
+
   if Keys.get("OPERATOR_KEY") is some(key) and keys.has_min_size(key, min_key_size) { return key }
   fail config.exit_error(2, "OPERATOR_KEY must be set to a secret of {min_key_size} bytes or more")
 }
 
+spec fn is_signed(key: keys.Key, elevator: Str, mark: Mark, signature: [u8]) -> Bool {
+  any keys.verify(used_key, message, given) returned some(_) {
+    identical(used_key, key)
+      and given == signature
+      and message == match mark.condition {
+        :open => "MARK {elevator} open {mark.number}"
+        :closed => "MARK {elevator} closed {mark.number}"
+      }
+  }
+}
+
 pub fn submit(key: keys.Key, elevator: Str, mark: Mark, signature: [u8]) -> Outcome {
-  claim before save { keys.verify returned some(_) }
+  // Only this mark is saved, and only if the signature is that of all of it, under this key.
+  claim before save(saved_elevator, saved_mark) {
+    saved_elevator == elevator and saved_mark == mark and is_signed(key, elevator, mark, signature)
+  }
+
+  // It's denied just when that check fails, and confirmed just when it has been saved.
+  claim (result is :denied) == (keys.verify returned none)
+  claim (result is :recorded) == (save returned true)
 
   message = "MARK {elevator} {mark.condition.name} {mark.number}"
   {
@@ -31,5 +53,15 @@ pub fn submit(key: keys.Key, elevator: Str, mark: Mark, signature: [u8]) -> Outc
 }
 
 fn save(elevator: Str, mark: Mark) -> Bool {
-  database.change(rules.no_caller(), (state, _) => state.record(elevator, mark))
+  claim if succeeds and result { elevators.State.record(_, elevator, mark) returned true }
+
+  database.change(rules.no_caller(), (state, _) => {
+    // The change is this mark, or else nothing.
+    claim every id: Text {
+      state.latest_mark(id) == (old state).latest_mark(id)
+        or (id == elevator and state.latest_mark(id) == mark)
+    }
+
+    state.record(elevator, mark)
+  })
 }

@@ -78,6 +78,18 @@ fn Server.respond(self, envelope: Envelope, datagram: Datagram) -> Text {
       and result == (found else "RETRY\n")
   }
 
+  // A mark is submitted as it was sent, and is only confirmed once it has been recorded.
+  claim before operators.submit(_, elevator, mark, signature) {
+    requests.parse(envelope) returns :mark(named, sent, signed)
+      and named == elevator
+      and sent == mark
+      and signed == signature
+  }
+
+  claim if requests.parse(envelope) returns :mark(_, _, _) and result.starts_with("MARKED") {
+    operators.submit returned :recorded
+  }
+
   if datagram.bytes.size < min_request_size { return "PAD {min_request_size}\n" }
   request = requests.parse(envelope) catch e { return "BAD {e.part}\n" }
   match request {
