@@ -1,6 +1,7 @@
 # Notes
 
 ## Open questions
+- **Should the server refuse an empty data folder unless it's told that this is its first start?** It can't tell a first start from a mistyped or lost folder, so rule 6 depends on setting `DATA_THERE=1` from the second start on. Refusing by default would be safer, but would change how a new server is started.
 - **What if a route is too long for one packet, and has no resting place to end at?** The server takes the shortest route whose resting places are close enough together, even if that's a detour. If there's none, it says `NO-REST`. It doesn't say that there's no route, and it doesn't leave anyone on a slope.
 - **Who marks an elevator as closed?** An operator who holds the server's key. An elevator counts as open until it's first marked.
 - **What makes a place a level resting place?** The map says so. The server doesn't guess it from the slopes nearby, since a landing between two ramps is level, and a level traffic island is no place to rest.
@@ -24,7 +25,7 @@
 - A segment joins two different places, is over 0 and at most 100,000 meters long, and has slopes of at most 1,000%. Other columns in the map's files are ignored.
 - The map is read only at startup. Marks are kept by the elevator's id, so a new map has to keep those ids, or a closed elevator would count as open.
 - Repeating an elevator's latest mark confirms it again. To be sure that an `open` which got no reply can't take effect later, send `closed` with the same number.
-- OPERATOR_KEY needs at least 16 bytes. Change it if the data folder is lost, since old marks could then be replayed.
+- OPERATOR_KEY needs at least 16 bytes. If the data folder is lost, change the key, since old marks could then be replayed, and mark the closed elevators again.
 - A datagram gets no reply if it's over 2,048 bytes, lacks a tag and a known verb, or is smaller than its `PAD` reply would be.
 - A search gets `RETRY` if it isn't done in 5 seconds, if its address (for IPv6, its /64) already has 128 under way, or if the server has 1,024.
 - At SIGTERM the server stops at once, and a request in progress may get no reply.

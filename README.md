@@ -8,7 +8,11 @@ A UDP server that finds the shortest wheelchair route within a traveler's own li
     export OPERATOR_KEY=$(openssl rand -hex 16)
     tmp/main --listen 127.0.0.1:7070 --map demo/lisbon --data data &
 
-`--data` is the folder where closures are saved. The demo map has real street names but **invented figures**, so don't travel by it. The demo client tags, pads and signs requests:
+`--data` is the folder where closures are saved. **After the first start, always set `DATA_THERE=1`.** The server then refuses to start, with exit code 2, if that folder is mistyped, unmounted or lost. Without it, the server prints a warning, starts afresh and counts every elevator as open.
+
+    DATA_THERE=1 tmp/main --listen 127.0.0.1:7070 --map demo/lisbon --data data &
+
+The demo map has real street names but **invented figures**, so don't travel by it. The demo client tags, pads and signs requests:
 
     $ chair="slope_up=5 slope_down=8 curb_up=20 curb_down=50 width=800 cobbles=flat"
     $ demo/client.py --size 256 ROUTE rossio chiado $chair

@@ -1,8 +1,10 @@
 // These tests run the real main on a simulated network, disk and clock.
 import codec
+import io
 import sha256
 import server/scenarios {
-  checkpoint, kill, power_loss, set_disk_fault, start, send_sigterm, udp_connect_to, write_bytes,
+  checkpoint, kill, power_loss, remove_file, set_disk_fault, start, send_sigterm, udp_connect_to,
+  write_bytes,
 }
 
 with scenarios
@@ -160,6 +162,21 @@ test "whatever fails, a confirmed closure is kept" {
     power_loss()
     start([])
     expect ask("a STATUS castelo") == "a ELEVATOR castelo closed 1\n"
+  })
+}
+
+test "with DATA_THERE=1, closures are kept, and a lost data folder stops the server" {
+  with_server(() => {
+    _ = mark("castelo closed 1")
+    kill()
+    start(["DATA_THERE=1"])
+    expect ask("a STATUS castelo") == "a ELEVATOR castelo closed 1\n"
+
+    kill()
+    for name in io.list_names("data") { remove_file("data/{name}") }
+    since = checkpoint()
+    start(["DATA_THERE=1"])
+    expect since.exit_codes() == [2] and since.was_logged("doesn't contain a store")
   })
 }
 

@@ -28,6 +28,13 @@ expect "MARKED santa-justa closed 1" MARK santa-justa closed 1
 
 kill -KILL $server
 wait $server || true
+
+# From now on, a mistyped folder mustn't make the closed elevator count as open.
+export DATA_THERE=1
+status=0
+timeout 20 "$PROGRAM" --listen "127.0.0.1:$PORT" --map "$demo/lisbon" --data dtaa || status=$?
+[ $status = 2 ] || { echo "on a mistyped folder: expected exit code 2, but got $status"; exit 1; }
+
 start
 expect "NO-ROUTE" ROUTE rossio carmo "$chair"
 expect "ARRIVE 1241" ROUTE carmo rossio "$chair"
