@@ -30,6 +30,33 @@ pub type Request =
 // `part` is the name of what's missing or malformed.
 pub data BadRequest { part: Text } where part.size <= 16
 
+// There's one word for each limit, with just its figure, and there are no other words.
+spec fn gives_limits(words: [Text], limits: Limits) -> Bool {
+  words.size == 6
+    and gives_slope(words, "slope_up", limits.up.slope)
+    and gives_slope(words, "slope_down", limits.down.slope)
+    and gives_millimeters(words, "curb_up", limits.up.curb)
+    and gives_millimeters(words, "curb_down", limits.down.curb)
+    and gives_millimeters(words, "width", limits.width)
+    and words.has(match limits.cobbles {
+      :absent => "cobbles=none"
+      :flat => "cobbles=flat"
+      :rough => "cobbles=rough"
+    })
+}
+
+spec fn gives_slope(words: [Text], name: Str, slope: Percent) -> Bool {
+  any figure: Text {
+    words.has("{name}={figure}") and Percent.read(figure) == slope
+  }
+}
+
+spec fn gives_millimeters(words: [Text], name: Str, millimeters: Int) -> Bool {
+  any figure: Text {
+    words.has("{name}={figure}") and figure.parse_digits(10) == millimeters
+  }
+}
+
 // Returns none if the datagram isn't in this protocol.
 pub fn open(datagram: [u8]) -> Envelope? {
   words: List<Text> = datagram.words().map(word => word.utf8_lossy())
@@ -42,6 +69,14 @@ pub fn open(datagram: [u8]) -> Envelope? {
 }
 
 pub fn parse(envelope: Envelope) -> Request {
+  // A route is for the two places that were named, in that order, and for the limits after them.
+  claim if succeeds and result is :route(request) {
+    envelope.arguments[..] is [from, to, ..]
+      and request.from == from
+      and request.to == to
+      and gives_limits(envelope.arguments[2..], request.limits)
+  }
+
   match (envelope.verb, envelope.arguments[..]) {
     (:route, [from, to, ..]) => :route(RouteRequest {
       from: parse_id(from, "from"),
@@ -61,6 +96,8 @@ pub fn parse(envelope: Envelope) -> Request {
 // Each limit has to be given exactly once, as `name=value`. There are no defaults, and a limit that
 // we don't know is refused, since ignoring it would relax it.
 fn parse_limits(words: [Text]) -> Limits {
+  claim if succeeds { gives_limits(words, result) }
+
   limits = Limits {
     up: Incline {
       slope: parse_slope(words, "slope_up"),
@@ -79,6 +116,8 @@ fn parse_limits(words: [Text]) -> Limits {
 }
 
 fn value_of(words: [Text], name: Str) -> Text {
+  claim if succeeds { words.has("{name}={result}") }
+
   for word in words {
     (key, value) = word.cut('=')
     if key == name and value is some(text) { return text }
