@@ -3,7 +3,7 @@
 import random
 import ./access { Limits }
 import ./samples { sidewalk, town_of, traveler }
-import ./town { Direction, Incline, Meters, Percent, Place, Segment }
+import ./town { Cobbles, Direction, Incline, Meters, Percent, Place, Segment }
 
 const place_count = 10
 
@@ -35,26 +35,45 @@ fn random_segment(edit rng: random.Rng, index: Int) -> Segment {
   segment
 }
 
-// Whether the sample traveler can use a segment from this end.
-fn can_use(segment: Segment, end: Size) -> Bool {
-  suits_going = segment.up.slope <= 5
-    and segment.up.curb <= 20
-    and segment.down.slope <= 8
-    and segment.down.curb <= 50
-  suits_returning = segment.down.slope <= 5
-    and segment.down.curb <= 20
-    and segment.up.slope <= 8
-    and segment.up.curb <= 50
+// Each limit is just at or just beyond a figure that the segments have, or rules nothing out.
+fn random_traveler(edit rng: random.Rng) -> Access {
+  limits = Limits {
+    up: random_incline(edit rng),
+    down: random_incline(edit rng),
+    width: [0, 799, 800, 801][rng.below(4)],
+    cobbles: Cobbles.all[rng.below(3)],
+  }
+
+  elevators: List<Text> = ["broken", "working"]
+  Access { limits, closed_elevators: Set.of(elevators.first_items(rng.below(3))) }
+}
+
+fn random_incline(edit rng: random.Rng) -> Incline {
+  Incline {
+    slope: Percent.units([0, 500, 501, 800, 801][rng.below(5)]),
+    curb: [0, 20, 21, 50, 51][rng.below(5)],
+  }
+}
+
+fn suits(limit: Incline, incline: Incline) -> Bool {
+  incline.slope <= limit.slope and incline.curb <= limit.curb
+}
+
+// Whether the traveler can use a segment from this end.
+fn can_use(access: Access, segment: Segment, end: Size) -> Bool {
+  limits = access.limits
+  suits_going = suits(limits.up, segment.up) and suits(limits.down, segment.down)
+  suits_returning = suits(limits.up, segment.down) and suits(limits.down, segment.up)
   ((end == segment.from and suits_going) or (end == segment.to and suits_returning))
-    and segment.width >= 800
-    and segment.cobbles is not :rough
+    and segment.width >= limits.width
+    and Int(segment.cobbles) <= Int(limits.cobbles)
     and segment.kind is not :stairs
-    and segment.elevator != "broken"
+    and not access.closed_elevators.any(closed => segment.elevator == closed)
 }
 
 // Spreads out from the start, keeping the least length for each place and each number of bytes that
 // have been used since the last resting place.
-fn least_length(town: Town, from: Size, to: Size, room: Size?) -> Meters? {
+fn least_length(town: Town, access: Access, from: Size, to: Size, room: Size?) -> Meters? {
   var lengths = Map<(Size, Int), Meters>(), pending = Deque<(Size, Int, Meters)>()
   pending.push_back((from, 0, 0))
   while pending.pop_front() is some((here, used, length)) {
@@ -62,7 +81,7 @@ fn least_length(town: Town, from: Size, to: Size, room: Size?) -> Meters? {
     lengths[(here, used)] = length
     carried = if town.places[here].is_resting_place { 0 } else { used }
     for index, segment in town.segments {
-      if not can_use(segment, here) { continue }
+      if not can_use(access, segment, here) { continue }
       there = if here == segment.from { segment.to } else { segment.from }
       var needed = 0
       if room is some(limit) {
@@ -80,10 +99,10 @@ fn least_length(town: Town, from: Size, to: Size, room: Size?) -> Meters? {
 
 data Progress { place: Size, length: Meters = 0 }
 
-fn Progress.follow(edit self, town: Town, line: Str) {
+fn Progress.follow(edit self, town: Town, access: Access, line: Str) {
   words = line.words().list()
   segment = town.segments.first_where(it => it.id == words[0]) else panic("no such segment")
-  expect can_use(segment, @place)
+  expect can_use(access, segment, @place)
   @place = if @place == segment.from { segment.to } else { segment.from }
   expect words[1] == "p{@place}"
   @length += segment.length
@@ -91,32 +110,32 @@ fn Progress.follow(edit self, town: Town, line: Str) {
 
 type Journey = direct | with_rests | detour | no_route | no_rest
 
-fn ask(town: Town, from: Size, to: Size, room: Size) -> Text {
-  request = RouteRequest { from: "p{from}", to: "p{to}", limits: traveler().limits }
-  reply = answer(town, request, traveler().closed_elevators, room + 48)
+fn ask(town: Town, access: Access, from: Size, to: Size, room: Size) -> Text {
+  request = RouteRequest { from: "p{from}", to: "p{to}", limits: access.limits }
+  reply = answer(town, request, access.closed_elevators, room + 48)
   expect "the-longest-tags {reply}".size <= room + 48
   reply
 }
 
-fn travel(town: Town, from: Size, to: Size, room: Size) -> Journey {
-  shortest = least_length(town, from, to, none) else {
-    expect ask(town, from, to, room) == "NO-ROUTE\n"
+fn travel(town: Town, access: Access, from: Size, to: Size, room: Size) -> Journey {
+  shortest = least_length(town, access, from, to, none) else {
+    expect ask(town, access, from, to, room) == "NO-ROUTE\n"
     return :no_route
   }
 
-  expected = least_length(town, from, to, room) else {
-    expect ask(town, from, to, room) == "NO-REST\n"
+  expected = least_length(town, access, from, to, room) else {
+    expect ask(town, access, from, to, room) == "NO-REST\n"
     return :no_rest
   }
 
   var progress = Progress { place: from }, replies = 0
   while progress.place != to {
-    reply = ask(town, progress.place, to, room)
+    reply = ask(town, access, progress.place, to, room)
     replies += 1
     lines = reply.lines()
     length_left = expected - progress.length
     expect lines.size > 1
-    for line in lines[1..] { progress.follow(town, line) }
+    for line in lines[1..] { progress.follow(town, access, line) }
 
     ending = if progress.place == to { "ARRIVE" } else { "REST" }
     expect lines[0] == "{ending} {length_left.units / 100}"
@@ -127,24 +146,33 @@ fn travel(town: Town, from: Size, to: Size, room: Size) -> Journey {
   if expected > shortest { :detour } else if replies > 1 { :with_rests } else { :direct }
 }
 
-fn random_journey(seed: u64) -> Journey {
-  var rng = random.new(seed)
+fn random_journey(edit rng: random.Rng, access: Access) -> Journey {
   segments = List.filled_by(18, index => random_segment(edit rng, index))
   resting_places = List.filled_by(4, _ => rng.below(place_count))
   travel(
     town_of(place_count, resting_places, segments),
+    access,
     0,
     1 + rng.below(place_count - 1),
     208 + rng.below(200),
   )
 }
 
+type Who = the_sample_traveler | anyone
+
+fn journey_for(who: Who, seed: u64) -> Journey {
+  var rng = random.new(seed)
+  access = if who is :anyone { random_traveler(edit rng) } else { traveler() }
+  random_journey(edit rng, access)
+}
+
 test "asking again at each rest leads to the destination, by the model's length" (seed: u64) {
-  _ = random_journey(seed)
+  for who in Who.all { _ = journey_for(who, seed) }
 }
 
 test "the random towns give every kind of journey" {
-  journeys = List.filled_by(600, seed => random_journey(u64(seed)))
+  who = each(Who.all)
+  journeys = List.filled_by(1200, seed => journey_for(who, u64(seed)))
   for kind in Journey.all { expect journeys.count(journey => journey == kind) >= 10 }
 }
 
