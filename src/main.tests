@@ -183,6 +183,61 @@ test "with DATA_THERE=1, closures are kept, and a lost data folder stops the ser
 const manual_chair = "slope_up=5 slope_down=8 curb_up=20 curb_down=50 width=800 cobbles=flat"
 const power_chair = "slope_up=10 slope_down=10 curb_up=50 curb_down=50 width=900 cobbles=rough"
 
+type Elevator = santa_justa | castelo
+
+fn Elevator.id(self) -> Text { @name.replace("_", "-") }
+
+type Event =
+  | next_mark(Elevator, elevators.Condition)
+  | forged_opening(Elevator)
+  | replay(u8)  // of any packet that was sent before
+  | crash
+  | power_cut
+
+type Events = List<Event> where it.size <= 12
+
+test "routes and statuses follow the operators' latest marks, whatever else arrives" (
+  events: Events,
+) {
+  with_server(() => {
+    var marks = Elevator.all.map(_ => elevators.Mark { condition: :open, number: 0 })
+    var packets = List<Text>()
+    for event in events {
+      match event {
+        :next_mark(elevator, condition) => {
+          number = marks[Int(elevator)].number + 1
+          arguments = "{elevator.id()} {condition.name} {number}"
+          packets.push("m MARK {arguments} {signature("MARK {arguments}")}")
+          expect mark(arguments) == "m MARKED {arguments}\n"
+          marks[Int(elevator)] = elevators.Mark { condition, number }
+        }
+        :forged_opening(elevator) => {
+          message = "MARK {elevator.id()} open {marks[Int(elevator)].number + 1}"
+          forgery = "m {message} {signature(message, key: "some other long secret")}"
+          packets.push(forgery)
+          expect ask(forgery) == "m DENIED\n"
+        }
+        :replay(choice) => if not packets.is_empty() {
+          _ = ask(packets[Int(choice) % packets.size])
+        }
+        :crash | :power_cut => {
+          if event is :crash { kill() } else { power_loss() }
+          start(["DATA_THERE=1"])
+        }
+      }
+
+      for elevator in Elevator.all {
+        latest = marks[Int(elevator)]
+        expect ask("a STATUS {elevator.id()}")
+          == "a ELEVATOR {elevator.id()} {latest.condition.name} {latest.number}\n"
+        trip = if elevator is :castelo { "vitoria madalena" } else { "rossio carmo" }
+        expect ask("a ROUTE {trip} {manual_chair}")
+          .starts_with(if latest.condition is :open { "a ARRIVE " } else { "a NO-ROUTE\n" })
+      }
+    }
+  })
+}
+
 test "a closed elevator is avoided until it's opened again" {
   with_server(() => {
     by_elevator = """
@@ -239,5 +294,32 @@ test "a place that isn't on the map is named, and isn't taken for a lack of rout
     expect ask("a ROUTE porto carmo {manual_chair}") == "a UNKNOWN porto\n"
     expect ask("a ROUTE carmo faro {manual_chair}") == "a UNKNOWN faro\n"
     expect ask("a ROUTE carmo carmo {manual_chair}") == "a ARRIVE 0\n"
+  })
+}
+
+// The proofs don't cover a request that panics, which would get no reply.
+test "a request is answered within its size, whatever one of its words is" (
+  junk: List<u8>,
+  choice: u8,
+  padding: u8,
+) {
+  with_server(() => {
+    closure = "MARK castelo closed 1"
+    for request in [
+      "ROUTE rossio chiado {manual_chair}",
+      "STATUS castelo",
+      "{closure} {signature(closure)}",
+    ] {
+      var words: List<List<u8>> = request.words().map(word => copy word.bytes)
+      damaged = 1 + Int(choice) % (words.size - 1)
+      name = words[damaged].first_items(words[damaged].find('=')?.checked_add(1) else 0)
+      words[damaged] = concat([name, junk.first_items(1000)])
+
+      var datagram = concat(["the-longest-tags ", words.join(" ")])
+      datagram.grow_to(256 + Int(padding), ' ')
+      reply = send("phone", datagram)
+      expect reply.starts_with("the-longest-tags ") and reply.ends_with("\n")
+      expect reply.size <= datagram.size
+    }
   })
 }
