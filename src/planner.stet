@@ -83,8 +83,6 @@ fn can_split(town: Town, route: [Direction], room: Size) -> Bool {
 
   var remaining = route
   while not remaining.is_empty() {
-    invariant if can_send(town, remaining, room) { can_send(town, route, room) }
-
     count = first_leg_size(town, remaining, room) else return false
     proof can_send_leg(town, remaining, room, count)
     remaining = remaining[count..]
@@ -104,10 +102,6 @@ fn first_leg_size(town: Town, route: [Direction], room: Size) -> Size? {
   var used = 0, count_to_rest: Size? = none
   for at, direction in route {
     invariant used == size_of(town, route[..at]) and used <= room
-    invariant if count_to_rest is some(count) {
-      count <= at and can_stop_after(town, route, room, count)
-    }
-
     invariant every i in 0..at {
       if is_rest(town, route[i].to) { count_to_rest is some(count) and i < count }
     }

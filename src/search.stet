@@ -53,9 +53,11 @@ pub fn shortest_route(town: Town, trip: Trip, room: Size? = none) -> List<Direct
   )
   spec var reached = 0  // the length of the latest trail to leave the queue
   while queue.pop(is_shorter) is some(trail) {
-    // Every trail is a real one, and the search stops before it would settle the start.
+    // Every trail is a real one.
     invariant are_sound(town, trip, room, settled, settled)
     invariant are_sound(town, trip, room, queue.items(), settled)
+
+    // The search stops before it would settle the start.
     invariant every done in settled { done.place != trip.from }
 
     // Trails are settled from shortest to longest, and no way to extend one has been overlooked.
@@ -79,9 +81,7 @@ pub fn shortest_route(town: Town, trip: Trip, room: Size? = none) -> List<Direct
     ways = town.ways_into[trail.place]
     for at, direction in ways {
       invariant are_sound(town, trip, room, queue.items(), settled)
-      invariant is_heap(queue.items(), is_shorter)
       invariant are_in_order(settled, reached, queue.items())
-      invariant is_matched(trip.to, 0, 0, settled, queue.items())
       invariant are_extended(town, trip, room, onward, settled, queue.items())
       invariant every way in ways[..at] {
         is_tried(town, trip, room, trail, way, settled, queue.items())

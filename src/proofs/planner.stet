@@ -15,20 +15,8 @@ proof fn has_first_leg(town: Town, route: [Direction], room: Int) {
   decreases route.size
   claim any count in 0..=route.size { can_stop_after(town, route, room, count) }
 
-  if route.first() is some(first) {
-    if route.size == 1 or is_rest(town, first.to) {
-      prove can_stop_after(town, route, room, 1)
-    } else {
-      left = room - wording.line_size(town, first)
-      has_first_leg(town, route[1..], left)
-      prove every count in 0..route.size {
-        if can_stop_after(town, route[1..], left, count) {
-          can_stop_after(town, route, room, count + 1)
-        }
-      }
-    }
-  } else {
-    prove can_stop_after(town, route, room, 0)
+  if route.size > 1 and not is_rest(town, route[0].to) {
+    has_first_leg(town, route[1..], room - wording.line_size(town, route[0]))
   }
 }
 
@@ -100,9 +88,4 @@ proof fn routes_join(town: Town, trip: Trip, start: [Direction], end: [Direction
   require start.size > 0, can_follow(town, trip.access, trip.from, start)
   require is_route(town, Trip { ..trip, from: start[start.size - 1].to }, end)
   claim is_route(town, trip, start + end)
-
-  prove every i in 0..=end.size {
-    place_after(trip.from, start + end, start.size + i)
-      == place_after(start[start.size - 1].to, end, i)
-  }
 }

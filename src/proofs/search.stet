@@ -127,7 +127,6 @@ proof fn is_settled_by_now(
   claim has_match(settled, from, distance(town, route), bytes_from(town, room, from, route))
 
   if route.first() is some(way) {
-    prove distance(town, route) == length_of(town, way) + distance(town, route[1..])
     is_settled_by_now(town, trip, room, settled, queue, reached, way.to, route[1..])
   }
 }
