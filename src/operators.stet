@@ -2,6 +2,7 @@
 import keys
 import server/config
 import server/rules
+import server/saved_state
 import ./elevators { database, Mark }
 
 const min_key_size = 16
@@ -53,7 +54,10 @@ pub fn submit(key: keys.Key, elevator: Str, mark: Mark, signature: [u8]) -> Outc
 }
 
 fn save(elevator: Str, mark: Mark) -> Bool {
-  claim if succeeds and result { elevators.State.record(_, elevator, mark) returned true }
+  claim if succeeds and result {
+    elevators.State.record(_, elevator, mark) returned true
+      and saved_state.Database.change returned _
+  }
 
   database.change(rules.no_caller(), (state, _) => {
     // The change is this mark, or else nothing.
