@@ -2,6 +2,7 @@
 
 ## Open questions
 - **Should the server refuse an empty data folder unless it's told that this is its first start?** It can't tell a first start from a mistyped or lost folder, so rule 6 depends on setting `DATA_THERE=1` from the second start on. Refusing by default would be safer, but would change how a new server is started.
+- **Should a signed mark expire?** It doesn't. One that's signed ahead of its turn gets `CONFLICT`, but a late or replayed copy takes effect once its number is next. So an `open 2` that was sent too early could undo a later `closed 1`. For now, rule 6 depends on operators signing only the number after the one that `STATUS` gives. Closing the gap would take a change to the protocol.
 - **What if a route is too long for one packet, and has no resting place to end at?** The server takes the shortest route whose resting places are close enough together, even if that's a detour. If there's none, it says `NO-REST`. It doesn't say that there's no route, and it doesn't leave anyone on a slope.
 - **Who marks an elevator as closed?** An operator who holds the server's key. An elevator counts as open until it's first marked.
 - **What makes a place a level resting place?** The map says so. The server doesn't guess it from the slopes nearby, since a landing between two ramps is level, and a level traffic island is no place to rest.

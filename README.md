@@ -50,6 +50,8 @@ A request is one datagram of text: `TAG VERB ARGUMENTS`. The tag is 1 to 16 prin
 | | `PAD 256` | The request is too short. |
 | | `RETRY` | The server is too busy, or can't tell whether it saved the mark. |
 
+Only sign an elevator's next N. A mark that's signed ahead of its turn could be replayed when that turn comes.
+
 All six limits are required, in any order. A segment that exactly meets one is within it.
 
 | Limit | Value |
@@ -72,17 +74,30 @@ A map of 250,000 places and 499,000 segments loads in under a second and takes a
 
 ## What's proved, and what's tested
 
-Proved, for every map and all limits:
-- A planned route has no stairs, no segment that breaks a limit in the direction of travel, and none of the elevators that the planner was told are closed.
-- Its first direction starts at the traveler's place, and each other one where the previous one ended.
-- The directions end at the destination, or at a resting place along a route to it.
-- The planner finds that there's no route exactly when there is none.
-- A reply to `ROUTE` fits in its packet. No reply is larger than its request or than 1,200 bytes.
-- A mark changes only its own elevator, and only if it has the next number. `MARK` saves nothing until a signature check has passed.
+Proved of routes, for every map and all limits:
+- Unless it's `RETRY` or a refusal of the request itself, the reply that's sent is worked out from the request's own two places and six limits. Its lines are the planned directions, in order, and each begins with its segment and the place that it leads to.
+- They have no stairs, no segment that breaks a limit in the direction of travel, and no elevator that was closed when the server last looked, which it does after the search.
+- The first direction starts at the traveler's place, and each other one where the previous one ended.
+- They follow the shortest route that can be split at resting places. They reach the destination if all of it fits, and otherwise end at the last resting place that does.
+- Asking again from there, with the same limits, packet size and closures, gives directions again, and the way that's left is shorter by just what was traveled. So the traveler arrives.
+- `NO-ROUTE` is said exactly when there's no route, and `NO-REST` exactly when there are routes but none can be split. Both go by the closures as the search began.
+
+Proved of marks:
+- The saved closures are changed only by a mark whose signature, over its elevator, condition and number, has been checked against OPERATOR_KEY. It changes no other elevator.
+- No mark is ever removed, or replaced by any but the next in number. The store also checks this on every write.
+- `MARKED` is only said once the store has taken the mark.
+
+Proved of packets:
+- A datagram that has been read as a request, and is padded to 256 bytes, gets one reply, to its sender and under its tag.
+- Nothing that the server sends is larger than its request, or than 1,200 bytes.
+
+The proofs take the libraries' word for storage, signatures and reading numbers. They don't show that a request's work ends without a panic, and they allow `RETRY` for any search or mark. A closure that's confirmed after the server's last look, such as while the reply is on its way, isn't in that reply.
 
 Only tested:
-- Reading the map and the requests, passing the limits and closures to the planner, and wording its answer.
-- That a route is the shortest whose directions can be sent, that directions which fit are sent whole, that asking again at each rest gets you there, and that `NO-REST` is only said when no route can be split. Routes are compared with a slow model on random towns.
-- That an elevator which is closed during a search is avoided too.
-- That a signature covers the whole mark, and that a confirmed mark survives crashes and power cuts.
+- That valid requests are accepted and get more than `RETRY`, and that junk in a request doesn't stop its reply.
+- Reading the map's files, receiving a datagram, splitting it into words, and reading the words of `MARK` and `STATUS`.
+- How METERS and the rest of a direction's line are written, and the replies to `STATUS` and to a mark that's refused.
+- That a confirmed mark survives crashes and power cuts, and that `DATA_THERE=1` stops a start on a lost data folder.
 - That a flood of searches doesn't hold up marks or other senders.
+
+Tests also compare routes with a slow model, on random towns and limits, and close an elevator while the built server is searching through it.
