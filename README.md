@@ -80,7 +80,7 @@ Proved of routes, for every map and all limits:
 - The first direction starts at the traveler's place, and each other one where the previous one ended.
 - They follow the shortest route that can be split at resting places. They reach the destination if all of it fits, and otherwise end at the last resting place that does.
 - Asking again from there, with the same limits, packet size and closures, gives directions again, and the way that's left is shorter by just what was traveled. So the traveler arrives.
-- `NO-ROUTE` is said exactly when there's no route, and `NO-REST` exactly when there are routes but none can be split. Both go by the closures as the search began.
+- `NO-ROUTE` is said exactly when there's no route, and `NO-REST` exactly when there are routes but none can be split. Both go by the closures as they stood at one moment during the request.
 
 Proved of marks:
 - The saved closures are changed only by a mark whose signature, over its elevator, condition and number, has been checked against OPERATOR_KEY. It changes no other elevator.

@@ -16,6 +16,7 @@ claim never uses Udp except [net.listen_udp, Udp.receive, server.Server.answer]
 
 // The saved state is changed only by a mark that has been checked against the operators' key.
 claim never uses saved_state.Database.change except [operators.save]
+claim never uses saved_state.Database.write
 claim never uses operators.save except [operators.submit]
 
 claim before operators.submit(key, _, _, _) {
