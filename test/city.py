@@ -1,5 +1,6 @@
 #!/usr/bin/env python3
-"""Runs the built server on a map the size of a city: 250,000 places and 499,000 segments."""
+"""Runs the built server on maps the size of a city: 250,000 places and 499,000 segments."""
+import contextlib
 import hmac
 import os
 import random
@@ -12,28 +13,61 @@ CORNER = SIDE * SIDE - 1
 KEY = "a key that is only for tests"
 PORT = int(os.environ["PORT"])
 CHAIR = "slope_up=5 slope_down=8 curb_up=20 curb_down=50 width=800 cobbles=flat"
+POWER_CHAIR = "slope_up=15 slope_down=15 curb_up=50 curb_down=50 width=900 cobbles=rough"
+SEGMENTS_HEADER = "id,from,to,kind,elevator,length,slope_up,slope_down,curb_up,curb_down,width,cobbles,name\n"
 
 
-def write_map():
-    """Writes a grid, and a tower that only an elevator reaches. Returns the grid's details."""
-    rng = random.Random(1)
-    rests = {place for place in range(SIDE * SIDE) if rng.random() < 0.02}
+def grid_ends():
     ends = [(place, place + 1) for place in range(SIDE * SIDE) if (place + 1) % SIDE]
-    ends += [(place, place + SIDE) for place in range(SIDE * SIDE - SIDE)]
-    segments = [(a, b, rng.randint(5, 60), round(rng.gauss(0, 4))) for a, b in ends]
-    os.mkdir("map")
+    return ends + [(place, place + SIDE) for place in range(SIDE * SIDE - SIDE)]
+
+
+def write_places(rng, share_of_rests):
+    """Writes the grid's places, and a tower. Returns the grid's resting places."""
+    rests = {place for place in range(SIDE * SIDE) if rng.random() < share_of_rests}
     with open("map/places.csv", "w") as file:
         file.write("id,latitude,longitude,rest\ntower,38.7,-9.2,yes\n")
         for place in range(SIDE * SIDE):
             row, column = divmod(place, SIDE)
             file.write(f"{place},{38.7 + row / 5000:.4f},{column / 5000 - 9.2:.4f},{place in rests}\n")
+    return rests
+
+
+def write_map():
+    """Writes a grid, and a tower that only an elevator reaches. Returns the grid's details."""
+    rng = random.Random(1)
+    rests = write_places(rng, 0.02)
+    segments = [(a, b, rng.randint(5, 60), round(rng.gauss(0, 4))) for a, b in grid_ends()]
     with open("map/segments.csv", "w") as file:
-        file.write("id,from,to,kind,elevator,length,slope_up,slope_down,curb_up,curb_down,")
-        file.write("width,cobbles,name\nlift,0,tower,elevator,lift,9,0,0,0,0,900,none,\n")
+        file.write(SEGMENTS_HEADER + "lift,0,tower,elevator,lift,9,0,0,0,0,900,none,\n")
         for index, (a, b, length, slope) in enumerate(segments):
             file.write(f"{index},{a},{b},sidewalk,,{length},{max(slope, 0)},{max(-slope, 0)},")
             file.write(f"0,0,1500,flat,Rua {a // SIDE}\n")
     return rests, segments
+
+
+def write_uneven_segments(rng):
+    """Their lengths and names vary, so the shortest way to a place seldom has the fewest bytes."""
+    with open("map/segments.csv", "w") as file:
+        file.write(SEGMENTS_HEADER)
+        for index, (a, b) in enumerate(grid_ends()):
+            length, slope = 1 + rng.expovariate(1 / 30), round(rng.gauss(0, 4))
+            name = "" if rng.random() < 0.6 else "Rua " + "x" * rng.randint(3, 35)
+            file.write(f"{index},{a},{b},sidewalk,,{length:.1f},{max(slope, 0)},{max(-slope, 0)},")
+            file.write(f"0,0,1500,flat,{name}\n")
+
+
+@contextlib.contextmanager
+def serving():
+    command = [os.environ["PROGRAM"], "--listen", f"127.0.0.1:{PORT}", "--map", "map", "--data", "data"]
+    server = subprocess.Popen(command, env={**os.environ, "OPERATOR_KEY": KEY}, stdout=subprocess.PIPE)
+    try:
+        assert server.stdout.readline().startswith(b"listening")
+        yield
+        server.terminate()
+        assert server.wait(10) == 0
+    finally:
+        server.kill()
 
 
 def connect():
@@ -108,15 +142,19 @@ def close_elevator_during_flood():
     assert ask(f"ROUTE 0 tower {CHAIR}") == "NO-ROUTE\n"
 
 
+def reach_center_with_few_rests():
+    rng = random.Random(2)
+    write_uneven_segments(rng)
+    write_places(rng, 0.005)
+    with serving():
+        reply = ask(f"ROUTE 0 {(SIDE + 1) * SIDE // 2} {POWER_CHAIR}")
+        assert reply.startswith("REST "), reply
+
+
+os.mkdir("map")
 rests, segments = write_map()
-command = [os.environ["PROGRAM"], "--listen", f"127.0.0.1:{PORT}", "--map", "map", "--data", "data"]
-server = subprocess.Popen(command, env={**os.environ, "OPERATOR_KEY": KEY}, stdout=subprocess.PIPE)
-try:
-    assert server.stdout.readline().startswith(b"listening")
+with serving():
     cross_town(rests, segments)
     close_elevator_during_search()
     close_elevator_during_flood()
-    server.terminate()
-    assert server.wait(10) == 0
-finally:
-    server.kill()
+reach_center_with_few_rests()
