@@ -10,6 +10,7 @@ import time
 
 SIDE = 500
 CORNER = SIDE * SIDE - 1
+CENTER = (SIDE + 1) * SIDE // 2
 KEY = "a key that is only for tests"
 PORT = int(os.environ["PORT"])
 CHAIR = "slope_up=5 slope_down=8 curb_up=20 curb_down=50 width=800 cobbles=flat"
@@ -77,11 +78,11 @@ def connect():
     return client
 
 
-def ask(request):
+def ask(request, size=2048):
     with connect() as client:
-        client.send(f"t {request}".encode().ljust(2048))
+        client.send(f"t {request}".encode().ljust(size))
         reply = client.recv(65536)
-    assert len(reply) <= 1200, len(reply)
+    assert len(reply) <= min(size, 1200), len(reply)
     return reply.decode().removeprefix("t ")
 
 
@@ -142,13 +143,22 @@ def close_elevator_during_flood():
     assert ask(f"ROUTE 0 tower {CHAIR}") == "NO-ROUTE\n"
 
 
-def reach_center_with_few_rests():
+def answer_however_few_the_rests():
+    """RETRY means that the server is busy, so a traveler who is the only one asking never gets it."""
     rng = random.Random(2)
     write_uneven_segments(rng)
-    write_places(rng, 0.005)
-    with serving():
-        reply = ask(f"ROUTE 0 {(SIDE + 1) * SIDE // 2} {POWER_CHAIR}")
-        assert reply.startswith("REST "), reply
+    endings = []
+    for share_of_rests in (0.005, 0.003, 0.002, 0.01):
+        write_places(rng, share_of_rests)
+        trips = [(0, CENTER, POWER_CHAIR, 1200), (0, CORNER, POWER_CHAIR, 1200)]
+        for chair in (CHAIR, POWER_CHAIR):
+            trips += [(rng.randint(0, CORNER), rng.randint(0, CORNER), chair, size) for size in (800, 1200)]
+        with serving():
+            for start, end, chair, size in trips:
+                ending = ask(f"ROUTE {start} {end} {chair}", size).split()[0]
+                assert ending in ("ARRIVE", "REST", "NO-REST", "NO-ROUTE"), (share_of_rests, start, end, ending)
+                endings.append(ending)
+    assert endings[0] == "REST" and "NO-REST" in endings, endings
 
 
 os.mkdir("map")
@@ -157,4 +167,4 @@ with serving():
     cross_town(rests, segments)
     close_elevator_during_search()
     close_elevator_during_flood()
-reach_center_with_few_rests()
+answer_however_few_the_rests()
