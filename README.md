@@ -70,7 +70,7 @@ A map is a folder with two CSV files, like those in demo/lisbon. Ids are 1 to 32
 - **places.csv** has `id`, `latitude`, `longitude` and `rest`, which is `yes` for a level resting place and otherwise `no`.
 - **segments.csv** has `id`, `from`, `to`, `kind` (sidewalk, crossing, ramp, stairs or elevator), `elevator` (its id, for that kind only), `length` (in meters), a column for each of the six limits, and `name` (up to 100 bytes, or empty). Up and down are as met going from `from` to `to`, and are swapped on the way back.
 
-A map of 250,000 places and 499,000 segments loads in under a second and takes about 200 MB. A request from corner to corner takes about a second.
+A map of 250,000 places and 499,000 segments loads in about a second and takes about 220 MB. A request from corner to corner takes about a second, or up to three where resting places are scarce.
 
 ## What's proved, and what's tested
 

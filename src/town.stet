@@ -1,6 +1,7 @@
 // The sidewalk map. Places and segments are referred to by their indexes in the Town's lists.
 import ./ids { Id }
 import ./promises
+import ./wording
 
 pub type Percent = Decimal(2)
 pub type Slope = Percent where it >= 0
@@ -53,10 +54,16 @@ pub fn Segment.inclines_from(self, end: Size) -> (Incline, Incline) {
 // One segment, traveled one way.
 pub data Direction { segment: Size, from: Size, to: Size }
 
+pub fn Direction.reversed(self) -> Direction { Direction { ..self, from: @to, to: @from } }
+
+// The sizes of a segment's line in a reply, on the way from `from` to `to` and on the way back.
+data LineSizes { going: Size, returning: Size }
+
 pub type Town {
   pub readonly places: List<Place> = [],
   pub readonly segments: List<Segment> = [],
   pub readonly ways_into: List<List<Direction>> = [],  // for each place
+  line_sizes: List<LineSizes> = [],                    // for each segment
   place_indexes: Map<Text, Size> = Map(),
   elevators: Set<Text> = Set(),
 }
@@ -86,6 +93,13 @@ pub type Town {
   }
   claim every place, ways in @ways_into {
     every way in ways { way.to == place and promises.is_on_map(@segments, way) }
+  }
+
+  claim @line_sizes.size == @segments.size
+  claim every index, segment in @segments {
+    (from, to) = (@places[segment.from], @places[segment.to])
+    @line_sizes[index].going == wording.line_between(segment, segment.from, from, to).size
+      and @line_sizes[index].returning == wording.line_between(segment, segment.to, to, from).size
   }
 
 pub fn Town.new() -> Town { Town {} }
@@ -120,7 +134,21 @@ pub fn Town.add_segment(edit self, take segment: Segment) {
   @ways_into[to].push(Direction { segment: @segments.size, from, to })
   @ways_into[from].push(Direction { segment: @segments.size, from: to, to: from })
   if segment.elevator is some(elevator) { _ = @elevators.add(elevator) }
+  @line_sizes.push(LineSizes {
+    going: wording.line_between(segment, from, @places[from], @places[to]).size,
+    returning: wording.line_between(segment, to, @places[to], @places[from]).size,
+  })
+
   @segments.push(segment)
+}
+
+// A search asks this millions of times, which is too often to write the line.
+pub fn Town.line_size(self, direction: Direction) -> Size {
+  proved require promises.is_on_map(@segments, direction)
+  claim result == wording.line_size(self, direction)
+
+  sizes = @line_sizes[direction.segment]
+  if direction.from == @segments[direction.segment].from { sizes.going } else { sizes.returning }
 }
 
 pub fn Town.length_of(self, route: [Direction]) -> Meters {

@@ -1,10 +1,13 @@
 // Writes each direction as a line: `SEGMENT TO KIND HEADING METERS SLOPE NAME`.
-import ./town { Direction, Meters, Place, Slope, Town }
+import ./town { Direction, Meters, Place, Segment, Slope, Town }
 
 pub spec fn line_size(town: Town, direction: Direction) -> Int {
   claim result >= 0
 
-  line(town, direction).size
+  segment = town.segments.get(direction.segment) else return 0
+  from = town.places.get(direction.from) else return 0
+  to = town.places.get(direction.to) else return 0
+  line_between(segment, direction.from, from, to).size
 }
 
 pub spec fn size_of(town: Town, directions: [Direction]) -> Int {
@@ -30,11 +33,15 @@ pub fn line(town: Town, direction: Direction) -> Text {
   // The first two words are the segment to take, and the place that it leads to.
   claim result.starts_with("{town.segments[direction.segment].id} {town.places[direction.to].id} ")
   claim result.ends_with("\n")
+  claim result.size == line_size(town, direction)
 
   segment = town.segments[direction.segment]
-  from = town.places[direction.from]
-  to = town.places[direction.to]
-  (up, down) = segment.inclines_from(direction.from)
+  line_between(segment, direction.from, town.places[direction.from], town.places[direction.to])
+}
+
+// `start` is the index of `from`.
+pub fn line_between(segment: Segment, start: Size, from: Place, to: Place) -> Text {
+  (up, down) = segment.inclines_from(start)
 
   var text = "{segment.id} {to.id} {segment.kind.name} {heading(from, to)}"
   text.add(" {meters(segment.length)} {slopes(up.slope, down.slope)}")

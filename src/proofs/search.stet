@@ -26,10 +26,29 @@ spec fn are_sound(town: Town, trip: Trip, room: Size?, trails: [Trail], settled:
   every trail in trails { is_sound(town, trip, room, trail, settled) }
 }
 
-// The search has gone as far as the length `reached`, and no further.
-spec fn are_in_order(settled: [Trail], reached: Int, queue: [Trail]) -> Bool {
-  (every trail in settled { trail.length.units <= reached })
-    and every trail in queue { reached <= trail.length.units }
+spec fn estimate_of(length_before: Bounds, trail: Trail) -> Int {
+  length_before.at(trail.place) + trail.length.units
+}
+
+// The search has gone as far as the estimate `reached`, and no further.
+spec fn are_in_order(
+  length_before: Bounds,
+  settled: [Trail],
+  reached: Int,
+  queue: [Trail],
+) -> Bool {
+  (every trail in settled { estimate_of(length_before, trail) <= reached })
+    and every trail in queue {
+      reached <= trail.estimate == estimate_of(length_before, trail)
+    }
+}
+
+// No bounds rule out that a traveler who gets to `place` has room for this many more bytes.
+spec fn may_have_room(town: Town, trip: Trip, room: Size?, place: Size, bytes: Int) -> Bool {
+  limit = room else return true
+  every before: Bounds {
+    if are_bounds(town, trip, :bytes(limit), before) { before.at(place) + bytes <= limit }
+  }
 }
 
 // One of the trails starts at `place`, and is no longer and takes no more bytes than this.
@@ -64,7 +83,7 @@ spec fn is_tried(
 ) -> Bool {
   if not is_passable(town, trip.access, way) { return true }
   needed = trail.bytes + wording.line_size(town, way)
-  if room is some(limit) and needed > limit { return true }
+  if not may_have_room(town, trip, room, way.from, needed) { return true }
   bytes = if room is none or is_rest(town, way.from) { 0 } else { needed }
   is_matched(way.from, trail.length.units + length_of(town, way), bytes, settled, queue)
 }
@@ -87,23 +106,25 @@ spec fn are_extended(
   }
 }
 
-// A route that's shorter than every queued trail would have been settled by now.
+// A route that's shorter than every queued trail's estimate would have been settled by now.
 proof fn none_is_shorter(
   town: Town,
   trip: Trip,
   room: Size?,
+  length_before: Bounds,
   settled: [Trail],
   queue: [Trail],
   reached: Int,
 ) {
   require every trail in settled { trail.place != trip.from }
-  require every trail in queue { reached <= trail.length.units }
+  require are_bounds(town, trip, :length, length_before)
+  require every trail in queue { reached <= estimate_of(length_before, trail) }
   require is_matched(trip.to, 0, 0, settled, queue)
   require are_extended(town, trip, room, settled.size, settled, queue)
   claim every route: promises.Route {
     if is_route(town, trip, route) and fits(town, route, room) { reached <= distance(town, route) }
   } by {
-    is_settled_by_now(town, trip, room, settled, queue, reached, trip.from, route)
+    is_settled_by_now(town, trip, room, length_before, settled, queue, reached, trip.from, route)
   }
 }
 
@@ -111,22 +132,25 @@ proof fn is_settled_by_now(
   town: Town,
   trip: Trip,
   room: Size?,
+  length_before: Bounds,
   settled: [Trail],
   queue: [Trail],
   reached: Int,
-  from: Int,
+  from: Size,
   route: [Direction],
 ) {
-  require every trail in queue { reached <= trail.length.units }
+  require are_bounds(town, trip, :length, length_before)
+  require every trail in queue { reached <= estimate_of(length_before, trail) }
   require is_matched(trip.to, 0, 0, settled, queue)
   require are_extended(town, trip, room, settled.size, settled, queue)
   require can_follow(town, trip.access, from, route),
     place_after(from, route, route.size) == trip.to
-  require fits(town, route, room), distance(town, route) < reached
+  require fits(town, route, room), may_have_room(town, trip, room, from, bytes_to_rest(town, route))
+  require length_before.at(from) + distance(town, route) < reached
   decreases route.size
   claim has_match(settled, from, distance(town, route), bytes_from(town, room, from, route))
 
   if route.first() is some(way) {
-    is_settled_by_now(town, trip, room, settled, queue, reached, way.to, route[1..])
+    is_settled_by_now(town, trip, room, length_before, settled, queue, reached, way.to, route[1..])
   }
 }

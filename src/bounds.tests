@@ -1,0 +1,23 @@
+// The claims would allow bounds of 0 everywhere, which wouldn't speed up any search.
+import ./samples { sidewalk, town_of, traveler }
+import ./town { Segment }
+
+const line_size = "s0-1 p1 sidewalk - 10 0 Rua Direita\n".size
+
+// A street from place 0 to place 6, with a resting place at 2 and a shortcut by stairs.
+fn survey_street(to: Size, measure: Measure) -> List<Int> {
+  stairs = Segment { ..sidewalk(0, 4), kind: :stairs }
+  town = town_of(7, [2], List.filled_by(6, i => sidewalk(i, i + 1)) + [stairs])
+  bounds = survey(town, Trip { from: 0, to, access: traveler() }, measure)
+  List.filled_by(7, place => bounds.at(place))
+}
+
+test "lengths are exact as far out as the destination" {
+  expect survey_street(4, :length) == [0, 1000, 2000, 3000, 4000, 4000, 4000]
+}
+
+test "bytes start again at a resting place, and rule out what's too far from one" {
+  room = 3 * line_size
+  bytes = survey_street(1, :bytes(room))
+  expect bytes[..6] == [0, line_size, 0, line_size, 2 * line_size, room] and bytes[6] > room
+}
