@@ -143,28 +143,21 @@ def close_elevator_during_flood():
     assert ask(f"ROUTE 0 tower {CHAIR}") == "NO-ROUTE\n"
 
 
-def answer_however_few_the_rests():
-    """RETRY means that the server is busy, so a traveler who is the only one asking never gets it."""
+def reach_center_with_few_rests():
+    """slow/few_rests.py tries more maps and trips."""
     rng = random.Random(2)
     write_uneven_segments(rng)
-    endings = []
-    for share_of_rests in (0.005, 0.003, 0.002, 0.01):
-        write_places(rng, share_of_rests)
-        trips = [(0, CENTER, POWER_CHAIR, 1200), (0, CORNER, POWER_CHAIR, 1200)]
-        for chair in (CHAIR, POWER_CHAIR):
-            trips += [(rng.randint(0, CORNER), rng.randint(0, CORNER), chair, size) for size in (800, 1200)]
-        with serving():
-            for start, end, chair, size in trips:
-                ending = ask(f"ROUTE {start} {end} {chair}", size).split()[0]
-                assert ending in ("ARRIVE", "REST", "NO-REST", "NO-ROUTE"), (share_of_rests, start, end, ending)
-                endings.append(ending)
-    assert endings[0] == "REST" and "NO-REST" in endings, endings
+    write_places(rng, 0.005)
+    with serving():
+        reply = ask(f"ROUTE 0 {CENTER} {POWER_CHAIR}")
+        assert reply.startswith("REST "), reply
 
 
-os.mkdir("map")
-rests, segments = write_map()
-with serving():
-    cross_town(rests, segments)
-    close_elevator_during_search()
-    close_elevator_during_flood()
-answer_however_few_the_rests()
+if __name__ == "__main__":
+    os.mkdir("map")
+    rests, segments = write_map()
+    with serving():
+        cross_town(rests, segments)
+        close_elevator_during_search()
+        close_elevator_during_flood()
+    reach_center_with_few_rests()
