@@ -18,3 +18,21 @@ test "a sender who floods the server is turned away, and doesn't hold up another
   )
   expect flood.all(reply => reply is none) and Clock.monotonic() - start < 6s
 }
+
+// Whether a traveler gets a search at once, while other addresses each keep up many slow ones.
+fn is_served_during_flood(addresses: Size, searches_each: Size) -> Bool {
+  start = Clock.monotonic()
+  (_, is_served) = tasks.all(
+    () => tasks.map_index(
+      addresses * searches_each,
+      i => search_for(:v4(u32(1 + i / searches_each)), 1m),
+    ),
+    () => {
+      _ = tasks.sleep(100ms)
+      search_for(:v4(0), 10ms) == "found" and Clock.monotonic() - start < 1s
+    },
+  )
+  is_served
+}
+
+test "eight senders can't take every search" { expect is_served_during_flood(8, 128) }
