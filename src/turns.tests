@@ -36,3 +36,12 @@ fn is_served_during_flood(addresses: Size, searches_each: Size) -> Bool {
 }
 
 test "eight senders can't take every search" { expect is_served_during_flood(8, 128) }
+
+test "fewer than 1,024 senders can't shut a traveler out, however they divide their flood" (
+  count: u16,
+) {
+  addresses = 1 + Int(count) % 1023
+  expect is_served_during_flood(addresses, 2500.ceil_div(addresses))
+}
+
+test "1,023 senders leave room for one more" { expect is_served_during_flood(1023, each(1, 2, 3)) }
