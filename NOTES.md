@@ -28,5 +28,5 @@
 - Repeating an elevator's latest mark confirms it again. To be sure that an `open` which got no reply can't take effect later, send `closed` with the same number.
 - OPERATOR_KEY needs at least 16 bytes. If the data folder is lost, change the key, since old marks could then be replayed, and mark the closed elevators again.
 - A datagram gets no reply if it's over 2,048 bytes, lacks a tag and a known verb, or is smaller than its `PAD` reply would be.
-- A search gets `RETRY` if it isn't done in 5 seconds, if its address (for IPv6, its /64) already has 128 under way, or if the server has 1,024.
+- A search gets `RETRY` if it isn't done in 5 seconds, if its address (for IPv6, its /64) already has 128 under way, or if the server is full. The server shares 1,024 searches among all addresses, and beyond those it has one each for 1,024 addresses.
 - At SIGTERM the server stops at once, and a request in progress may get no reply.

@@ -98,6 +98,6 @@ Only tested:
 - Reading the map's files, receiving a datagram, splitting it into words, and reading the words of `MARK` and `STATUS`.
 - How METERS and the rest of a direction's line are written, and the replies to `STATUS` and to a mark that's refused.
 - That a confirmed mark survives crashes and power cuts, and that `DATA_THERE=1` stops a start on a lost data folder.
-- That a flood of searches doesn't hold up marks or other senders.
+- That a flood of searches doesn't hold up marks, and that one from fewer than 1,024 addresses leaves other senders a turn. It can still slow their long trips until those get `RETRY`.
 
 Tests also compare routes with a slow model, on random towns and limits, and close an elevator while the built server is searching through it.

@@ -45,3 +45,13 @@ test "fewer than 1,024 senders can't shut a traveler out, however they divide th
 }
 
 test "1,023 senders leave room for one more" { expect is_served_during_flood(1023, each(1, 2, 3)) }
+
+test "a search that gives up isn't run again as a spare" {
+  var runs = 0
+  reply = run(:v4(1), () => {
+    runs += 1
+    none
+  })
+
+  expect reply is none and runs == 1
+}
