@@ -132,6 +132,14 @@ test "a mark needs the operator's signature on all of its parts" {
   })
 }
 
+test "a number with a leading zero is called malformed, and isn't blamed on the key" {
+  with_server(() => {
+    expect mark("castelo closed 01") == "m BAD mark\n"
+    expect ask("a MARK castelo closed 01 {signature("MARK castelo closed 1")}") == "a BAD mark\n"
+    expect ask("a STATUS castelo") == "a ELEVATOR castelo open 0\n"
+  })
+}
+
 test "of two operators who disagree at the same time, one wins and the other is told" {
   with_server(() => {
     replies = simulate(only: [], () => {
