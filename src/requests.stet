@@ -77,6 +77,15 @@ pub fn parse(envelope: Envelope) -> Request {
       and gives_limits(envelope.arguments[2..], request.limits)
   }
 
+  // A signature is checked against the mark written out again, so that has to give the same words.
+  claim if succeeds and result is :mark(elevator, mark, _) {
+    envelope.verb is :mark
+      and envelope.arguments[..] is [id, condition, number, _]
+      and id == elevator
+      and condition == mark.condition.name
+      and number == "{mark.number}"
+  }
+
   match (envelope.verb, envelope.arguments[..]) {
     (:route, [from, to, ..]) => :route(RouteRequest {
       from: parse_id(from, "from"),
