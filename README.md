@@ -50,7 +50,7 @@ A request is one datagram of text: `TAG VERB ARGUMENTS`. The tag is 1 to 16 prin
 | | `PAD 256` | The request is too short. |
 | | `RETRY` | The server is too busy, or can't tell whether it saved the mark. |
 
-Only sign an elevator's next N. A mark that's signed ahead of its turn could be replayed when that turn comes.
+N has no leading zeros. Only sign an elevator's next N. A mark that's signed ahead of its turn could be replayed when that turn comes.
 
 All six limits are required, in any order. A segment that exactly meets one is within it.
 
@@ -83,7 +83,7 @@ Proved of routes, for every map and all limits:
 - `NO-ROUTE` is said exactly when there's no route, and `NO-REST` exactly when there are routes but none can be split. Both go by the closures as they stood at one moment during the request.
 
 Proved of marks:
-- The saved closures are changed only by a mark whose signature, over its elevator, condition and number, has been checked against OPERATOR_KEY. It changes no other elevator.
+- The saved closures are changed only by a mark whose signature, over its elevator, condition and number as they were sent, has been checked against OPERATOR_KEY. It changes no other elevator.
 - No mark is ever removed, or replaced by any but the next in number. The store also checks this on every write.
 - `MARKED` is only said once the store has taken the mark.
 
@@ -95,7 +95,7 @@ The proofs take the libraries' word for storage, signatures and reading numbers.
 
 Only tested:
 - That valid requests are accepted and get more than `RETRY`, and that junk in a request doesn't stop its reply.
-- Reading the map's files, receiving a datagram, splitting it into words, and reading the words of `MARK` and `STATUS`.
+- Reading the map's files, receiving a datagram, splitting it into words, and reading a signature's hex and the words of `STATUS`.
 - How METERS and the rest of a direction's line are written, and the replies to `STATUS` and to a mark that's refused.
 - That a confirmed mark survives crashes and power cuts, and that `DATA_THERE=1` stops a start on a lost data folder.
 - That a flood of searches doesn't hold up marks, and that one from fewer than 1,024 addresses leaves other senders a turn. It can still slow their long trips until those get `RETRY`.

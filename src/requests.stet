@@ -145,10 +145,12 @@ fn parse_millimeters(words: [Text], name: Str) -> Millimeters {
 }
 
 fn parse_mark(condition: Str, number: Str) -> Mark? {
-  Mark {
+  mark = Mark {
     condition: try Condition.from_name(condition),
     number: try Size.of(try number.parse_digits(10)),
   }
+
+  if number == "{mark.number}" { mark } else { none }
 }
 
 fn parse_id(word: Str, part: Str) -> Id { Id.of(word) else fail BadRequest { part } }
