@@ -4,7 +4,7 @@ import io
 import sha256
 import server/scenarios {
   checkpoint, kill, power_loss, remove_file, set_disk_fault, start, send_sigterm, udp_connect_to,
-  write_bytes,
+  write_bytes, write_file,
 }
 
 with scenarios
@@ -243,6 +243,24 @@ test "routes and statuses follow the operators' latest marks, whatever else arri
           .starts_with(if latest.condition is :open { "a ARRIVE " } else { "a NO-ROUTE\n" })
       }
     }
+  })
+}
+
+// Restarts on a map that has another id for this elevator, and returns whether the log says that
+// `marked` has lost its closure.
+fn is_warned_of(marked: Elevator, renamed: Elevator) -> Bool {
+  kill()
+  write_file("map/segments.csv", segments.replace(",elevator,{renamed.id()},", ",elevator,new,"))
+  since = checkpoint()
+  start(["DATA_THERE=1"])
+  expect ask("a STATUS new") == "a ELEVATOR new open 0\n"
+  since.was_logged("WARNING: elevator \"{marked.id()}\" is closed, but isn't on the map")
+}
+
+test "a new map can't drop a closure without a warning" {
+  with_server(() => {
+    _ = mark("santa-justa closed 1")
+    expect is_warned_of(:santa_justa, :santa_justa)
   })
 }
 
