@@ -257,10 +257,13 @@ fn is_warned_of(marked: Elevator, renamed: Elevator) -> Bool {
   since.was_logged("WARNING: elevator \"{marked.id()}\" is closed, but isn't on the map")
 }
 
-test "a new map can't drop a closure without a warning" {
+test "a start warns of just those closures that its map has no elevator for" {
   with_server(() => {
-    _ = mark("santa-justa closed 1")
-    expect is_warned_of(:santa_justa, :santa_justa)
+    (marked, renamed) = (each(Elevator.all), each(Elevator.all))
+    is_reopened = each(false, true)
+    _ = mark("{marked.id()} closed 1")
+    if is_reopened { _ = mark("{marked.id()} open 2") }
+    expect is_warned_of(marked, renamed) == (marked == renamed and not is_reopened)
   })
 }
 
