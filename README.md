@@ -65,7 +65,7 @@ Each direction is a line, `SEGMENT TO KIND HEADING METERS SLOPE NAME`, and start
 
 ## The map
 
-A map is a folder with two CSV files, like those in demo/lisbon. Ids are 1 to 32 printable ASCII characters, with no spaces. The server won't start if any row is bad.
+A map is a folder with two CSV files, like those in demo/lisbon. Ids are 1 to 32 printable ASCII characters, with no spaces. The server won't start if any row is bad. **A new map has to keep each elevator's id,** since one with a new id counts as open. At startup, the log warns of each closed elevator that the map lacks.
 
 - **places.csv** has `id`, `latitude`, `longitude` and `rest`, which is `yes` for a level resting place and otherwise `no`.
 - **segments.csv** has `id`, `from`, `to`, `kind` (sidewalk, crossing, ramp, stairs or elevator), `elevator` (its id, for that kind only), `length` (in meters), a column for each of the six limits, and `name` (up to 100 bytes, or empty). Up and down are as met going from `from` to `to`, and are swapped on the way back.

@@ -10,6 +10,7 @@ import ./elevators { database }
 import ./map_files
 import ./operators
 import ./server { Server }
+import ./town { Town }
 
 // Every datagram is sent by Server.answer, so its claims cover all that the server sends.
 claim never uses Udp except [net.listen_udp, Udp.receive, server.Server.answer]
@@ -40,12 +41,23 @@ fn serve_until_stopped(server: Server) {
   if not was_told_to_stop { fail error.other("the socket failed") }
 }
 
+// The elevator may be gone for good, so this doesn't stop the server.
+fn warn_of_lost_closures(town: Town) {
+  for elevator in database.state().closed_elevators() {
+    if town.has_elevator(elevator) { continue }
+    Log.line(
+      "WARNING: elevator {elevator} is closed, but isn't on the map. Close any new id for it"
+    )
+  }
+}
+
 fn main() {
   system.private_file_modes()
   options = cli.read<Options>("step-free")
   operator_key = operators.read_key()
   town = map_files.load(options.map.path())
   with saved_state.Store = database.open_in(options.data.path()) {
+    warn_of_lost_closures(town)
     _serving = serving.begin()
     socket = net.listen_udp(options.listen.host, options.listen.port)
     server = Server { socket, town, operator_key }

@@ -254,7 +254,7 @@ fn is_warned_of(marked: Elevator, renamed: Elevator) -> Bool {
   since = checkpoint()
   start(["DATA_THERE=1"])
   expect ask("a STATUS new") == "a ELEVATOR new open 0\n"
-  since.was_logged("WARNING: elevator \"{marked.id()}\" is closed, but isn't on the map")
+  since.was_logged("WARNING: elevator {marked.id()} is closed, but isn't on the map")
 }
 
 test "a start warns of just those closures that its map has no elevator for" {
