@@ -160,6 +160,30 @@ test "a mark that can't be saved isn't confirmed" {
   })
 }
 
+// A repeat changes nothing, so it would have no write of its own to wait for.
+test "a repeat isn't confirmed while the first copy is still on its way to the disk" {
+  with_server(() => {
+    fault = each(scenarios.DiskFault.slow(1s), :full, :error)
+    set_disk_fault(fault)
+    closure = "MARK castelo closed 1"
+    datagram = "m {closure} {signature(closure)}".pad_end(256)
+    udp_connect_to("first", 8090)
+    first = write_bytes("first", datagram, 10ms).bytes().utf8_lossy()
+    repeat = send("second", datagram)
+
+    power_loss()
+    set_disk_fault(:ok)
+    start(["DATA_THERE=1"])
+    expect not first.contains("MARKED")
+    if fault is :slow(_) {
+      expect repeat == "m MARKED castelo closed 1\n"
+      expect ask("a STATUS castelo") == "a ELEVATOR castelo closed 1\n"
+    } else {
+      expect repeat == "m RETRY\n"
+    }
+  })
+}
+
 test "whatever fails, a confirmed closure is kept" {
   with_server(() => {
     confirmation = "m MARKED castelo closed 1\n"
