@@ -2,9 +2,11 @@
 
 ## Open questions
 - **Should the server refuse an empty data folder unless it's told that this is its first start?** It can't tell a first start from a mistyped or lost folder, so rule 6 depends on setting `DATA_THERE=1` from the second start on. Refusing by default would be safer, but would change how a new server is started.
-- **Should a signed mark expire?** It doesn't. One that's signed ahead of its turn gets `CONFLICT`, but a late or replayed copy takes effect once its number is next. So an `open 2` that was sent too early could undo a later `closed 1`. For now, rule 6 depends on operators signing only the number after the one that `STATUS` gives. Closing the gap would take a change to the protocol.
+- **Should a signed mark expire?** It doesn't. One that's signed ahead of its turn gets `CONFLICT`, but a late or replayed copy takes effect once its number is next. So an `open 2` that was sent too early could undo a later `closed 1`. For now, rule 6 depends on operators signing only the number after the one that `STATUS` gives. Closing the gap would take a change to the protocol, such as a signed expiry time.
 - **Should the server refuse a map that lacks a closed elevator?** It only logs a warning. If the elevator is still there under a new id, travelers are sent to it until an operator closes that id. Refusing would be safer, but operators would then need a way to say that an elevator is gone for good.
+- **Should a map have to show that it's whole?** It doesn't, so a segments.csv that's cut short can still load. Cut after a row, it gives detours or `NO-ROUTE` for the streets that it lost. If its last column is a figure, a cut can turn a slope of 17.7 into 1, which breaks rule 1. Requiring a final line break would stop that, but would refuse some valid CSV files. Only a row count or a checksum would stop both.
 - **What if a route is too long for one packet, and has no resting place to end at?** The server takes the shortest route whose resting places are close enough together, even if that's a detour. If there's none, it says `NO-REST`. It doesn't say that there's no route, and it doesn't leave anyone on a slope.
+- **Should a phone have to prove its address before a search?** It doesn't, so that one packet is enough. Someone who can forge 1,024 addresses can then keep everyone's searches at `RETRY`. Preventing that would take a second round trip.
 - **Who marks an elevator as closed?** An operator who holds the server's key. An elevator counts as open until it's first marked.
 - **What makes a place a level resting place?** The map says so. The server doesn't guess it from the slopes nearby, since a landing between two ramps is level, and a level traffic island is no place to rest.
 - **What's a limit on cobblestones?** The roughest kind that the traveler accepts: none, flat or rough. It isn't a distance.
@@ -26,8 +28,8 @@
 - A slope with more than two decimals is refused and not rounded, in a request or in the map. So is a limit that's unknown or given twice.
 - A segment joins two different places, is over 0 and at most 100,000 meters long, and has slopes of at most 1,000%. Other columns in the map's files are ignored.
 - The map is read only at startup. A mark is kept even while the map lacks its elevator.
-- Repeating an elevator's latest mark confirms it again. To be sure that an `open` which got no reply can't take effect later, send `closed` with the same number.
-- OPERATOR_KEY needs at least 16 bytes. If the data folder is lost, change the key, since old marks could then be replayed, and mark the closed elevators again.
+- Repeating an elevator's latest mark confirms it again. Until its first, that's `open 0`. To be sure that an `open` which got no reply can't take effect later, send `closed` with the same number.
+- OPERATOR_KEY needs at least 16 bytes. One that begins with `hex:` or `base64:` is decoded first, which the demo client doesn't do. If the data folder is lost, change the key, since old marks could then be replayed, and mark the closed elevators again.
 - A datagram gets no reply if it's over 2,048 bytes, lacks a tag and a known verb, or is smaller than its `PAD` reply would be.
 - A search gets `RETRY` if it isn't done in 5 seconds, if its address (for IPv6, its /64) already has 128 under way, or if the server is full. The server shares 1,024 searches among all addresses, and beyond those it has one each for 1,024 addresses.
 - At SIGTERM the server stops at once, and a request in progress may get no reply.

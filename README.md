@@ -48,7 +48,7 @@ A request is one datagram of text: `TAG VERB ARGUMENTS`. The tag is 1 to 16 prin
 | Any | `UNKNOWN ID` | The map has no such place or elevator. |
 | | `BAD PART` | That part of the request is missing or malformed. |
 | | `PAD 256` | The request is too short. |
-| | `RETRY` | The server is too busy, or can't tell whether it saved the mark. |
+| | `RETRY` | The server is too busy, the search took over 5 seconds, or the mark may not have been saved. |
 
 N has no leading zeros. Only sign an elevator's next N. A mark that's signed ahead of its turn could be replayed when that turn comes.
 
@@ -65,7 +65,7 @@ Each direction is a line, `SEGMENT TO KIND HEADING METERS SLOPE NAME`, and start
 
 ## The map
 
-A map is a folder with two CSV files, like those in demo/lisbon. Ids are 1 to 32 printable ASCII characters, with no spaces. The server won't start if any row is bad. **A new map has to keep each elevator's id,** since one with a new id counts as open. At startup, the log warns of each closed elevator that the map lacks.
+A map is a folder with two CSV files, like those in demo/lisbon. Ids are 1 to 32 printable ASCII characters, with no spaces. The server won't start if any row is bad, but it can't always tell that a file was cut short. **A new map has to keep each elevator's id,** since one with a new id counts as open. At startup, the log warns of each closed elevator that the map lacks.
 
 - **places.csv** has `id`, `latitude`, `longitude` and `rest`, which is `yes` for a level resting place and otherwise `no`.
 - **segments.csv** has `id`, `from`, `to`, `kind` (sidewalk, crossing, ramp, stairs or elevator), `elevator` (its id, for that kind only), `length` (in meters), a column for each of the six limits, and `name` (up to 100 bytes, or empty). Up and down are as met going from `from` to `to`, and are swapped on the way back.
@@ -94,10 +94,12 @@ Proved of packets:
 The proofs take the libraries' word for storage, signatures and reading numbers. They don't show that a request's work ends without a panic, and they allow `RETRY` for any search or mark. A closure that's confirmed after the server's last look, such as while the reply is on its way, isn't in that reply.
 
 Only tested:
-- That valid requests are accepted and get more than `RETRY`, and that junk in a request doesn't stop its reply.
+- That valid requests are accepted, and that junk in a request doesn't stop its reply.
+- That a search ends within its 5 seconds, on maps of 250,000 places. slow/few_rests.py tries the hardest ones. On a much larger map, a long trip could get `RETRY` every time.
 - Reading the map's files, receiving a datagram, splitting it into words, and reading a signature's hex and the words of `STATUS`.
 - How METERS and the rest of a direction's line are written, and the replies to `STATUS` and to a mark that's refused.
 - That a confirmed mark survives crashes and power cuts, and that `DATA_THERE=1` stops a start on a lost data folder.
+- The warning about a closed elevator that the map lacks.
 - That a flood of searches doesn't hold up marks, and that one from fewer than 1,024 addresses leaves other senders a turn. It can still slow their long trips until those get `RETRY`.
 
 Tests also compare routes with a slow model, on random towns and limits, and close an elevator while the built server is searching through it.
