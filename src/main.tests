@@ -212,6 +212,18 @@ test "with DATA_THERE=1, closures are kept, and a lost data folder stops the ser
   })
 }
 
+test "a restart on a lost data folder is refused, even without DATA_THERE" {
+  with_server(() => {
+    expect mark("santa-justa closed 1") == "m MARKED santa-justa closed 1\n"
+    kill()
+    for name in io.list_names("data") { remove_file("data/{name}") }
+    since = checkpoint()
+    start([])
+    expect ask("a STATUS santa-justa") == ""
+    expect since.exit_codes() == [2] and since.was_logged("--first-start")
+  })
+}
+
 const manual_chair = "slope_up=5 slope_down=8 curb_up=20 curb_down=50 width=800 cobbles=flat"
 const power_chair = "slope_up=10 slope_down=10 curb_up=50 curb_down=50 width=900 cobbles=rough"
 
