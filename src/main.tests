@@ -3,8 +3,8 @@ import codec
 import io
 import sha256
 import server/scenarios {
-  checkpoint, kill, power_loss, remove_file, set_disk_fault, start, send_sigterm, udp_connect_to,
-  write_bytes, write_file,
+  Checkpoint, checkpoint, kill, power_loss, remove_file, set_disk_fault, start, send_sigterm,
+  udp_connect_to, write_bytes, write_file,
 }
 
 with scenarios
@@ -28,6 +28,20 @@ fn with_server(scenario: fn()) {
     files: [("map/places.csv", places), ("map/segments.csv", segments)],
     scenario,
   )
+}
+
+// Kills any server, and starts one with these extra options. Returns the moment in between.
+fn restart(options: Str = "", folder: Str = "data") -> Checkpoint {
+  if scenarios.program_is_running() { kill() }
+  since = checkpoint()
+  start("--listen 127.0.0.1:8090 --map map --data {folder} {options}".words().map(word => "{word}"))
+  since
+}
+
+fn expect_refusal(since: Checkpoint, exit_code: Int, named: Str) {
+  expect since.exit_codes() == [exit_code]
+  expect since.was_logged(named)
+  expect not since.output().contains("listening")
 }
 
 // Sends one datagram, and returns the reply, which is empty if there wasn't one.
@@ -221,6 +235,30 @@ test "a restart on a lost data folder is refused, even without DATA_THERE" {
     start([])
     expect ask("a STATUS santa-justa") == ""
     expect since.exit_codes() == [2] and since.was_logged("--first-start")
+  })
+}
+
+type Loss = kept | emptied | removed
+
+test "whichever of its files are lost, no server answers without the closure" {
+  with_server(() => {
+    _ = mark("castelo closed 1")
+    kill()
+    losses = io.list_names("data").map(name => (name, each(Loss.all)))
+    for (name, loss) in losses {
+      if loss is :emptied { write_file("data/{name}", "") }
+      if loss is :removed { remove_file("data/{name}") }
+    }
+
+    // A refusal mustn't leave anything that the next try takes for a store.
+    for _ in 0..2 {
+      since = restart()
+      status = ask("a STATUS castelo")
+      has_started = since.exit_codes().is_empty()
+      expect status == if has_started { "a ELEVATOR castelo closed 1\n" } else { "" }
+      if losses.all(((_, loss)) => loss is :kept) { expect has_started }
+      if losses.all(((_, loss)) => loss is not :kept) { expect_refusal(since, 2, "--first-start") }
+    }
   })
 }
 
