@@ -6,11 +6,13 @@ A UDP server that finds the shortest wheelchair route within a traveler's own li
 
     stet build
     export OPERATOR_KEY=$(openssl rand -hex 16)
+    tmp/main --listen 127.0.0.1:7070 --map demo/lisbon --data data --first-start &
+
+`--data` is the folder of the store, where closures are saved. `--first-start` begins a new store, in which every elevator is open, and is refused if the folder has one. Without it, a folder that has no store is refused, since it may be mistyped, unmounted or lost. So every later start is:
+
     tmp/main --listen 127.0.0.1:7070 --map demo/lisbon --data data &
 
-`--data` is the folder where closures are saved. **After the first start, always set `DATA_THERE=1`.** The server then refuses to start, with exit code 2, if that folder is mistyped, unmounted or lost. Without it, the server prints a warning, starts afresh and counts every elevator as open.
-
-    DATA_THERE=1 tmp/main --listen 127.0.0.1:7070 --map demo/lisbon --data data &
+A first start's log suggests setting `DATA_THERE=1`, which isn't needed. A refused start never listens, creates no store and changes no mark. It says what to do on standard error, and exits with 2, or with 1 for a bad map.
 
 The demo map has real street names but **invented figures**, so don't travel by it. The demo client tags, pads and signs requests:
 
@@ -98,7 +100,7 @@ Only tested:
 - That a search ends within its 5 seconds, on maps of 250,000 places. slow/few_rests.py tries the hardest ones. On a much larger map, a long trip could get `RETRY` every time.
 - Reading the map's files, receiving a datagram, splitting it into words, and reading a signature's hex and the words of `STATUS`.
 - How METERS and the rest of a direction's line are written, and the replies to `STATUS` and to a mark that's refused.
-- That a confirmed mark survives crashes and power cuts, and that `DATA_THERE=1` stops a start on a lost data folder.
+- That a confirmed mark survives crashes and power cuts, that a start on a lost data folder is refused, and that a second `--first-start` is too.
 - The warning about a closed elevator that the map lacks.
 - That a flood of searches doesn't hold up marks, and that one from fewer than 1,024 addresses leaves other senders a turn. It can still slow their long trips until those get `RETRY`.
 

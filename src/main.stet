@@ -10,6 +10,7 @@ import ./elevators { database }
 import ./map_files
 import ./operators
 import ./server { Server }
+import ./startup
 import ./town { Town }
 
 // Every datagram is sent by Server.answer, so its claims cover all that the server sends.
@@ -28,6 +29,7 @@ data Options is cli.Cli {
   listen: net.Address,  // where phones and operators send their requests
   map: cli.File,        // the folder that holds places.csv and segments.csv
   data: cli.File,       // the folder in which to save which elevators are closed
+  first_start: Bool,    // begin a new store there, in which every elevator is open
 }
 
 fn serve_until_stopped(server: Server) {
@@ -56,6 +58,7 @@ fn main() {
   options = cli.read<Options>("step-free")
   operator_key = operators.read_key()
   town = map_files.load(options.map.path())
+  startup.check_data_folder(options.data.path(), options.first_start)
   with saved_state.Store = database.open_in(options.data.path()) {
     warn_of_lost_closures(town)
     _serving = serving.begin()

@@ -13,21 +13,23 @@ const operator_key = "a key that is only for tests"
 const places: [u8] = embed "../demo/lisbon/places.csv"
 const segments: [u8] = embed "../demo/lisbon/segments.csv"
 
-fn with_server(scenario: fn()) {
+// A machine with the demo map and an empty data folder, on which the server has never run.
+fn with_machine(scenario: fn()) {
   scenarios.run(
     main,
-    settings: [
-      "--listen",
-      "127.0.0.1:8090",
-      "--map",
-      "map",
-      "--data",
-      "data",
-      "OPERATOR_KEY={operator_key}",
-    ],
+    autostart: false,
+    settings: ["OPERATOR_KEY={operator_key}"],
     files: [("map/places.csv", places), ("map/segments.csv", segments)],
     scenario,
   )
+}
+
+fn with_server(scenario: fn()) {
+  with_machine(() => {
+    expect_start(restart("--first-start"))
+    expect_start(restart())  // After a simulated crash, the latest command is run again.
+    scenario()
+  })
 }
 
 // Kills any server, and starts one with these extra options. Returns the moment in between.
@@ -36,6 +38,10 @@ fn restart(options: Str = "", folder: Str = "data") -> Checkpoint {
   since = checkpoint()
   start("--listen 127.0.0.1:8090 --map map --data {folder} {options}".words().map(word => "{word}"))
   since
+}
+
+fn expect_start(since: Checkpoint) {
+  expect since.exit_codes() == [] and since.output().contains("listening")
 }
 
 fn expect_refusal(since: Checkpoint, exit_code: Int, named: Str) {
@@ -101,11 +107,9 @@ test "SIGTERM stops the server at once" {
 }
 
 test "the server doesn't start without a long enough key" {
-  with_server(() => {
-    kill()
-    since = checkpoint()
-    start([each("OPERATOR_KEY=", "OPERATOR_KEY=short")])
-    expect since.exit_codes() == [2]
+  with_machine(() => {
+    expect_refusal(restart("--first-start OPERATOR_KEY={each("", "short")}"), 2, "OPERATOR_KEY")
+    expect io.list_names("data") == []
   })
 }
 
@@ -187,7 +191,7 @@ test "a repeat isn't confirmed while the first copy is still on its way to the d
 
     power_loss()
     set_disk_fault(:ok)
-    start(["DATA_THERE=1"])
+    expect_start(restart())
     expect not first.contains("MARKED")
     if fault is :slow(_) {
       expect repeat == "m MARKED castelo closed 1\n"
@@ -206,7 +210,7 @@ test "whatever fails, a confirmed closure is kept" {
     }
 
     power_loss()
-    start([])
+    expect_start(restart())
     expect ask("a STATUS castelo") == "a ELEVATOR castelo closed 1\n"
   })
 }
@@ -214,15 +218,12 @@ test "whatever fails, a confirmed closure is kept" {
 test "with DATA_THERE=1, closures are kept, and a lost data folder stops the server" {
   with_server(() => {
     _ = mark("castelo closed 1")
-    kill()
-    start(["DATA_THERE=1"])
+    expect_start(restart("DATA_THERE=1"))
     expect ask("a STATUS castelo") == "a ELEVATOR castelo closed 1\n"
 
     kill()
     for name in io.list_names("data") { remove_file("data/{name}") }
-    since = checkpoint()
-    start(["DATA_THERE=1"])
-    expect since.exit_codes() == [2] and since.was_logged("doesn't contain a store")
+    expect_refusal(restart("DATA_THERE=1"), 2, "has no store")
   })
 }
 
@@ -231,10 +232,36 @@ test "a restart on a lost data folder is refused, even without DATA_THERE" {
     expect mark("santa-justa closed 1") == "m MARKED santa-justa closed 1\n"
     kill()
     for name in io.list_names("data") { remove_file("data/{name}") }
-    since = checkpoint()
-    start([])
+    expect_refusal(restart(), 2, "--first-start")
     expect ask("a STATUS santa-justa") == ""
-    expect since.exit_codes() == [2] and since.was_logged("--first-start")
+  })
+}
+
+test "only a first start makes a store, and there's only one first start" {
+  with_machine(() => {
+    for _ in 0..2 {
+      expect_refusal(restart(folder: "absent"), 2, "--first-start")
+    }
+
+    expect not io.exists("absent")
+    expect_refusal(restart(), 2, "--first-start")
+    expect io.list_names("data") == []
+
+    expect_start(restart("--first-start"))
+    expect trip_to_chiado() == "ARRIVE 594"
+    if each(true, false) { power_loss() }
+    expect_refusal(restart("--first-start"), 2, "Leave out --first-start")
+    expect_start(restart())
+  })
+}
+
+test "a mistyped data folder is refused, and the right one still has its closure" {
+  with_server(() => {
+    expect mark("santa-justa closed 1") == "m MARKED santa-justa closed 1\n"
+    expect_refusal(restart(folder: "dtaa"), 2, "dtaa")
+    expect_refusal(restart("--first-start"), 2, "already has a store")
+    expect_start(restart())
+    expect trip_to_chiado() == "NO-ROUTE"
   })
 }
 
@@ -264,6 +291,11 @@ test "whichever of its files are lost, no server answers without the closure" {
 
 const manual_chair = "slope_up=5 slope_down=8 curb_up=20 curb_down=50 width=800 cobbles=flat"
 const power_chair = "slope_up=10 slope_down=10 curb_up=50 curb_down=50 width=900 cobbles=rough"
+
+// Returns the first line of the reply. This chair can only get there by santa-justa.
+fn trip_to_chiado() -> Text {
+  ask("a ROUTE rossio chiado {manual_chair}").trim_prefix("a ").cut('\n').0
+}
 
 type Elevator = santa_justa | castelo
 
@@ -304,7 +336,7 @@ test "routes and statuses follow the operators' latest marks, whatever else arri
         }
         :crash | :power_cut => {
           if event is :crash { kill() } else { power_loss() }
-          start(["DATA_THERE=1"])
+          expect_start(restart())
         }
       }
 
@@ -325,8 +357,7 @@ test "routes and statuses follow the operators' latest marks, whatever else arri
 fn is_warned_of(marked: Elevator, renamed: Elevator) -> Bool {
   kill()
   write_file("map/segments.csv", segments.replace(",elevator,{renamed.id()},", ",elevator,new,"))
-  since = checkpoint()
-  start(["DATA_THERE=1"])
+  since = restart()
   expect ask("a STATUS new") == "a ELEVATOR new open 0\n"
   since.was_logged("WARNING: elevator {marked.id()} is closed, but isn't on the map")
 }

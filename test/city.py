@@ -61,6 +61,8 @@ def write_uneven_segments(rng):
 @contextlib.contextmanager
 def serving():
     command = [os.environ["PROGRAM"], "--listen", f"127.0.0.1:{PORT}", "--map", "map", "--data", "data"]
+    if not os.path.exists("data"):
+        command.append("--first-start")
     server = subprocess.Popen(command, env={**os.environ, "OPERATOR_KEY": KEY}, stdout=subprocess.PIPE)
     try:
         assert server.stdout.readline().startswith(b"listening")

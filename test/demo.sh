@@ -7,7 +7,7 @@ export OPERATOR_KEY="a key that is only for tests"
 start() {
   rm -f ready
   mkfifo ready
-  "$PROGRAM" --listen "127.0.0.1:$PORT" --map "$demo/lisbon" --data data > ready &
+  "$PROGRAM" --listen "127.0.0.1:$PORT" --map "$demo/lisbon" --data data "$@" > ready &
   server=$!
   read -r _ < ready
 }
@@ -21,7 +21,7 @@ expect() {
 
 trap 'kill $server' EXIT
 chair="slope_up=5 slope_down=8 curb_up=20 curb_down=50 width=800 cobbles=flat"
-start
+start --first-start
 expect "ARRIVE 384" ROUTE rossio carmo "$chair"
 expect "REST 594" --size 256 ROUTE rossio chiado "$chair"
 expect "MARKED santa-justa closed 1" MARK santa-justa closed 1
@@ -29,8 +29,7 @@ expect "MARKED santa-justa closed 1" MARK santa-justa closed 1
 kill -KILL $server
 wait $server || true
 
-# From now on, a mistyped folder mustn't make the closed elevator count as open.
-export DATA_THERE=1
+# A mistyped folder mustn't make the closed elevator count as open.
 status=0
 timeout 20 "$PROGRAM" --listen "127.0.0.1:$PORT" --map "$demo/lisbon" --data dtaa || status=$?
 [ $status = 2 ] || { echo "on a mistyped folder: expected exit code 2, but got $status"; exit 1; }
