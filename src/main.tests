@@ -372,6 +372,16 @@ test "a start warns of just those closures that its map has no elevator for" {
   })
 }
 
+test "a map that respells a closed elevator is refused" {
+  with_server(() => {
+    _ = mark("santa-justa closed 1")
+    write_file("map/segments.csv", segments.replace("santa-justa", "sta-justa"))
+    since = restart()
+    expect trip_to_chiado() == ""
+    expect_refusal(since, 2, "santa-justa")
+  })
+}
+
 test "a closed elevator is avoided until it's opened again" {
   with_server(() => {
     by_elevator = """
