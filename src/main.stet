@@ -25,6 +25,11 @@ claim before operators.submit(key, _, _, _) {
   any operators.read_key returned operator_key { identical(key, operator_key) }
 }
 
+// The map that's served has been checked against the closures.
+claim before Server.serve(server) {
+  any warn_of_lost_closures(town) returned _ { identical(town, server.town) }
+}
+
 data Options is cli.Cli {
   listen: net.Address,  // where phones and operators send their requests
   map: cli.File,        // the folder that holds places.csv and segments.csv
@@ -45,6 +50,13 @@ fn serve_until_stopped(server: Server) {
 
 // The elevator may be gone for good, so this doesn't stop the server.
 fn warn_of_lost_closures(town: Town) {
+  // A closure can only keep travelers from an elevator that the map knows by the same id.
+  claim last saved_state.Database<elevators.State>.state returned state and every elevator: Text {
+    if state.latest_mark(elevator).condition is :closed {
+      town.segments.any(segment => segment.elevator == elevator)
+    }
+  }
+
   for elevator in database.state().closed_elevators() {
     if town.has_elevator(elevator) { continue }
     Log.line(
