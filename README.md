@@ -67,7 +67,7 @@ Each direction is a line, `SEGMENT TO KIND HEADING METERS SLOPE NAME`, and start
 
 ## The map
 
-A map is a folder with two CSV files, like those in demo/lisbon. Ids are 1 to 32 printable ASCII characters, with no spaces. The server won't start if any row is bad, but it can't always tell that a file was cut short. **A new map has to keep each elevator's id,** since one with a new id counts as open. At startup, the log warns of each closed elevator that the map lacks.
+A map is a folder with two CSV files, like those in demo/lisbon. Ids are 1 to 32 printable ASCII characters, with no spaces. The server won't start if any row is bad, but it can't always tell that a file was cut short. **A new map has to keep each elevator's id,** since one with a new id counts as open. The server refuses a map that lacks a closed elevator, and names each one. If one is really gone, `--gone ID` excuses it for that start, and may be repeated. That changes no mark, so the elevator is still closed if a later map brings it back. `--gone` is refused for an elevator that the map has, and ignored for any other id that isn't closed.
 
 - **places.csv** has `id`, `latitude`, `longitude` and `rest`, which is `yes` for a level resting place and otherwise `no`.
 - **segments.csv** has `id`, `from`, `to`, `kind` (sidewalk, crossing, ramp, stairs or elevator), `elevator` (its id, for that kind only), `length` (in meters), a column for each of the six limits, and `name` (up to 100 bytes, or empty). Up and down are as met going from `from` to `to`, and are swapped on the way back.
@@ -89,6 +89,9 @@ Proved of marks:
 - No mark is ever removed, or replaced by any but the next in number. The store also checks this on every write.
 - `MARKED` is only said once the store has taken the mark.
 
+Proved of a start:
+- No request is served unless each closed elevator's id is on the map, or was given with `--gone`.
+
 Proved of packets:
 - A datagram that has been read as a request, and is padded to 256 bytes, gets one reply, to its sender and under its tag.
 - Nothing that the server sends is larger than its request, or than 1,200 bytes.
@@ -101,7 +104,7 @@ Only tested:
 - Reading the map's files, receiving a datagram, splitting it into words, and reading a signature's hex and the words of `STATUS`.
 - How METERS and the rest of a direction's line are written, and the replies to `STATUS` and to a mark that's refused.
 - That a confirmed mark survives crashes and power cuts, that a start on a lost data folder is refused, and that a second `--first-start` is too.
-- The warning about a closed elevator that the map lacks.
+- What a refused start says and exits with, and that it doesn't listen or create a store.
 - That a flood of searches doesn't hold up marks, and that one from fewer than 1,024 addresses leaves other senders a turn. It can still slow their long trips until those get `RETRY`.
 
 Tests also compare routes with a slow model, on random towns and limits, and close an elevator while the built server is searching through it.

@@ -11,7 +11,6 @@ import ./map_files
 import ./operators
 import ./server { Server }
 import ./startup
-import ./town { Town }
 
 // Every datagram is sent by Server.answer, so its claims cover all that the server sends.
 claim never uses Udp except [net.listen_udp, Udp.receive, server.Server.answer]
@@ -25,9 +24,12 @@ claim before operators.submit(key, _, _, _) {
   any operators.read_key returned operator_key { identical(key, operator_key) }
 }
 
-// The map that's served has been checked against the closures.
+// The map that's served has been checked against the closures, and only `--gone` excused any.
 claim before Server.serve(server) {
-  any warn_of_lost_closures(town) returned _ { identical(town, server.town) }
+  any startup.check_closures(town, gone) returned _ {
+    identical(town, server.town)
+      and any cli.read<Options>(_, _, _, _, _) returned options { gone == options.gone }
+  }
 }
 
 data Options is cli.Cli {
@@ -35,6 +37,7 @@ data Options is cli.Cli {
   map: cli.File,        // the folder that holds places.csv and segments.csv
   data: cli.File,       // the folder in which to save which elevators are closed
   first_start: Bool,    // begin a new store there, in which every elevator is open
+  gone: List<Text>,     // the id of a closed elevator that the map may lack, for this start
 }
 
 fn serve_until_stopped(server: Server) {
@@ -48,31 +51,15 @@ fn serve_until_stopped(server: Server) {
   if not was_told_to_stop { fail error.other("the socket failed") }
 }
 
-// The elevator may be gone for good, so this doesn't stop the server.
-fn warn_of_lost_closures(town: Town) {
-  // A closure can only keep travelers from an elevator that the map knows by the same id.
-  claim last saved_state.Database<elevators.State>.state returned state and every elevator: Text {
-    if state.latest_mark(elevator).condition is :closed {
-      town.segments.any(segment => segment.elevator == elevator)
-    }
-  }
-
-  for elevator in database.state().closed_elevators() {
-    if town.has_elevator(elevator) { continue }
-    Log.line(
-      "WARNING: elevator {elevator} is closed, but isn't on the map. Close any new id for it"
-    )
-  }
-}
-
 fn main() {
   system.private_file_modes()
   options = cli.read<Options>("step-free")
   operator_key = operators.read_key()
   town = map_files.load(options.map.path())
+  startup.check_gone(town, options.gone)
   startup.check_data_folder(options.data.path(), options.first_start)
   with saved_state.Store = database.open_in(options.data.path()) {
-    warn_of_lost_closures(town)
+    startup.check_closures(town, options.gone)
     _serving = serving.begin()
     socket = net.listen_udp(options.listen.host, options.listen.port)
     server = Server { socket, town, operator_key }

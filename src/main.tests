@@ -352,30 +352,61 @@ test "routes and statuses follow the operators' latest marks, whatever else arri
   })
 }
 
-// Restarts on a map that has another id for this elevator, and returns whether the log says that
-// `marked` has lost its closure.
-fn is_warned_of(marked: Elevator, renamed: Elevator) -> Bool {
-  kill()
-  write_file("map/segments.csv", segments.replace(",elevator,{renamed.id()},", ",elevator,new,"))
-  since = restart()
-  expect ask("a STATUS new") == "a ELEVATOR new open 0\n"
-  since.was_logged("WARNING: elevator {marked.id()} is closed, but isn't on the map")
+fn write_segments(contents: [u8]) { write_file("map/segments.csv", contents) }
+
+test "a start is refused just if its map lacks a closed elevator, or has one that's called gone" {
+  with_server(() => {
+    (marked, renamed) = (each(Elevator.all).id(), each(Elevator.all).id())
+    is_reopened = each(false, true)
+    gone = each("santa-justa", "castelo", "glória")
+    _ = mark("{marked} closed 1")
+    if is_reopened { _ = mark("{marked} open 2") }
+    write_segments(segments.replace(",elevator,{renamed},", ",elevator,new,"))
+
+    since = restart("--gone {gone}")
+    if gone != renamed and gone != "glória" {
+      expect_refusal(since, 2, "the map has elevator {gone}")
+    } else if marked == renamed and not is_reopened and gone != marked {
+      expect_refusal(since, 2, "elevator {marked} is closed, but isn't on the map")
+    } else {
+      expect ask("a STATUS new") == "a ELEVATOR new open 0\n"
+    }
+  })
 }
 
-test "a start warns of just those closures that its map has no elevator for" {
+test "each missing elevator needs its own --gone at each start, and is still closed if it returns" {
   with_server(() => {
-    (marked, renamed) = (each(Elevator.all), each(Elevator.all))
-    is_reopened = each(false, true)
-    _ = mark("{marked.id()} closed 1")
-    if is_reopened { _ = mark("{marked.id()} open 2") }
-    expect is_warned_of(marked, renamed) == (marked == renamed and not is_reopened)
+    for elevator in Elevator.all { _ = mark("{elevator.id()} closed 1") }
+    write_segments(
+      segments.utf8_lossy().lines().filter(row => not row.contains("Elevador")).join("\n")
+    )
+    both = restart()
+    for named in ["santa-justa", "castelo", "--gone"] { expect_refusal(both, 2, named) }
+    one = restart("--gone castelo")
+    expect_refusal(one, 2, "santa-justa")
+    expect not one.was_logged("castelo")
+    expect_start(restart("--gone castelo --gone santa-justa"))
+    expect_refusal(restart(), 2, "castelo")
+
+    write_segments(segments)
+    expect_refusal(restart("--gone castelo"), 2, "castelo")
+    expect_start(restart())
+    expect ask("a STATUS santa-justa") == "a ELEVATOR santa-justa closed 1\n"
+    expect trip_to_chiado() == "NO-ROUTE"
+  })
+}
+
+test "a first start that's refused for its --gone makes no store" {
+  with_machine(() => {
+    expect_refusal(restart("--first-start --gone castelo"), 2, "castelo")
+    expect io.list_names("data") == []
   })
 }
 
 test "a map that respells a closed elevator is refused" {
   with_server(() => {
     _ = mark("santa-justa closed 1")
-    write_file("map/segments.csv", segments.replace("santa-justa", "sta-justa"))
+    write_segments(segments.replace("santa-justa", "sta-justa"))
     since = restart()
     expect trip_to_chiado() == ""
     expect_refusal(since, 2, "santa-justa")

@@ -1,6 +1,9 @@
 // Refuses a start that could open a closed elevator without an operator's say-so.
 import io
 import server/config
+import server/saved_state
+import ./elevators { database }
+import ./town { Town }
 
 const refused_code = 2
 
@@ -24,4 +27,42 @@ fn has_store(folder: Path) -> Bool {
   }
 
   false
+}
+
+spec fn is_on_map(town: Town, elevator: Str) -> Bool {
+  town.segments.any(segment => segment.elevator == elevator)
+}
+
+pub fn check_gone(town: Town, gone: [Text]) {
+  claim fails == gone.any(elevator => is_on_map(town, elevator))
+
+  for elevator in gone {
+    if town.has_elevator(elevator) {
+      fail config.exit_error(refused_code, "the map has elevator {elevator}. Leave out its --gone")
+    }
+  }
+}
+
+// A closure can only keep travelers from an elevator that the map knows by the same id.
+pub fn check_closures(town: Town, gone: [Text]) {
+  claim last saved_state.Database<elevators.State>.state returned state
+    and succeeds == every elevator: Text {
+      if state.latest_mark(elevator).condition is :closed {
+        is_on_map(town, elevator) or gone.has(elevator)
+      }
+    }
+
+  closed = database.state().closed_elevators().keys()
+  missing = closed.filter(elevator => not town.has_elevator(elevator) and not gone.has(elevator))
+  if missing.is_empty() { return }
+
+  // Each has its own line, since the log would cut a long list short.
+  for elevator in missing {
+    Log.line("elevator {elevator} is closed, but isn't on the map")
+  }
+
+  fail config.exit_error(
+    refused_code,
+    "the map lacks a closed elevator. Restore each one's id, or give --gone ID if it's really gone",
+  )
 }

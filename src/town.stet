@@ -71,10 +71,12 @@ pub type Town {
   claim every id, index in @place_indexes { index < @places.size and @places[index].id == id }
   claim every index, place in @places { @place_indexes.get(place.id) == index }
 
-  // Every elevator that a route could use is one that an operator can close.
+  // Every elevator that a route could use is one that an operator can close, and there are no
+  // others.
   claim every segment in @segments {
     if segment.elevator is some(elevator) { @elevators.has(elevator) }
   }
+  claim every elevator in @elevators { @segments.any(segment => segment.elevator == elevator) }
 
   // `ways_into` has both directions of each segment, and nothing else.
   claim every index, segment in @segments {
@@ -114,7 +116,7 @@ pub fn Town.find_place(self, id: Str) -> Size? {
 }
 
 pub fn Town.has_elevator(self, id: Str) -> Bool {
-  claim if @segments.any(segment => segment.elevator == id) { result }
+  claim result == @segments.any(segment => segment.elevator == id)
 
   @elevators.has(id)
 }
