@@ -352,7 +352,13 @@ test "routes and statuses follow the operators' latest marks, whatever else arri
   })
 }
 
-fn write_segments(contents: [u8]) { write_file("map/segments.csv", contents) }
+fn sum_line(file: Str, contents: [u8]) -> Text { "{codec.hex(sha256.sha256(contents))}  {file}\n" }
+
+// Replaces segments.csv, and makes new sums.
+fn write_segments(contents: [u8]) {
+  write_file("map/segments.csv", contents)
+  write_file("map/SHA256SUMS", sum_line("places.csv", places) + sum_line("segments.csv", contents))
+}
 
 test "a start is refused just if its map lacks a closed elevator, or has one that's called gone" {
   with_server(() => {
@@ -410,6 +416,24 @@ test "a map that respells a closed elevator is refused" {
     since = restart()
     expect trip_to_chiado() == ""
     expect_refusal(since, 2, "santa-justa")
+  })
+}
+
+test "a cut that turns a slope of 17.7 into 1 is refused" {
+  with_server(() => {
+    whole = """
+      id,from,to,kind,elevator,length,slope_down,curb_up,curb_down,width,cobbles,name,slope_up
+      1,rossio,chiado,sidewalk,,265,0,0,0,900,flat,,17.7
+
+      """
+    write_segments(whole)
+    expect_start(restart())
+    expect trip_to_chiado() == "NO-ROUTE"
+
+    write_file("map/segments.csv", whole.trim_suffix("7.7\n"))
+    since = restart()
+    expect trip_to_chiado() == ""
+    expect_refusal(since, 1, "segments.csv")
   })
 }
 
