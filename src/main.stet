@@ -24,6 +24,11 @@ claim before operators.submit(key, _, _, _) {
   any operators.read_key returned operator_key { identical(key, operator_key) }
 }
 
+// The map that's served has been checked against its sums.
+claim before Server.serve(server) {
+  any map_files.load returned town { identical(town, server.town) }
+}
+
 // The map that's served has been checked against the closures, and only `--gone` excused any.
 claim before Server.serve(server) {
   any startup.check_closures(town, gone) returned _ {

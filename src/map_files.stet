@@ -1,7 +1,9 @@
 // Reads a Town from places.csv and segments.csv. One bad row rejects the whole map, since a figure
 // that we guessed could send someone where they can't go.
+import codec
 import csv
 import io
+import sha256
 import ./ids { Id }
 import ./town { Cobbles, Incline, Kind, Length, Millimeters, Name, Place, Segment, Slope, Town }
 
@@ -33,7 +35,22 @@ pub BadMap is Shown {
   fn text(self) -> LogLine { "bad map: {@file}: {@problem}" }
 }
 
+// `sums` is what sha256sum prints for files with these contents.
+spec fn are_sums_of(sums: [u8], places: [u8], segments: [u8]) -> Bool {
+  of_places = "{codec.hex(sha256.sha256(places))}  places.csv\n"
+  of_segments = "{codec.hex(sha256.sha256(segments))}  segments.csv\n"
+  sums == of_places + of_segments or sums == of_segments + of_places
+}
+
 pub fn load(folder: Path) -> Town {
+  // The town is made from the very bytes that match the sums.
+  claim if succeeds {
+    any parse(places, segments) returned town {
+      identical(town, result)
+        and any io.read(_, _) returned sums { are_sums_of(sums, places, segments) }
+    }
+  }
+
   parse(io.read_text("{folder}/places.csv"), io.read_text("{folder}/segments.csv"))
 }
 
