@@ -2,7 +2,6 @@
 
 ## Open questions
 - **Should a signed mark expire?** It doesn't. One that's signed ahead of its turn gets `CONFLICT`, but a late or replayed copy takes effect once its number is next. So an `open 2` that was sent too early could undo a later `closed 1`. For now, rule 6 depends on operators signing only the number after the one that `STATUS` gives. Closing the gap would take a change to the protocol, such as a signed expiry time.
-- **Should a map have to show that it's whole?** It doesn't, so a segments.csv that's cut short can still load. Cut after a row, it gives detours or `NO-ROUTE` for the streets that it lost. If its last column is a figure, a cut can turn a slope of 17.7 into 1, which breaks rule 1. Requiring a final line break would stop that, but would refuse some valid CSV files. Only a row count or a checksum would stop both.
 - **What if a route is too long for one packet, and has no resting place to end at?** The server takes the shortest route whose resting places are close enough together, even if that's a detour. If there's none, it says `NO-REST`. It doesn't say that there's no route, and it doesn't leave anyone on a slope.
 - **Should a phone have to prove its address before a search?** It doesn't, so that one packet is enough. Someone who can forge 1,024 addresses can then keep everyone's searches at `RETRY`. Preventing that would take a second round trip.
 - **Who marks an elevator as closed?** An operator who holds the server's key. An elevator counts as open until it's first marked.
@@ -17,6 +16,7 @@
 5. I'm told that there's no route exactly when there is none. No limit of mine is relaxed, rounded or filled in for me.
 6. An elevator that an operator closed stays closed until an operator opens it, despite crashes, a lost data folder, a new map, and forged, repeated or late packets.
 7. Nobody can use the server to flood me: a reply is never larger than its request.
+8. I'm never given a route, or told there's none, from a map file that doesn't match its sum.
 
 ## Other rules
 - Of each packet, 48 bytes are kept for the first line, and the directions have to fit in the rest. Directions that don't fit end at the last resting place that does.
@@ -25,6 +25,7 @@
 - Limits apply to elevators too, such as to the width of their doors. Closing an elevator closes all of its segments.
 - A slope with more than two decimals is refused and not rounded, in a request or in the map. So is a limit that's unknown or given twice.
 - A segment joins two different places, is over 0 and at most 100,000 meters long, and has slopes of at most 1,000%. Other columns in the map's files are ignored.
+- SHA256SUMS has just two lines, each of 64 lowercase hex digits, two spaces, the file's name and a line feed. A bad map is reported before any fault of the data folder or of `--gone`.
 - The map is read only at startup. A mark is kept even while the map lacks its elevator. An elevator is known only by its id, so a map that gives a closed elevator's id to another one isn't noticed.
 - An id that begins with a dash is given as `--gone=ID`.
 - Repeating an elevator's latest mark confirms it again. Until its first, that's `open 0`. To be sure that an `open` which got no reply can't take effect later, send `closed` with the same number.

@@ -67,10 +67,13 @@ Each direction is a line, `SEGMENT TO KIND HEADING METERS SLOPE NAME`, and start
 
 ## The map
 
-A map is a folder with two CSV files, like those in demo/lisbon. Ids are 1 to 32 printable ASCII characters, with no spaces. The server won't start if any row is bad, but it can't always tell that a file was cut short. **A new map has to keep each elevator's id,** since one with a new id counts as open. The server refuses a map that lacks a closed elevator, and names each one. If one is really gone, `--gone ID` excuses it for that start, and may be repeated. That changes no mark, so the elevator is still closed if a later map brings it back. `--gone` is refused for an elevator that the map has, and ignored for any other id that isn't closed.
+A map is a folder with two CSV files and their sums, like those in demo/lisbon. Ids are 1 to 32 printable ASCII characters, with no spaces. The server won't start if any row is bad, or if the sums are missing, malformed or don't match.
 
 - **places.csv** has `id`, `latitude`, `longitude` and `rest`, which is `yes` for a level resting place and otherwise `no`.
 - **segments.csv** has `id`, `from`, `to`, `kind` (sidewalk, crossing, ramp, stairs or elevator), `elevator` (its id, for that kind only), `length` (in meters), a column for each of the six limits, and `name` (up to 100 bytes, or empty). Up and down are as met going from `from` to `to`, and are swapped on the way back.
+- **SHA256SUMS** is made in the map's folder, by `sha256sum places.csv segments.csv > SHA256SUMS`. Make it where the map is written, and copy it along with the map. **It can't reveal a cut that was made before the sums were,** so don't make new sums just to get past a refusal.
+
+**A new map has to keep each elevator's id,** since one with a new id counts as open. The server refuses a map that lacks a closed elevator, and names each one. If one is really gone, `--gone ID` excuses it for that start, and may be repeated. That changes no mark, so the elevator is still closed if a later map brings it back. `--gone` is refused for an elevator that the map has, and ignored for any other id that isn't closed.
 
 A map of 250,000 places and 499,000 segments loads in about a second and takes about 220 MB. A request from corner to corner takes about a second, or up to three where resting places are scarce.
 
@@ -90,18 +93,20 @@ Proved of marks:
 - `MARKED` is only said once the store has taken the mark.
 
 Proved of a start:
+- The map that's served is made from the very bytes that were found to match the sums.
 - No request is served unless each closed elevator's id is on the map, or was given with `--gone`.
 
 Proved of packets:
 - A datagram that has been read as a request, and is padded to 256 bytes, gets one reply, to its sender and under its tag.
 - Nothing that the server sends is larger than its request, or than 1,200 bytes.
 
-The proofs take the libraries' word for storage, signatures and reading numbers. They don't show that a request's work ends without a panic, and they allow `RETRY` for any search or mark. A closure that's confirmed after the server's last look, such as while the reply is on its way, isn't in that reply.
+The proofs take the libraries' word for storage, signatures, sums and reading numbers. They don't show that a request's work ends without a panic, and they allow `RETRY` for any search or mark. A closure that's confirmed after the server's last look, such as while the reply is on its way, isn't in that reply.
 
 Only tested:
 - That valid requests are accepted, and that junk in a request doesn't stop its reply.
 - That a search ends within its 5 seconds, on maps of 250,000 places. slow/few_rests.py tries the hardest ones. On a much larger map, a long trip could get `RETRY` every time.
-- Reading the map's files, receiving a datagram, splitting it into words, and reading a signature's hex and the words of `STATUS`.
+- That a whole map is accepted, that its sums are read from SHA256SUMS, and which file a refusal blames.
+- Reading the map's rows, receiving a datagram, splitting it into words, and reading a signature's hex and the words of `STATUS`.
 - How METERS and the rest of a direction's line are written, and the replies to `STATUS` and to a mark that's refused.
 - That a confirmed mark survives crashes and power cuts, that a start on a lost data folder is refused, and that a second `--first-start` is too.
 - What a refused start says and exits with, and that it doesn't listen or create a store.

@@ -12,6 +12,7 @@ with scenarios
 const operator_key = "a key that is only for tests"
 const places: [u8] = embed "../demo/lisbon/places.csv"
 const segments: [u8] = embed "../demo/lisbon/segments.csv"
+const sums: [u8] = embed "../demo/lisbon/SHA256SUMS"
 
 // A machine with the demo map and an empty data folder, on which the server has never run.
 fn with_machine(scenario: fn()) {
@@ -19,7 +20,7 @@ fn with_machine(scenario: fn()) {
     main,
     autostart: false,
     settings: ["OPERATOR_KEY={operator_key}"],
-    files: [("map/places.csv", places), ("map/segments.csv", segments)],
+    files: [("map/places.csv", places), ("map/segments.csv", segments), ("map/SHA256SUMS", sums)],
     scenario,
   )
 }
@@ -434,6 +435,23 @@ test "a cut that turns a slope of 17.7 into 1 is refused" {
     since = restart()
     expect trip_to_chiado() == ""
     expect_refusal(since, 1, "segments.csv")
+  })
+}
+
+test "a map that's cut short, or has no sum, is refused before a store is made" {
+  with_machine(() => {
+    after_ninth = (segments.find_bytes("\n10,") else panic("there's a segment 10")) + 1
+    for size in [after_ninth, segments.size - 5, segments.size - 1] {
+      write_file("map/segments.csv", segments[..size])
+      expect_refusal(restart("--first-start"), 1, "bad map: segments.csv")
+    }
+
+    write_file("map/segments.csv", segments)
+    remove_file("map/SHA256SUMS")
+    expect_refusal(restart("--first-start"), 1, "bad map: SHA256SUMS")
+    write_file("map/SHA256SUMS", sum_line("places.csv", places))
+    expect_refusal(restart("--first-start"), 1, "bad map: SHA256SUMS")
+    expect io.list_names("data") == []
   })
 }
 

@@ -1,10 +1,10 @@
-// Reads a Town from places.csv and segments.csv. One bad row rejects the whole map, since a figure
-// that we guessed could send someone where they can't go.
+// Reads a Town from places.csv and segments.csv. One bad row or a wrong sum rejects the whole map,
+// since a figure that we guessed, or that was cut short, could send someone where they can't go.
 import codec
 import csv
 import io
 import sha256
-import ./ids { Id }
+import ./ids { Id, is_lowercase_hex }
 import ./town { Cobbles, Incline, Kind, Length, Millimeters, Name, Place, Segment, Slope, Town }
 
 type Latitude = F64 where -90.0 <= it <= 90.0
@@ -51,7 +51,44 @@ pub fn load(folder: Path) -> Town {
     }
   }
 
-  parse(io.read_text("{folder}/places.csv"), io.read_text("{folder}/segments.csv"))
+  sums = read_sums(folder)
+  parse(
+    read_whole(folder, "places.csv", sums.places),
+    read_whole(folder, "segments.csv", sums.segments),
+  )
+}
+
+type Sum = Text where it.size == 64 and is_lowercase_hex(it)
+
+data Sums { places: Sum, segments: Sum }
+
+fn read_sums(folder: Path) -> Sums {
+  file = "SHA256SUMS"
+  advice: LogLine = "Make it from the whole files, with `sha256sum places.csv segments.csv`"
+  bytes = io.read("{folder}/{file}") catch e { fail BadMap { file, problem: "{e}. {advice}" } }
+  parse_sums(bytes) else fail BadMap { file, problem: "is malformed. {advice}" }
+}
+
+fn parse_sums(bytes: [u8]) -> Sums? {
+  text = try bytes.utf8()
+  first = try Sum.of(try text.words().get(0))
+  second = try Sum.of(try text.words().get(2))
+  if text == "{first}  places.csv\n{second}  segments.csv\n" {
+    Sums { places: first, segments: second }
+  } else if text == "{first}  segments.csv\n{second}  places.csv\n" {
+    Sums { places: second, segments: first }
+  } else {
+    none
+  }
+}
+
+fn read_whole(folder: Path, file: Str, sum: Sum) -> Text {
+  bytes = io.read("{folder}/{file}") catch e { fail BadMap { file, problem: "{e}. Copy it again" } }
+  if codec.hex(sha256.sha256(bytes)) != sum {
+    fail BadMap { file, problem: "doesn't match SHA256SUMS, and may be cut short. Copy both again" }
+  }
+
+  bytes.into_text() else fail BadMap { file, problem: "must be saved as UTF-8" }
 }
 
 pub fn parse(places_csv: Str, segments_csv: Str) -> Town {

@@ -1,4 +1,7 @@
+import system { FakeDisk }
 import ./town { Direction }
+
+with Fs, Disk, FileInfo, FileControl = FakeDisk.new()
 
 const two_places = "id,latitude,longitude,rest\na,38.7,-9.1,yes\nb,38.8,-9.1,no\n"
 
@@ -65,5 +68,39 @@ test "a bad place rejects the map" {
   ] {
     problem = problem_with(two_places + row, "")
     expect problem.starts_with("places.csv") and problem.contains(expected)
+  }
+}
+
+const demo = embed "../demo/lisbon/"
+
+// Loads the demo map with one file changed, and returns the file that's blamed.
+fn blamed_after(changed: Str, change: fn([u8]) -> List<u8>) -> Text {
+  for (file, bytes) in demo {
+    Fs.files["map/{file}"] = if file == changed { change(bytes) } else { copy bytes }
+  }
+
+  _ = load("map") catch e { return e.file }
+  "none"
+}
+
+test "a file that's cut short anywhere is blamed" (at: Size) {
+  file = each("places.csv", "segments.csv", "SHA256SUMS")
+  expect blamed_after(file, bytes => copy bytes[..at % bytes.size]) == file
+}
+
+test "the sums are taken only as sha256sum writes them, in either order" {
+  (_, sums) = demo.first_where(((file, _)) => file == "SHA256SUMS") else panic("it has sums")
+  [first, second] = sums.utf8_lossy().lines().map(line => "{line}\n") else panic("there are two")
+  for (text, blamed) in [
+    (first + second, "none"),
+    (second + first, "none"),
+    (first + first, "SHA256SUMS"),
+    (first + second + second, "SHA256SUMS"),
+    (first[1..] + second, "SHA256SUMS"),
+    ("x" + first[1..] + second, "SHA256SUMS"),
+    (first + second.replace("segments", "streets"), "SHA256SUMS"),
+    (second[..64] + first[64..] + first[..64] + second[64..], "places.csv"),
+  ] {
+    expect blamed_after("SHA256SUMS", _ => copy text.bytes) == blamed
   }
 }

@@ -60,6 +60,7 @@ def write_uneven_segments(rng):
 
 @contextlib.contextmanager
 def serving():
+    subprocess.run("sha256sum places.csv segments.csv > SHA256SUMS", shell=True, cwd="map", check=True)
     command = [os.environ["PROGRAM"], "--listen", f"127.0.0.1:{PORT}", "--map", "map", "--data", "data"]
     if not os.path.exists("data"):
         command.append("--first-start")
