@@ -65,10 +65,12 @@ fn signature(message: Str, key: Str = operator_key) -> Text {
   codec.hex(sha256.hmac(key, message).to_send())
 }
 
-// `arguments` is an elevator, a condition and a number.
-fn mark(arguments: Str, client: Str = "operator") -> Text {
-  ask("m MARK {arguments} {signature("MARK {arguments}")}", client: client)
-}
+fn signed(arguments: Str) -> Text { "m MARK {arguments} {signature("MARK {arguments}")}" }
+
+fn mark(arguments: Str, client: Str = "operator") -> Text { ask(signed(arguments), client: client) }
+
+// The best request to open an elevator that an operator can sign now.
+fn opening(elevator: Str, number: Int) -> Text { signed("{elevator} open {number}") }
 
 test "an elevator is open until it's marked" {
   with_server(() => {
@@ -130,6 +132,16 @@ test "a repeated mark is confirmed again, and a late or early one changes nothin
     expect mark("castelo open 99999999999999999999") == "m BAD mark\n"
     expect mark("bica closed 1") == "m UNKNOWN bica\n"
     expect ask("a STATUS santa-justa") == "a ELEVATOR santa-justa open 0\n"
+  })
+}
+
+test "an early open doesn't undo a later closure, whether it's copied or held back" {
+  with_server(() => {
+    early = opening("santa-justa", 2)
+    if each(true, false) { expect ask(early) == "m CONFLICT santa-justa open 0\n" }
+    expect mark("santa-justa closed 1") == "m MARKED santa-justa closed 1\n"
+    expect ask(early) == "m CONFLICT santa-justa closed 1\n"
+    expect trip_to_chiado() == "NO-ROUTE"
   })
 }
 
