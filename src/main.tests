@@ -145,6 +145,37 @@ test "an early open doesn't undo a later closure, whether it's copied or held ba
   })
 }
 
+type Interlude = nothing | crash | new_folder | restored_backup
+
+test "no open that was signed before a closure undoes it, whatever happens in between" {
+  with_server(() => {
+    backup = io.list_names("data").map(name => (name, io.read("data/{name}")))
+    var openings = List<Text>(), latest = each(0..=2)
+    for made in 0..=latest {
+      if made > 0 { _ = mark("castelo closed {made}") }
+      for number in 0..=5 { openings.push(opening("castelo", number)) }
+    }
+
+    interlude = each(Interlude.all)
+    match interlude {
+      :nothing => {}
+      :crash => expect_start(restart())
+      :new_folder => expect_start(restart("--first-start", folder: "new"))
+      :restored_backup => {
+        kill()
+        for (name, bytes) in backup { write_file("data/{name}", bytes) }
+        expect_start(restart())
+      }
+    }
+
+    if interlude is :new_folder | :restored_backup { latest = 0 }
+    for number in latest + 1..=latest + 2 {
+      expect mark("castelo closed {number}") == "m MARKED castelo closed {number}\n"
+      for packet in openings { expect ask(packet) == "m CONFLICT castelo closed {number}\n" }
+    }
+  })
+}
+
 test "a mark needs the operator's signature on all of its parts" {
   with_server(() => {
     _ = mark("castelo closed 1")
