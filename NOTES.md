@@ -1,7 +1,6 @@
 # Notes
 
 ## Open questions
-- **Should a signed mark expire?** It doesn't. One that's signed ahead of its turn gets `CONFLICT`, but a late or replayed copy takes effect once its number is next. So an `open 2` that was sent too early could undo a later `closed 1`. For now, rule 6 depends on operators signing only the number after the one that `STATUS` gives. Closing the gap would take a change to the protocol, such as a signed expiry time.
 - **What if a route is too long for one packet, and has no resting place to end at?** The server takes the shortest route whose resting places are close enough together, even if that's a detour. If there's none, it says `NO-REST`. It doesn't say that there's no route, and it doesn't leave anyone on a slope.
 - **Should a phone have to prove its address before a search?** It doesn't, so that one packet is enough. Someone who can forge 1,024 addresses can then keep everyone's searches at `RETRY`. Preventing that would take a second round trip.
 - **Who marks an elevator as closed?** An operator who holds the server's key. An elevator counts as open until it's first marked.
@@ -14,7 +13,7 @@
 3. The first direction starts where I am, and each of the others starts where the previous one ended.
 4. My directions fit in one packet. They end at my destination, or at a level resting place from which asking again gets me there.
 5. I'm told that there's no route exactly when there is none. No limit of mine is relaxed, rounded or filled in for me.
-6. An elevator that an operator closed stays closed until an operator opens it, despite crashes, a lost data folder, a new map, and forged, repeated or late packets.
+6. An elevator that an operator closed is opened only by an `open` that was signed after that closure, despite crashes and forged, repeated, early or late packets. A lost data folder or a new map never opens it without an operator's say-so, which is `--first-start` or `--gone`.
 7. Nobody can use the server to flood me: a reply is never larger than its request.
 8. I'm never given a route, or told there's none, from a map file that doesn't match its sum.
 
@@ -29,7 +28,9 @@
 - The map is read only at startup. A mark is kept even while the map lacks its elevator. An elevator is known only by its id, so a map that gives a closed elevator's id to another one isn't noticed.
 - An id that begins with a dash is given as `--gone=ID`.
 - Repeating an elevator's latest mark confirms it again. Until its first, that's `open 0`. To be sure that an `open` which got no reply can't take effect later, send `closed` with the same number.
-- OPERATOR_KEY needs at least 16 bytes. One that begins with `hex:` or `base64:` is decoded first, which the demo client doesn't do. If the data folder is lost, change the key, since old marks could then be replayed, and mark the closed elevators again.
+- A closure that carries a stamp is `BAD arguments`. One that's signed ahead of its turn can still take effect when that turn comes.
+- An elevator that has never been marked, or whose mark was saved before there were stamps, gets its stamp at the first start whose map has it. That start fails if it can't save the stamp.
+- OPERATOR_KEY needs at least 16 bytes. One that begins with `hex:` or `base64:` is decoded first, which the demo client doesn't do. If the data folder is lost, make a first start and mark the closed elevators again. Change the key too, since old closures could then be replayed.
 - `--first-start` is refused while `DATA_THERE=1` is set. A first start that fails because its port is taken has already made its store, so the next try leaves the option out.
 - A datagram gets no reply if it's over 2,048 bytes, lacks a tag and a known verb, or is smaller than its `PAD` reply would be.
 - A search gets `RETRY` if it isn't done in 5 seconds, if its address (for IPv6, its /64) already has 128 under way, or if the server is full. The server shares 1,024 searches among all addresses, and beyond those it has one each for 1,024 addresses.

@@ -30,6 +30,10 @@ The demo map has real street names but **invented figures**, so don't travel by 
     MARKED santa-justa closed 1
     $ demo/client.py ROUTE rossio chiado $chair
     NO-ROUTE
+    $ demo/client.py STATUS santa-justa
+    ELEVATOR santa-justa closed 1 5f0c9e2ab7d14863
+    $ demo/client.py MARK santa-justa open 2 5f0c9e2ab7d14863
+    MARKED santa-justa open 2
 
 ## The protocol
 
@@ -43,16 +47,16 @@ A request is one datagram of text: `TAG VERB ARGUMENTS`. The tag is 1 to 16 prin
 | | `REST METERS`, then directions | They end at a resting place. Ask again from there. METERS is the whole way to TO. |
 | | `NO-ROUTE` | There's none within these limits. |
 | | `NO-REST` | There are routes, but their resting places are too far apart for this size of packet. |
-| `STATUS ID` | `ELEVATOR ID open\|closed N` | N counts the elevator's marks so far. |
-| `MARK ID open\|closed N SIGNATURE` | `MARKED ID open\|closed N` | The mark is on disk. |
-| | `CONFLICT ID open\|closed N` | Your N wasn't one more than that of the latest mark, which is shown. |
-| | `DENIED` | SIGNATURE isn't the HMAC-SHA-256, in hex, of the four words before it under OPERATOR_KEY. |
+| `STATUS ID` | `ELEVATOR ID open\|closed N STAMP` | N counts the elevator's marks so far. STAMP is 16 lowercase hex digits, drawn at random for each mark. |
+| `MARK ID closed N SIGNATURE` or `MARK ID open N STAMP SIGNATURE` | `MARKED ID open\|closed N` | The mark is on disk. |
+| | `CONFLICT ID open\|closed N` | Your N wasn't one more than that of the latest mark, which is shown, or your STAMP isn't that mark's. |
+| | `DENIED` | SIGNATURE isn't the HMAC-SHA-256, in hex, of the words before it from `MARK` on, under OPERATOR_KEY. |
 | Any | `UNKNOWN ID` | The map has no such place or elevator. |
 | | `BAD PART` | That part of the request is missing or malformed. |
 | | `PAD 256` | The request is too short. |
 | | `RETRY` | The server is too busy, the search took over 5 seconds, or the mark may not have been saved. |
 
-N has no leading zeros. Only sign an elevator's next N. A mark that's signed ahead of its turn could be replayed when that turn comes.
+N has no leading zeros. To open an elevator, quote the stamp that `STATUS` gives. Nobody can know a closure's stamp beforehand, so an `open` that was signed earlier can't undo it. A rightly signed repeat of the latest mark is confirmed again, whatever its stamp, and changes nothing.
 
 All six limits are required, in any order. A segment that exactly meets one is within it.
 
@@ -88,7 +92,8 @@ Proved of routes, for every map and all limits:
 - `NO-ROUTE` is said exactly when there's no route, and `NO-REST` exactly when there are routes but none can be split. Both go by the closures as they stood at one moment during the request.
 
 Proved of marks:
-- The saved closures are changed only by a mark whose signature, over its elevator, condition and number as they were sent, has been checked against OPERATOR_KEY. It changes no other elevator.
+- The saved closures are changed only by a mark whose signature, over its elevator, condition, number and any stamp as they were sent, has been checked against OPERATOR_KEY. It changes no other elevator.
+- A closed elevator is opened only by a mark that quotes its current stamp. Each new mark is saved with a newly drawn stamp, and nothing else replaces one.
 - No mark is ever removed, or replaced by any but the next in number. The store also checks this on every write.
 - `MARKED` is only said once the store has taken the mark.
 
@@ -109,6 +114,7 @@ Only tested:
 - Reading the map's rows, receiving a datagram, splitting it into words, and reading a signature's hex and the words of `STATUS`.
 - How METERS and the rest of a direction's line are written, and the replies to `STATUS` and to a mark that's refused.
 - That a confirmed mark survives crashes and power cuts, that a start on a lost data folder is refused, and that a second `--first-start` is too.
+- That stamps differ from mark to mark and from store to store, so that an earlier `open` never fits, and that they survive restarts. That they can't be guessed rests on the system's random numbers.
 - What a refused start says and exits with, and that it doesn't listen or create a store.
 - That a flood of searches doesn't hold up marks, and that one from fewer than 1,024 addresses leaves other senders a turn. It can still slow their long trips until those get `RETRY`.
 

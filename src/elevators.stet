@@ -1,13 +1,25 @@
 // Which elevators are working. This is all that the server saves.
+import codec
+import server/rules
 import server/saved_state
 import server/store
+import ./ids { is_lowercase_hex }
 
 pub type Condition = open | closed
 
 // An elevator's marks are numbered from 1, in the order that they were made.
 pub data Mark { condition: Condition, number: Size }
 
-pub type State { marks: store.Table<Text, Mark> = store.Table() }
+// Each mark is saved with a random stamp, so whoever can quote that has seen the mark.
+pub type Stamp = Text where it.size == 16 and is_lowercase_hex(it)
+
+pub fn new_stamp() -> Stamp { codec.hex(Random.bytes(8)) }
+
+pub type State {
+  marks: store.Table<Text, Mark> = store.Table(),
+  stamps: store.Table<Text, Stamp> = store.Table(),
+}
+
 pub State is store.Tables
 
 pub State is saved_state.Stored {
@@ -35,6 +47,8 @@ pub fn State.latest_mark(self, elevator: Str) -> Mark {
   @marks.get(elevator) else Mark { condition: :open, number: 0 }
 }
 
+pub fn State.stamp(self, elevator: Str) -> Stamp? { @stamps.get(elevator) }
+
 pub fn State.closed_elevators(self) -> Set<Text> {
   claim every elevator: Text {
     result.has(elevator) == (@latest_mark(elevator).condition is :closed)
@@ -43,20 +57,52 @@ pub fn State.closed_elevators(self) -> Set<Text> {
   Set.of(@marks.all().keys().filter(elevator => @latest_mark(elevator).condition is :closed))
 }
 
-// Records a mark if it's the elevator's next one, so a late or replayed packet changes nothing.
+// Records a mark with the stamp `fresh`, if it's the elevator's next one. To open it, `seen` has to
+// be its current stamp too. So an early, late or replayed packet can't undo a closure.
 // Returns whether the mark now stands, which is also true of a repeat of the latest.
-pub fn State.record(edit self, elevator: Str, mark: Mark) -> Bool {
+pub fn State.record(edit self, elevator: Str, mark: Mark, seen: Stamp?, fresh: Stamp) -> Bool {
   spec before = (old self).latest_mark(elevator)
-  claim @latest_mark(elevator) == if mark.number == before.number + 1 { mark } else { before }
+  spec stamp_before = (old self).stamp(elevator)
+  spec has_seen_it = seen is some(quoted) and stamp_before == quoted
+  claim if mark.number == before.number + 1 and (mark.condition is :closed or has_seen_it) {
+    @latest_mark(elevator) == mark and @stamp(elevator) == fresh
+  } else {
+    @latest_mark(elevator) == before and @stamp(elevator) == stamp_before
+  }
+
   claim result == (@latest_mark(elevator) == mark)
   claim every other: Text {
-    if other != elevator { @latest_mark(other) == (old self).latest_mark(other) }
+    if other != elevator { @is_unchanged(old self, other) }
   }
 
   latest = @latest_mark(elevator)
   if mark.number != latest.number + 1 { return mark == latest }
+  if mark.condition is :open and (seen is none or seen != @stamp(elevator)) { return false }
   @marks.put(elevator, mark)
+  @stamps.put(elevator, fresh)
   true
+}
+
+pub spec fn State.is_unchanged(self, before: State, elevator: Str) -> Bool {
+  @latest_mark(elevator) == before.latest_mark(elevator)
+    and @stamp(elevator) == before.stamp(elevator)
+}
+
+// Stamps those that have never been marked, or whose marks were saved before there were stamps.
+pub fn add_missing_stamps(elevators: [Text]) {
+  saved = database.state()
+  missing = elevators.filter(id => saved.stamp(id) is none).map(id => (id, new_stamp()))
+  if missing.is_empty() { return }
+  database.change(rules.no_caller(), (state, _) => {
+    claim every id: Text {
+      state.latest_mark(id) == (old state).latest_mark(id)
+        and ((old state).stamp(id) is none or state.stamp(id) == (old state).stamp(id))
+    }
+
+    for (id, stamp) in missing {
+      if not state.stamps.has(id) { state.stamps.put(id, stamp) }
+    }
+  })
 }
 
 // These are just the elevators that were closed at one of the times that the state was read.

@@ -1,5 +1,4 @@
 import system { FakeDisk }
-import server/rules
 
 with Fs, Disk, FileInfo, FileControl = FakeDisk.new()
 
@@ -7,7 +6,11 @@ test "an elevator that's closed during a search is avoided too" {
   with saved_state.Store = database.open_in("data") {
     reply = avoiding_closures(closed => {
       mark = Mark { condition: :closed, number: 1 }
-      expect database.change(rules.no_caller(), (state, _) => state.record("bica", mark)) catch _ {
+      fresh = new_stamp()
+      expect database.change(
+        rules.no_caller(),
+        (state, _) => state.record("bica", mark, none, fresh),
+      ) catch _ {
         false
       }
 

@@ -15,12 +15,12 @@ import ./startup
 // Every datagram is sent by Server.answer, so its claims cover all that the server sends.
 claim never uses Udp except [net.listen_udp, Udp.receive, server.Server.answer]
 
-// The saved state is changed only by a mark that has been checked against the operators' key.
-claim never uses saved_state.Database.change except [operators.save]
+// A mark is saved only once it has been checked against the operators' key. Stamping saves none.
+claim never uses saved_state.Database.change except [operators.save, elevators.add_missing_stamps]
 claim never uses saved_state.Database.write
 claim never uses operators.save except [operators.submit]
 
-claim before operators.submit(key, _, _, _) {
+claim before operators.submit(key, _, _, _, _) {
   any operators.read_key returned operator_key { identical(key, operator_key) }
 }
 
@@ -65,6 +65,7 @@ fn main() {
   startup.check_data_folder(options.data.path(), options.first_start)
   with saved_state.Store = database.open_in(options.data.path()) {
     startup.check_closures(town, options.gone)
+    elevators.add_missing_stamps(town.elevators.keys())
     _serving = serving.begin()
     socket = net.listen_udp(options.listen.host, options.listen.port)
     server = Server { socket, town, operator_key }

@@ -69,12 +69,26 @@ fn signed(arguments: Str) -> Text { "m MARK {arguments} {signature("MARK {argume
 
 fn mark(arguments: Str, client: Str = "operator") -> Text { ask(signed(arguments), client: client) }
 
+// Returns the latest mark, as in "closed 1", and its stamp.
+fn full_status(elevator: Str) -> (Text, Text) {
+  reply = ask("a STATUS {elevator}")
+  [_, _, _, condition, number, stamp] = reply.words().list() else panic("a status has six words")
+  expect reply == "a ELEVATOR {elevator} {condition} {number} {stamp}\n"
+  expect stamp.size == 16 and stamp.bytes.all(digit => "0123456789abcdef".has(digit))
+  ("{condition} {number}", stamp)
+}
+
+fn status(elevator: Str) -> Text { full_status(elevator).0 }
+fn stamp_of(elevator: Str) -> Text { full_status(elevator).1 }
+
 // The best request to open an elevator that an operator can sign now.
-fn opening(elevator: Str, number: Int) -> Text { signed("{elevator} open {number}") }
+fn opening(elevator: Str, number: Int) -> Text {
+  signed("{elevator} open {number} {stamp_of(elevator)}")
+}
 
 test "an elevator is open until it's marked" {
   with_server(() => {
-    expect ask("a STATUS santa-justa") == "a ELEVATOR santa-justa open 0\n"
+    expect status("santa-justa") == "open 0"
     expect ask("b STATUS") == "b BAD arguments\n"
     expect ask("c STATUS glória") == "c BAD elevator\n"
     expect ask("d STATUS bica") == "d UNKNOWN bica\n"
@@ -118,20 +132,20 @@ test "the server doesn't start without a long enough key" {
 
 test "a repeated mark is confirmed again, and a late or early one changes nothing" {
   with_server(() => {
-    for arguments in [
-      "castelo closed 1", "castelo closed 1", "castelo open 2", "castelo closed 3",
-    ] {
-      expect mark(arguments) == "m MARKED {arguments}\n"
+    for _ in 0..2 {
+      expect mark("castelo closed 1") == "m MARKED castelo closed 1\n"
     }
 
+    expect ask(opening("castelo", 2)) == "m MARKED castelo open 2\n"
+    expect mark("castelo closed 3") == "m MARKED castelo closed 3\n"
     for number in [0, 2, 3, 5] {
-      expect mark("castelo open {number}") == "m CONFLICT castelo closed 3\n"
+      expect ask(opening("castelo", number)) == "m CONFLICT castelo closed 3\n"
     }
 
     expect mark("castelo ajar 4") == "m BAD mark\n"
-    expect mark("castelo open 99999999999999999999") == "m BAD mark\n"
+    expect mark("castelo open 99999999999999999999 {stamp_of("castelo")}") == "m BAD mark\n"
     expect mark("bica closed 1") == "m UNKNOWN bica\n"
-    expect ask("a STATUS santa-justa") == "a ELEVATOR santa-justa open 0\n"
+    expect status("santa-justa") == "open 0"
   })
 }
 
@@ -142,6 +156,49 @@ test "an early open doesn't undo a later closure, whether it's copied or held ba
     expect mark("santa-justa closed 1") == "m MARKED santa-justa closed 1\n"
     expect ask(early) == "m CONFLICT santa-justa closed 1\n"
     expect trip_to_chiado() == "NO-ROUTE"
+  })
+}
+
+test "an elevator is opened by its closure's stamp, which only a new mark changes" {
+  with_server(() => {
+    unmarked = stamp_of("santa-justa")
+    power_loss()
+    expect_start(restart())
+    expect stamp_of("santa-justa") == unmarked
+
+    _ = mark("santa-justa closed 1")
+    closed = stamp_of("santa-justa")
+    expect mark("santa-justa closed 1") == "m MARKED santa-justa closed 1\n"
+    expect stamp_of("santa-justa") == closed and closed != unmarked
+    expect_start(restart())
+    expect stamp_of("santa-justa") == closed
+
+    expect mark("santa-justa open 2 {closed}") == "m MARKED santa-justa open 2\n"
+    opened = stamp_of("santa-justa")
+    for stamp in [closed, opened, "0123456789abcdef"] {
+      expect mark("santa-justa open 2 {stamp}") == "m MARKED santa-justa open 2\n"
+    }
+
+    expect stamp_of("santa-justa") == opened and opened != closed
+    expect trip_to_chiado() == "ARRIVE 594"
+
+    _ = mark("santa-justa closed 3")
+    for number in [2, 4] {
+      expect mark("santa-justa open {number} {closed}") == "m CONFLICT santa-justa closed 3\n"
+    }
+  })
+}
+
+test "an open needs a well-formed stamp, and a closure takes none" {
+  with_server(() => {
+    _ = mark("castelo closed 1")
+    expect mark("castelo open 2") == "m BAD arguments\n"
+    expect mark("castelo closed 2 {stamp_of("castelo")}") == "m BAD arguments\n"
+    for stamp in ["0123456789abcde", "0123456789abcdef0", "0123456789ABCDEF", "0123456789abcdeg"] {
+      expect mark("castelo open 2 {stamp}") == "m BAD mark\n"
+    }
+
+    expect status("castelo") == "closed 1"
   })
 }
 
@@ -179,18 +236,21 @@ test "no open that was signed before a closure undoes it, whatever happens in be
 test "a mark needs the operator's signature on all of its parts" {
   with_server(() => {
     _ = mark("castelo closed 1")
+    stamp = stamp_of("castelo")
     for forged in [
-      signature("MARK castelo open 2", key: "some other long secret"),
-      signature("MARK santa-justa open 2"),
+      signature("MARK castelo open 2 {stamp}", key: "some other long secret"),
+      signature("MARK santa-justa open 2 {stamp}"),
       signature("MARK castelo closed 2"),
-      signature("MARK castelo open 1"),
-      signature("MARK castelo open 2").first_bytes(2),
+      signature("MARK castelo open 1 {stamp}"),
+      signature("MARK castelo open 2 {stamp_of("santa-justa")}"),
+      signature("MARK castelo open 2"),
+      signature("MARK castelo open 2 {stamp}").first_bytes(2),
     ] {
-      expect ask("a MARK castelo open 2 {forged}") == "a DENIED\n"
+      expect ask("a MARK castelo open 2 {stamp} {forged}") == "a DENIED\n"
     }
 
-    expect ask("a MARK castelo open 2 xyz") == "a BAD signature\n"
-    expect ask("a STATUS castelo") == "a ELEVATOR castelo closed 1\n"
+    expect ask("a MARK castelo open 2 {stamp} xyz") == "a BAD signature\n"
+    expect status("castelo") == "closed 1"
   })
 }
 
@@ -198,17 +258,15 @@ test "a number with a leading zero is called malformed, and isn't blamed on the 
   with_server(() => {
     expect mark("castelo closed 01") == "m BAD mark\n"
     expect ask("a MARK castelo closed 01 {signature("MARK castelo closed 1")}") == "a BAD mark\n"
-    expect ask("a STATUS castelo") == "a ELEVATOR castelo open 0\n"
+    expect status("castelo") == "open 0"
   })
 }
 
 test "of two operators who disagree at the same time, one wins and the other is told" {
   with_server(() => {
-    replies = simulate(only: [], () => {
-      tasks.map(["open", "closed"], condition => mark("castelo {condition} 1", client: condition))
-    })
-
-    winner = ask("a STATUS castelo").trim_prefix("a ELEVATOR ")
+    packets = [opening("castelo", 1), signed("castelo closed 1")]
+    replies = simulate(only: [], () => tasks.map(packets, packet => ask(packet, client: packet)))
+    winner = "castelo {status("castelo")}\n"
     expect replies.sorted() == ["m CONFLICT {winner}", "m MARKED {winner}"]
   })
 }
@@ -239,7 +297,7 @@ test "a repeat isn't confirmed while the first copy is still on its way to the d
     expect not first.contains("MARKED")
     if fault is :slow(_) {
       expect repeat == "m MARKED castelo closed 1\n"
-      expect ask("a STATUS castelo") == "a ELEVATOR castelo closed 1\n"
+      expect status("castelo") == "closed 1"
     } else {
       expect repeat == "m RETRY\n"
     }
@@ -255,7 +313,7 @@ test "whatever fails, a confirmed closure is kept" {
 
     power_loss()
     expect_start(restart())
-    expect ask("a STATUS castelo") == "a ELEVATOR castelo closed 1\n"
+    expect status("castelo") == "closed 1"
   })
 }
 
@@ -263,7 +321,7 @@ test "with DATA_THERE=1, closures are kept, and a lost data folder stops the ser
   with_server(() => {
     _ = mark("castelo closed 1")
     expect_start(restart("DATA_THERE=1"))
-    expect ask("a STATUS castelo") == "a ELEVATOR castelo closed 1\n"
+    expect status("castelo") == "closed 1"
 
     kill()
     for name in io.list_names("data") { remove_file("data/{name}") }
@@ -324,9 +382,13 @@ test "whichever of its files are lost, no server answers without the closure" {
     // A refusal mustn't leave anything that the next try takes for a store.
     for _ in 0..2 {
       since = restart()
-      status = ask("a STATUS castelo")
       has_started = since.exit_codes().is_empty()
-      expect status == if has_started { "a ELEVATOR castelo closed 1\n" } else { "" }
+      expect if has_started {
+        status("castelo") == "closed 1"
+      } else {
+        ask("a STATUS castelo") == ""
+      }
+
       if losses.all(((_, loss)) => loss is :kept) { expect has_started }
       if losses.all(((_, loss)) => loss is not :kept) { expect_refusal(since, 2, "--first-start") }
     }
@@ -365,12 +427,19 @@ test "routes and statuses follow the operators' latest marks, whatever else arri
         :next_mark(elevator, condition) => {
           number = marks[Int(elevator)].number + 1
           arguments = "{elevator.id()} {condition.name} {number}"
-          packets.push("m MARK {arguments} {signature("MARK {arguments}")}")
-          expect mark(arguments) == "m MARKED {arguments}\n"
+          packet = if condition is :open {
+            opening(elevator.id(), number)
+          } else {
+            signed(arguments)
+          }
+
+          packets.push(packet)
+          expect ask(packet) == "m MARKED {arguments}\n"
           marks[Int(elevator)] = elevators.Mark { condition, number }
         }
         :forged_opening(elevator) => {
-          message = "MARK {elevator.id()} open {marks[Int(elevator)].number + 1}"
+          number = marks[Int(elevator)].number + 1
+          message = "MARK {elevator.id()} open {number} {stamp_of(elevator.id())}"
           forgery = "m {message} {signature(message, key: "some other long secret")}"
           packets.push(forgery)
           expect ask(forgery) == "m DENIED\n"
@@ -386,8 +455,7 @@ test "routes and statuses follow the operators' latest marks, whatever else arri
 
       for elevator in Elevator.all {
         latest = marks[Int(elevator)]
-        expect ask("a STATUS {elevator.id()}")
-          == "a ELEVATOR {elevator.id()} {latest.condition.name} {latest.number}\n"
+        expect status(elevator.id()) == "{latest.condition.name} {latest.number}"
         trip = if elevator is :castelo { "vitoria madalena" } else { "rossio carmo" }
         expect ask("a ROUTE {trip} {manual_chair}")
           .starts_with(if latest.condition is :open { "a ARRIVE " } else { "a NO-ROUTE\n" })
@@ -410,7 +478,7 @@ test "a start is refused just if its map lacks a closed elevator, or has one tha
     is_reopened = each(false, true)
     gone = each("santa-justa", "castelo", "glória")
     _ = mark("{marked} closed 1")
-    if is_reopened { _ = mark("{marked} open 2") }
+    if is_reopened { _ = ask(opening(marked, 2)) }
     write_segments(segments.replace(",elevator,{renamed},", ",elevator,new,"))
 
     since = restart("--gone {gone}")
@@ -419,7 +487,7 @@ test "a start is refused just if its map lacks a closed elevator, or has one tha
     } else if marked == renamed and not is_reopened and gone != marked {
       expect_refusal(since, 2, "elevator {marked} is closed, but isn't on the map")
     } else {
-      expect ask("a STATUS new") == "a ELEVATOR new open 0\n"
+      expect status("new") == "open 0"
     }
   })
 }
@@ -441,7 +509,7 @@ test "each missing elevator needs its own --gone at each start, and is still clo
     write_segments(segments)
     expect_refusal(restart("--gone castelo"), 2, "castelo")
     expect_start(restart())
-    expect ask("a STATUS santa-justa") == "a ELEVATOR santa-justa closed 1\n"
+    expect status("santa-justa") == "closed 1"
     expect trip_to_chiado() == "NO-ROUTE"
   })
 }
@@ -515,7 +583,7 @@ test "a closed elevator is avoided until it's opened again" {
     expect ask("a ROUTE rossio carmo {manual_chair}") == "a NO-ROUTE\n"
     expect ask("a ROUTE carmo rossio {manual_chair}").starts_with("a ARRIVE 1241\n10 chiado ")
 
-    _ = mark("santa-justa open 2")
+    _ = ask(opening("santa-justa", 2))
     expect ask("a ROUTE rossio carmo {manual_chair}") == by_elevator
   })
 }
@@ -569,6 +637,7 @@ test "a request is answered within its size, whatever one of its words is" (
       "ROUTE rossio chiado {manual_chair}",
       "STATUS castelo",
       "{closure} {signature(closure)}",
+      opening("castelo", 1).trim_prefix("m "),
     ] {
       var words: List<List<u8>> = request.words().map(word => copy word.bytes)
       damaged = 1 + Int(choice) % (words.size - 1)

@@ -3,13 +3,13 @@ import keys
 import server/config
 import server/rules
 import server/saved_state
-import ./elevators { database, Mark }
+import ./elevators { database, Mark, Stamp }
 
 const min_key_size = 16
 
 pub type Outcome =
   | recorded
-  | out_of_turn  // It isn't the elevator's next mark.
+  | out_of_turn  // It isn't the elevator's next mark, or it opens it without the current stamp.
   | denied       // Its signature is wrong.
   | unconfirmed  // It may or may not have been saved, and is safe to send again.
 
@@ -22,50 +22,65 @@ pub fn read_key() -> keys.Key {
   fail config.exit_error(2, "OPERATOR_KEY must be set to a secret of {min_key_size} bytes or more")
 }
 
-spec fn is_signed(key: keys.Key, elevator: Str, mark: Mark, signature: [u8]) -> Bool {
+spec fn is_signed(key: keys.Key, elevator: Str, mark: Mark, seen: Stamp?, signature: [u8]) -> Bool {
   any keys.verify(used_key, message, given) returned some(_) {
-    identical(used_key, key)
-      and given == signature
-      and message == match mark.condition {
-        :open => "MARK {elevator} open {mark.number}"
-        :closed => "MARK {elevator} closed {mark.number}"
-      }
+    identical(used_key, key) and given == signature and match (mark.condition, seen) {
+      (:open, some(stamp)) => message == "MARK {elevator} open {mark.number} {stamp}"
+      (:closed, none) => message == "MARK {elevator} closed {mark.number}"
+      else => false
+    }
   }
 }
 
-pub fn submit(key: keys.Key, elevator: Str, mark: Mark, signature: [u8]) -> Outcome {
+pub fn submit(key: keys.Key, elevator: Str, mark: Mark, seen: Stamp?, signature: [u8]) -> Outcome {
+  proved require (seen is none) == (mark.condition is :closed)
+
   // Only this mark is saved, and only if the signature is that of all of it, under this key.
-  claim before save(saved_elevator, saved_mark) {
-    saved_elevator == elevator and saved_mark == mark and is_signed(key, elevator, mark, signature)
+  claim before save(saved_elevator, saved_mark, saved_seen) {
+    saved_elevator == elevator
+      and saved_mark == mark
+      and saved_seen == seen
+      and is_signed(key, elevator, mark, seen, signature)
   }
 
   // It's denied just when that check fails, and confirmed just when it has been saved.
   claim (result is :denied) == (keys.verify returned none)
   claim (result is :recorded) == (save returned true)
 
-  message = "MARK {elevator} {mark.condition.name} {mark.number}"
+  var message = "MARK {elevator} {mark.condition.name} {mark.number}"
+  if seen is some(stamp) { message.add(" {stamp}") }
   {
     if keys.verify(key, message, signature) is none { return :denied }
-    if save(elevator, mark) { Outcome.recorded } else { Outcome.out_of_turn }
+    if save(elevator, mark, seen) { Outcome.recorded } else { Outcome.out_of_turn }
   } catch e {
     Log.line("couldn't mark {elevator}: {e}")
     :unconfirmed
   }
 }
 
-fn save(elevator: Str, mark: Mark) -> Bool {
+fn save(elevator: Str, mark: Mark, seen: Stamp?) -> Bool {
   claim if succeeds and result {
-    elevators.State.record(_, elevator, mark) returned true
-      and saved_state.Database.change returned _
+    saved_state.Database.change returned _ and any elevators.new_stamp returned drawn {
+      elevators.State.record(_, elevator, mark, seen, drawn) returned true
+    }
   }
 
+  fresh = elevators.new_stamp()
   database.change(rules.no_caller(), (state, _) => {
-    // The change is this mark, or else nothing.
+    // The change is this mark and its new stamp, or else nothing.
     claim every id: Text {
-      state.latest_mark(id) == (old state).latest_mark(id)
-        or (id == elevator and state.latest_mark(id) == mark)
+      state.is_unchanged(old state, id)
+        or (id == elevator and state.latest_mark(id) == mark and state.stamp(id) == fresh)
     }
 
-    state.record(elevator, mark)
+    // A closure is undone only by someone who has quoted its stamp.
+    claim every id: Text {
+      if (old state).latest_mark(id).condition is :closed
+          and state.latest_mark(id).condition is :open {
+        seen is some(quoted) and (old state).stamp(id) == quoted
+      }
+    }
+
+    state.record(elevator, mark, seen, fresh)
   })
 }

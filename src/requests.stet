@@ -1,7 +1,7 @@
 // Reads a datagram, which holds `TAG VERB ARGUMENTS` and then spaces as padding.
 import codec
 import ./access { Limits }
-import ./elevators { Condition, Mark }
+import ./elevators { Condition, Mark, Stamp }
 import ./ids { Id, is_printable }
 import ./town { Cobbles, Incline, Millimeters, Percent, Slope }
 
@@ -25,7 +25,7 @@ pub data RouteRequest { from: Id, to: Id, limits: Limits }
 pub type Request =
   | route(RouteRequest)
   | status(elevator: Id)
-  | mark(elevator: Id, mark: Mark, signature: List<u8>)
+  | mark(elevator: Id, mark: Mark, seen: Stamp?, signature: List<u8>)
 
 // `part` is the name of what's missing or malformed.
 pub data BadRequest { part: Text } where part.size <= 16
@@ -78,12 +78,17 @@ pub fn parse(envelope: Envelope) -> Request {
   }
 
   // A signature is checked against the mark written out again, so that has to give the same words.
-  claim if succeeds and result is :mark(elevator, mark, _) {
+  claim if succeeds and result is :mark(elevator, mark, seen, _) {
     envelope.verb is :mark
-      and envelope.arguments[..] is [id, condition, number, _]
+      and envelope.arguments[..] is [id, condition, number, ..]
       and id == elevator
       and condition == mark.condition.name
       and number == "{mark.number}"
+      and match mark.condition {
+        :open =>
+          envelope.arguments[..] is [_, _, _, stamp, _] and seen is some(quoted) and quoted == stamp
+        :closed => envelope.arguments.size == 4 and seen is none
+      }
   }
 
   match (envelope.verb, envelope.arguments[..]) {
@@ -93,10 +98,17 @@ pub fn parse(envelope: Envelope) -> Request {
       limits: parse_limits(envelope.arguments[2..]),
     })
     (:status, [elevator]) => :status(parse_id(elevator, "elevator"))
-    (:mark, [elevator, condition, number, signature]) => :mark(
+    (:mark, [elevator, "open", number, stamp, signature]) => :mark(
+      parse_id(elevator, "elevator"),
+      parse_mark("open", number) else fail BadRequest { part: "mark" },
+      some(Stamp.of(stamp) else fail BadRequest { part: "mark" }),
+      parse_signature(signature),
+    )
+    (:mark, [elevator, condition, number, signature]) if condition != "open" => :mark(
       parse_id(elevator, "elevator"),
       parse_mark(condition, number) else fail BadRequest { part: "mark" },
-      codec.from_hex(signature) else fail BadRequest { part: "signature" },
+      none,
+      parse_signature(signature),
     )
     else => fail BadRequest { part: "arguments" }
   }
@@ -151,6 +163,10 @@ fn parse_mark(condition: Str, number: Str) -> Mark? {
   }
 
   if number == "{mark.number}" { mark } else { none }
+}
+
+fn parse_signature(word: Str) -> List<u8> {
+  codec.from_hex(word) else fail BadRequest { part: "signature" }
 }
 
 fn parse_id(word: Str, part: Str) -> Id { Id.of(word) else fail BadRequest { part } }

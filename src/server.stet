@@ -79,14 +79,15 @@ fn Server.respond(self, envelope: Envelope, datagram: Datagram) -> Text {
   }
 
   // A mark is submitted as it was sent, and is only confirmed once it has been recorded.
-  claim before operators.submit(_, elevator, mark, signature) {
-    requests.parse(envelope) returns :mark(named, sent, signed)
+  claim before operators.submit(_, elevator, mark, seen, signature) {
+    requests.parse(envelope) returns :mark(named, sent, quoted, signed)
       and named == elevator
       and sent == mark
+      and quoted == seen
       and signed == signature
   }
 
-  claim if requests.parse(envelope) returns :mark(_, _, _) and result.starts_with("MARKED") {
+  claim if requests.parse(envelope) returns :mark(_, _, _, _) and result.starts_with("MARKED") {
     operators.submit returned :recorded
   }
 
@@ -94,11 +95,15 @@ fn Server.respond(self, envelope: Envelope, datagram: Datagram) -> Text {
   request = requests.parse(envelope) catch e { return "BAD {e.part}\n" }
   match request {
     :route(route) => @find_route(route, datagram) else "RETRY\n"
-    :status(elevator) | :mark(elevator, _, _) if not @town.has_elevator(elevator) =>
+    :status(elevator) | :mark(elevator, _, _, _) if not @town.has_elevator(elevator) =>
       "UNKNOWN {elevator}\n"
-    :status(elevator) => "ELEVATOR {describe(elevator, database.state().latest_mark(elevator))}\n"
-    :mark(elevator, mark, signature) => match operators.submit(
-      @operator_key, elevator, mark, signature,
+    :status(elevator) => {
+      state = database.state()
+      stamp = state.stamp(elevator) else panic("the map's elevators were stamped at startup")
+      "ELEVATOR {describe(elevator, state.latest_mark(elevator))} {stamp}\n"
+    }
+    :mark(elevator, mark, seen, signature) => match operators.submit(
+      @operator_key, elevator, mark, seen, signature,
     ) {
       :recorded => "MARKED {describe(elevator, mark)}\n"
       :out_of_turn => "CONFLICT {describe(elevator, database.state().latest_mark(elevator))}\n"

@@ -65,7 +65,7 @@ pub type Town {
   pub readonly ways_into: List<List<Direction>> = [],  // for each place
   line_sizes: List<LineSizes> = [],                    // for each segment
   place_indexes: Map<Text, Size> = Map(),
-  elevators: Set<Text> = Set(),
+  pub readonly elevators: Set<Text> = Set(),
 }
   claim @ways_into.size == @places.size
   claim every id, index in @place_indexes { index < @places.size and @places[index].id == id }

@@ -123,7 +123,8 @@ def close_elevator_during_search():
             time.sleep(0.1)
             client.send(f"m {signed(f'MARK lift closed {number}')}".encode().ljust(1200))
             replies = [client.recv(65536).decode() for _ in range(2)]
-        assert ask(signed(f"MARK lift open {number + 1}")) == f"MARKED lift open {number + 1}\n"
+        stamp = ask("STATUS lift").split()[4]
+        assert ask(signed(f"MARK lift open {number + 1} {stamp}")) == f"MARKED lift open {number + 1}\n"
         if replies[0].startswith("m "):
             assert replies == [f"m MARKED lift closed {number}\n", "r NO-ROUTE\n"], replies
             assert ask(route).startswith("REST ")
@@ -133,7 +134,7 @@ def close_elevator_during_search():
 
 def close_elevator_during_flood():
     assert ask(f"ROUTE 0 tower {CHAIR}") == "ARRIVE 9\nlift tower elevator - 9 0\n"
-    number = int(ask("STATUS lift").split()[-1]) + 1
+    number = int(ask("STATUS lift").split()[3]) + 1
     with connect() as flooder:
         for _ in range(3000):
             flooder.send(f"f ROUTE 0 {CORNER} {CHAIR}".encode().ljust(1200))

@@ -38,6 +38,10 @@ start
 expect "NO-ROUTE" ROUTE rossio carmo "$chair"
 expect "ARRIVE 1241" ROUTE carmo rossio "$chair"
 
+stamp=$("$demo/client.py" --port "$PORT" STATUS santa-justa | cut -d ' ' -f 5)
+expect "MARKED santa-justa open 2" MARK santa-justa open 2 "$stamp"
+expect "ARRIVE 384" ROUTE rossio carmo "$chair"
+
 trap - EXIT
 kill $server
 wait $server
