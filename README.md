@@ -114,7 +114,7 @@ Only tested:
 - Reading the map's rows, receiving a datagram, splitting it into words, and reading a signature's hex and the words of `STATUS`.
 - How METERS and the rest of a direction's line are written, and the replies to `STATUS` and to a mark that's refused.
 - That a confirmed mark survives crashes and power cuts, that a start on a lost data folder is refused, and that a second `--first-start` is too.
-- That stamps differ from mark to mark and from store to store, so that an earlier `open` never fits, and that they survive restarts. That they can't be guessed rests on the system's random numbers.
+- That stamps differ from mark to mark and from store to store, so that an earlier `open` never fits, that they survive restarts, and that a store from before stamps keeps its marks. That they can't be guessed rests on the system's random numbers.
 - What a refused start says and exits with, and that it doesn't listen or create a store.
 - That a flood of searches doesn't hold up marks, and that one from fewer than 1,024 addresses leaves other senders a turn. It can still slow their long trips until those get `RETRY`.
 

@@ -202,6 +202,44 @@ test "an open needs a well-formed stamp, and a closure takes none" {
   })
 }
 
+// The journals of a build without stamps, after santa-justa closed 1 and castelo closed 1, open 2.
+const store_before_stamps = embed "../test/store-before-stamps/"
+
+test "a store from before stamps keeps its marks, and each copy of it gets stamps of its own" {
+  with_machine(() => {
+    var stamps = Set<Text>()
+    for folder in ["data", "copy"] {
+      for (name, bytes) in store_before_stamps { write_file("{folder}/{name}", bytes) }
+      expect_start(restart(folder: folder))
+      expect status("santa-justa") == "closed 1" and status("castelo") == "open 2"
+      expect trip_to_chiado() == "NO-ROUTE"
+      stamp = stamp_of("santa-justa")
+      expect stamps.add(stamp) and stamps.add(stamp_of("castelo"))
+
+      power_loss()
+      expect_start(restart(folder: folder))
+      expect stamp_of("santa-justa") == stamp
+      expect mark("santa-justa open 2 {stamp}") == "m MARKED santa-justa open 2\n"
+      expect trip_to_chiado() == "ARRIVE 594"
+    }
+  })
+}
+
+test "whatever fails as an older store is stamped, its closure and a stamp that was shown are kept" {
+  with_machine(() => {
+    for (name, bytes) in store_before_stamps { write_file("data/{name}", bytes) }
+    shown = simulate(() => {
+      _ = restart()
+      ask("a STATUS santa-justa", client: "early")
+    })
+
+    if scenarios.program_is_running() { power_loss() }
+    expect_start(restart())
+    expect status("santa-justa") == "closed 1"
+    if shown != "" { expect ask("a STATUS santa-justa") == shown }
+  })
+}
+
 type Interlude = nothing | crash | new_folder | restored_backup
 
 test "no open that was signed before a closure undoes it, whatever happens in between" {
