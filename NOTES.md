@@ -1,11 +1,7 @@
 # Notes
 
 ## Open questions
-- **What if a route is too long for one packet, and has no resting place to end at?** The server takes the shortest route whose resting places are close enough together, even if that's a detour. If there's none, it says `NO-REST`. It doesn't say that there's no route, and it doesn't leave anyone on a slope.
-- **Should a phone have to prove its address before a search?** It doesn't, so that one packet is enough. Someone who can forge 1,024 addresses can then keep everyone's searches at `RETRY`. Preventing that would take a second round trip.
-- **Who marks an elevator as closed?** An operator who holds the server's key. An elevator counts as open until it's first marked.
-- **What makes a place a level resting place?** The map says so. The server doesn't guess it from the slopes nearby, since a landing between two ramps is level, and a level traffic island is no place to rest.
-- **What's a limit on cobblestones?** The roughest kind that the traveler accepts: none, flat or rough. It isn't a distance.
+None.
 
 ## Rules that must always hold
 1. I'm never sent along stairs, or along a segment that breaks one of my limits in the direction that I travel it.
@@ -18,6 +14,11 @@
 8. I'm never given a route, or told there's none, from a map file that doesn't match its sum.
 
 ## Other rules
+- A route that's too long for one packet needs resting places that are close enough together. The server takes the shortest such route, even if that's a detour. If there's none, it says `NO-REST`, and not that there's no route.
+- The map says which places are level resting places. The server doesn't guess that from the slopes nearby.
+- A limit on cobblestones is the roughest kind that the traveler accepts, and isn't a distance.
+- Only an operator who holds the server's key marks an elevator. It counts as open until it's first marked.
+- A phone needn't prove its address, so one packet is enough. Someone who can forge 1,024 addresses can keep everyone's searches at `RETRY`.
 - Of each packet, 48 bytes are kept for the first line, and the directions have to fit in the rest. Directions that don't fit end at the last resting place that does.
 - A resting place leads on to the destination for the same limits, packet size and closures. If an elevator closes meanwhile, the next reply may be a detour or `NO-ROUTE`.
 - A trip from a place to itself is `ARRIVE 0`, with no directions.
@@ -29,7 +30,7 @@
 - An id that begins with a dash is given as `--gone=ID`.
 - Repeating an elevator's latest mark confirms it again. Until its first, that's `open 0`. To be sure that an `open` which got no reply can't take effect later, send `closed` with the same number.
 - A closure that carries a stamp is `BAD arguments`. One that's signed ahead of its turn can still take effect when that turn comes.
-- An elevator that has never been marked, or whose mark was saved before there were stamps, gets its stamp at the first start whose map has it. That start fails if it can't save the stamp.
+- An elevator that has never been marked, or whose mark was saved before there were stamps, gets its stamp at the next start whose map has it. That start fails if it can't save the stamp.
 - OPERATOR_KEY needs at least 16 bytes. One that begins with `hex:` or `base64:` is decoded first, which the demo client doesn't do. If the data folder is lost, make a first start and mark the closed elevators again. Change the key too, since old closures could then be replayed.
 - `--first-start` is refused while `DATA_THERE=1` is set. A first start that fails because its port is taken has already made its store, so the next try leaves the option out.
 - A datagram gets no reply if it's over 2,048 bytes, lacks a tag and a known verb, or is smaller than its `PAD` reply would be.

@@ -12,7 +12,7 @@ A UDP server that finds the shortest wheelchair route within a traveler's own li
 
     tmp/main --listen 127.0.0.1:7070 --map demo/lisbon --data data &
 
-A first start's log suggests setting `DATA_THERE=1`, which isn't needed. A refused start never listens, creates no store and changes no mark. It says what to do on standard error, and exits with 2, or with 1 for a bad map.
+A first start's log suggests setting `DATA_THERE=1`, which isn't needed. Once this server has run on a store, a build from before stamps refuses it. A refused start never listens, creates no store and changes no mark. It says what to do on standard error, and exits with 2, or with 1 for a bad map.
 
 The demo map has real street names but **invented figures**, so don't travel by it. The demo client tags, pads and signs requests:
 
@@ -98,7 +98,7 @@ Proved of marks:
 - `MARKED` is only said once the store has taken the mark.
 
 Proved of a start:
-- The map that's served is made from the very bytes that were found to match the sums.
+- The map that's served is made from the very bytes whose SHA-256 sums were found in a file. That this file is the map's SHA256SUMS is only tested.
 - No request is served unless each closed elevator's id is on the map, or was given with `--gone`.
 
 Proved of packets:
@@ -110,7 +110,7 @@ The proofs take the libraries' word for storage, signatures, sums and reading nu
 Only tested:
 - That valid requests are accepted, and that junk in a request doesn't stop its reply.
 - That a search ends within its 5 seconds, on maps of 250,000 places. slow/few_rests.py tries the hardest ones. On a much larger map, a long trip could get `RETRY` every time.
-- That a whole map is accepted, that its sums are read from SHA256SUMS, and which file a refusal blames.
+- That a whole map is accepted, and which file a refusal blames.
 - Reading the map's rows, receiving a datagram, splitting it into words, and reading a signature's hex and the words of `STATUS`.
 - How METERS and the rest of a direction's line are written, and the replies to `STATUS` and to a mark that's refused.
 - That a confirmed mark survives crashes and power cuts, that a start on a lost data folder is refused, and that a second `--first-start` is too.

@@ -39,7 +39,7 @@ claim before Server.serve(server) {
 
 data Options is cli.Cli {
   listen: net.Address,  // where phones and operators send their requests
-  map: cli.File,        // the folder that holds places.csv and segments.csv
+  map: cli.File,        // the folder that holds places.csv, segments.csv and SHA256SUMS
   data: cli.File,       // the folder in which to save which elevators are closed
   first_start: Bool,    // begin a new store there, in which every elevator is open
   gone: List<Text>,     // the id of a closed elevator that the map may lack, for this start
