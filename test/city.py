@@ -59,9 +59,9 @@ def write_uneven_segments(rng):
 
 
 @contextlib.contextmanager
-def serving():
+def serving(*options):
     subprocess.run("sha256sum places.csv segments.csv > SHA256SUMS", shell=True, cwd="map", check=True)
-    command = [os.environ["PROGRAM"], "--listen", f"127.0.0.1:{PORT}", "--map", "map", "--data", "data"]
+    command = [os.environ["PROGRAM"], "--listen", f"127.0.0.1:{PORT}", "--map", "map", "--data", "data", *options]
     if not os.path.exists("data"):
         command.append("--first-start")
     server = subprocess.Popen(command, env={**os.environ, "OPERATOR_KEY": KEY}, stdout=subprocess.PIPE)
@@ -152,7 +152,7 @@ def reach_center_with_few_rests():
     rng = random.Random(2)
     write_uneven_segments(rng)
     write_places(rng, 0.005)
-    with serving():
+    with serving("--gone", "lift"):  # It was left closed, and this map has no elevator.
         reply = ask(f"ROUTE 0 {CENTER} {POWER_CHAIR}")
         assert reply.startswith("REST "), reply
 
