@@ -12,7 +12,9 @@ A UDP server that finds the shortest wheelchair route within a traveler's own li
 
     tmp/main --listen 127.0.0.1:7070 --map demo/lisbon --data data &
 
-A first start's log suggests setting `DATA_THERE=1`, which isn't needed. Once this server has run on a store, a build from before stamps refuses it. A refused start never listens, creates no store and changes no mark. It says what to do on standard error, and exits with 2, or with 1 for a bad map.
+A first start's log suggests setting `DATA_THERE=1`, which isn't needed. A refused start never listens, creates no store and changes no mark. It says what to do on standard error, and exits with 2, or with 1 for a bad map.
+
+A store that has stamps (see below) can't be opened by a build from before them, so going back takes a backup.
 
 The demo map has real street names but **invented figures**, so don't travel by it. The demo client tags, pads and signs requests:
 
