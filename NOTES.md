@@ -12,9 +12,13 @@ None.
 6. An elevator that an operator closed is opened only by an `open` that was signed after that closure, despite crashes and forged, repeated, early or late packets. A lost data folder or a new map never opens it without an operator's say-so, which is `--first-start` or `--gone`.
 7. Nobody can use the server to flood me: a reply is never larger than its request.
 8. I'm never given a route, or told there's none, from a map file that doesn't match its sum.
+9. If I take the first segment of a `GUIDE` line and keep to its heading, there's only one way on at each place until its TO. That way is just the line's pieces, and has no stairs, no closed elevator and nothing beyond my limits.
+10. `GUIDE` never sends me further than I need to go for its directions to fit, and always gives directions where `ROUTE` would.
 
 ## Other rules
 - A route that's too long for one packet needs resting places that are close enough together. The server takes the shortest such route, even if that's a detour. If there's none, it says `NO-REST`, and not that there's no route.
+- `GUIDE` puts a segment on the line before it exactly when they have the same name and the same heading, that isn't `-`, neither is an elevator, the place between them isn't a rest, and no other segment on the map leaves that place with that heading.
+- Each verb goes by the true size of its own lines. A `GUIDE` line names only its first segment and its last place, so a route may fit though a part of it wouldn't. If nothing shorter fits, `GUIDE` may even go back a segment, to begin a line with a shorter id.
 - The map says which places are level resting places. The server doesn't guess that from the slopes nearby.
 - A limit on cobblestones is the roughest kind that the traveler accepts, and isn't a distance.
 - Only an operator who holds the server's key marks an elevator. It counts as open until it's first marked.
@@ -34,5 +38,5 @@ None.
 - OPERATOR_KEY needs at least 16 bytes. One that begins with `hex:` or `base64:` is decoded first, which the demo client doesn't do. If the data folder is lost, make a first start and mark the closed elevators again. Change the key too, since old closures could then be replayed.
 - `--first-start` is refused while `DATA_THERE=1` is set. A first start that fails because its port is taken has already made its store, so the next try leaves the option out.
 - A datagram gets no reply if it's over 2,048 bytes, lacks a tag and a known verb, or is smaller than its `PAD` reply would be.
-- A search gets `RETRY` if it isn't done in 5 seconds, if its address (for IPv6, its /64) already has 128 under way, or if the server is full. The server shares 1,024 searches among all addresses, and beyond those it has one each for 1,024 addresses.
+- `ROUTE` and `GUIDE` share one allowance of searches. A search gets `RETRY` if it isn't done in 5 seconds, if its address (for IPv6, its /64) already has 128 under way, or if the server is full. The server shares 1,024 searches among all addresses, and beyond those it has one each for 1,024 addresses.
 - At SIGTERM the server stops at once, and a request in progress may get no reply.
