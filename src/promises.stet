@@ -2,7 +2,7 @@
 // wording of a line, it calls none of the code that it judges, so that one slip can't change both.
 import ./access { Access }
 import ./search { Trip }
-import ./town { Direction, Segment, Town }
+import ./town { Direction, Heading, Place, Segment, Town }
 import ./wording
 
 // A list of any size, so that two routes can always be joined.
@@ -70,6 +70,37 @@ pub spec fn distance(town: Town, directions: [Direction]) -> Int {
 
 pub spec fn is_rest(town: Town, place: Int) -> Bool {
   town.places.get(place)?.is_resting_place == true
+}
+
+pub spec fn heading_of(places: [Place], direction: Direction) -> Heading {
+  from = places.get(direction.from) else return :vertical
+  to = places.get(direction.to) else return :vertical
+  wording.heading(from, to)
+}
+
+// No other segment leaves the direction's start with its heading, whether it's passable or not.
+pub spec fn is_only_way(places: [Place], segments: [Segment], direction: Direction) -> Bool {
+  every other: Direction {
+    if is_on_map(segments, other)
+        and other.from == direction.from
+        and heading_of(places, other) == heading_of(places, direction) {
+      other.segment == direction.segment
+    }
+  }
+}
+
+// A guide puts `next` on the same line as `way`.
+pub spec fn joins(town: Town, way: Direction, next: Direction) -> Bool {
+  first = town.segments.get(way.segment) else return false
+  second = town.segments.get(next.segment) else return false
+  way.to == next.from
+    and first.name == second.name
+    and heading_of(town.places, way) == heading_of(town.places, next)
+    and heading_of(town.places, next) is not :vertical
+    and first.kind is not :elevator
+    and second.kind is not :elevator
+    and not is_rest(town, next.from)
+    and is_only_way(town.places, town.segments, next)
 }
 
 // The size of the lines up to the first resting place that they reach, or else of them all.

@@ -28,6 +28,19 @@ pub fn Cobbles.from_word(word: Str) -> Cobbles? { Cobbles.all.first_where(it => 
 
 pub data Place { id: Id, latitude: F64, longitude: F64, is_resting_place: Bool }
 
+// The compass points come first, and go clockwise.
+pub table Heading | word: Str {
+  north           | "N"
+  northeast       | "NE"
+  east            | "E"
+  southeast       | "SE"
+  south           | "S"
+  southwest       | "SW"
+  west            | "W"
+  northwest       | "NW"
+  vertical        | "-"
+}
+
 // The steepest slope and the tallest curb, either going up or going down.
 pub data Incline { slope: Slope, curb: Millimeters }
 
@@ -59,11 +72,22 @@ pub fn Direction.reversed(self) -> Direction { Direction { ..self, from: @to, to
 // The sizes of a segment's line in a reply, on the way from `from` to `to` and on the way back.
 data LineSizes { going: Size, returning: Size }
 
+data Headings { going: Heading, returning: Heading }
+
+// How many segments leave a place with some heading.
+type Exits = zero | one | several
+
+fn Exits.and_another(self) -> Exits {
+  if self is :zero { :one } else { :several }
+}
+
 pub type Town {
   pub readonly places: List<Place> = [],
   pub readonly segments: List<Segment> = [],
   pub readonly ways_into: List<List<Direction>> = [],  // for each place
   line_sizes: List<LineSizes> = [],                    // for each segment
+  headings: List<Headings> = [],                       // for each segment
+  exits: List<[Exits; 9]> = [],                        // for each place and heading
   place_indexes: Map<Text, Size> = Map(),
   pub readonly elevators: Set<Text> = Set(),
 }
@@ -127,6 +151,7 @@ pub fn Town.add_place(edit self, take place: Place) {
   @place_indexes[place.id] = @places.size
   @places.push(place)
   @ways_into.push([])
+  @exits.push([Exits.zero; 9])
 }
 
 pub fn Town.add_segment(edit self, take segment: Segment) {
@@ -141,6 +166,11 @@ pub fn Town.add_segment(edit self, take segment: Segment) {
     returning: wording.line_between(segment, to, @places[to], @places[from]).size,
   })
 
+  going = wording.heading(@places[from], @places[to])
+  returning = wording.heading(@places[to], @places[from])
+  @headings.push(Headings { going, returning })
+  @exits[from][Int(going)] = @exits[from][Int(going)].and_another()
+  @exits[to][Int(returning)] = @exits[to][Int(returning)].and_another()
   @segments.push(segment)
 }
 
@@ -151,6 +181,40 @@ pub fn Town.line_size(self, direction: Direction) -> Size {
 
   sizes = @line_sizes[direction.segment]
   if direction.from == @segments[direction.segment].from { sizes.going } else { sizes.returning }
+}
+
+pub fn Town.heading(self, direction: Direction) -> Heading {
+  proved require promises.is_on_map(@segments, direction)
+
+  headings = @headings[direction.segment]
+  if direction.from == @segments[direction.segment].from {
+    headings.going
+  } else {
+    headings.returning
+  }
+}
+
+// The half of the rule for joining that doesn't depend on how the traveler got to `next`.
+pub fn Town.may_continue_line(self, next: Direction) -> Bool {
+  proved require promises.is_on_map(@segments, next)
+
+  heading = @heading(next)
+  heading is not :vertical
+    and @exits[next.from][Int(heading)] is :one
+    and @segments[next.segment].kind is not :elevator
+    and not @places[next.from].is_resting_place
+}
+
+// Whether a guide puts `next` on the same line as `way`.
+pub fn Town.joins(self, way: Direction, next: Direction) -> Bool {
+  proved require promises.is_on_map(@segments, way), promises.is_on_map(@segments, next)
+  claim result == promises.joins(self, way, next)
+
+  way.to == next.from
+    and @heading(way) == @heading(next)
+    and @may_continue_line(next)
+    and @segments[way.segment].kind is not :elevator
+    and @segments[way.segment].name == @segments[next.segment].name
 }
 
 pub fn Town.length_of(self, route: [Direction]) -> Meters {

@@ -1,5 +1,5 @@
 // Writes each direction as a line: `SEGMENT TO KIND HEADING METERS SLOPE NAME`.
-import ./town { Direction, Meters, Place, Segment, Slope, Town }
+import ./town { Direction, Heading, Meters, Place, Segment, Slope, Town }
 
 pub spec fn line_size(town: Town, direction: Direction) -> Int {
   claim result >= 0
@@ -43,7 +43,7 @@ pub fn line(town: Town, direction: Direction) -> Text {
 pub fn line_between(segment: Segment, start: Size, from: Place, to: Place) -> Text {
   (up, down) = segment.inclines_from(start)
 
-  var text = "{segment.id} {to.id} {segment.kind.name} {heading(from, to)}"
+  var text = "{segment.id} {to.id} {segment.kind.name} {heading(from, to).word}"
   text.add(" {meters(segment.length)} {slopes(up.slope, down.slope)}")
   if not segment.name.is_empty() { text.add(" {segment.name}") }
   text + "\n"
@@ -68,14 +68,12 @@ fn slopes(up: Slope, down: Slope) -> Text {
   }
 }
 
-const compass_points: List<Text> = ["N", "NE", "E", "SE", "S", "SW", "W", "NW"]
-
 // Over the length of a segment, the ground is as good as flat.
-fn heading(from: Place, to: Place) -> Text {
+pub fn heading(from: Place, to: Place) -> Heading {
   north = (to.latitude - from.latitude).to_radians()
   east = (to.longitude - from.longitude).to_radians().sin() * from.latitude.to_radians().cos()
-  if north == 0.0 and east == 0.0 { return "-" }
+  if north == 0.0 and east == 0.0 { return :vertical }
   eighths =
     (east.atan2(north).to_degrees() / 45.0).round().to_int() else panic("coordinates are finite")
-  compass_points[eighths.floor_mod(8)]
+  Heading.all[eighths.floor_mod(8)]
 }

@@ -3,7 +3,7 @@ import ./town { Incline, Segment }
 
 fn heading_after(north: F64, east: F64) -> Text {
   from = Place { id: "a", latitude: 60.0, longitude: 179.9995, is_resting_place: false }
-  heading(from, Place { ..from, latitude: 60.0 + north, longitude: 179.9995 + east })
+  heading(from, Place { ..from, latitude: 60.0 + north, longitude: 179.9995 + east }).word
 }
 
 // At this latitude, a degree east is half as far as a degree north.
