@@ -15,6 +15,10 @@ pub spec fn is_on_map(segments: [Segment], direction: Direction) -> Bool {
     or (direction.from == segment.to and direction.to == segment.from)
 }
 
+pub spec fn are_on_map(town: Town, directions: [Direction]) -> Bool {
+  every direction in directions { is_on_map(town.segments, direction) }
+}
+
 pub spec fn is_passable(town: Town, access: Access, direction: Direction) -> Bool {
   if not is_on_map(town.segments, direction) { return false }
   segment = town.segments[direction.segment]

@@ -59,7 +59,7 @@ pub fn meters(length: Meters) -> Text {
 
 fn percent(slope: Slope) -> Text { slope.text().without_trailing_zeros() }
 
-fn slopes(up: Slope, down: Slope) -> Text {
+pub fn slopes(up: Slope, down: Slope) -> Text {
   match (up > 0, down > 0) {
     (false, false) => "0"
     (true, false) => "+{percent(up)}"
