@@ -1,13 +1,13 @@
-// Chooses what to tell a traveler, given that the directions have `room` bytes to fit in.
+// Chooses what to tell a traveler, given the room that the directions have to fit in.
 part proofs/planner
 
 import ./promises {
-  bytes_to_rest, can_follow, can_send, can_stop_after, distance, has_route, has_route_to_send,
-  is_best_route, is_first_leg, is_rest, is_route, place_after,
+  are_on_map, bytes_to_rest, can_follow, can_send, can_stop_after, distance, has_route,
+  has_route_to_send, is_best_route, is_first_leg, is_rest, is_route, place_after,
 }
 import ./search { Trip }
+import ./styles { Room, size_of }
 import ./town { Direction, Meters, Town }
-import ./wording { size_of }
 
 // The part of a route that's in one reply. `route_length` also counts the parts that are to come.
 pub data Leg { directions: List<Direction>, route_length: Meters }
@@ -19,7 +19,7 @@ pub type Plan =
   | no_rest  // There are routes, but each has resting places that are too far apart for the room.
 
 // The leg is the first of a best route, and the route goes on after it.
-pub spec fn leads_to_rest(town: Town, trip: Trip, room: Size, leg: Leg) -> Bool {
+pub spec fn leads_to_rest(town: Town, trip: Trip, room: Room, leg: Leg) -> Bool {
   any route: promises.Route {
     is_best_route(town, trip, room, route)
       and is_first_leg(town, route, room, leg.directions)
@@ -28,7 +28,7 @@ pub spec fn leads_to_rest(town: Town, trip: Trip, room: Size, leg: Leg) -> Bool 
   }
 }
 
-pub fn plan(town: Town, trip: Trip, room: Size) -> Plan {
+pub fn plan(town: Town, trip: Trip, room: Room) -> Plan {
   require trip.from < town.places.size, trip.to < town.places.size
   claim match result {
     :arrive(leg) => is_best_route(town, trip, room, leg.directions)
@@ -41,7 +41,7 @@ pub fn plan(town: Town, trip: Trip, room: Size) -> Plan {
   // Whatever route they're taken from, the directions can be followed, and they fit.
   claim if result is :arrive(leg) | :rest(leg) {
     can_follow(town, trip.access, trip.from, leg.directions)
-      and size_of(town, leg.directions) <= room
+      and size_of(town, room.style, leg.directions) <= room.bytes
   }
 
   var route = search.shortest_route(town, trip) else return :no_route
@@ -65,7 +65,7 @@ pub fn plan(town: Town, trip: Trip, room: Size) -> Plan {
 
 // With the same limits, closures and room, a traveler who asks again at a rest is given directions
 // again. What's left is shorter by just what they've traveled, so they arrive in the end.
-pub proof fn asking_again_leads_on(town: Town, trip: Trip, room: Size) {
+pub proof fn asking_again_leads_on(town: Town, trip: Trip, room: Room) {
   require trip.from < town.places.size, trip.to < town.places.size
   claim if plan(town, trip, room) returns :rest(leg)
       and leg.directions.last() is some(last)
@@ -78,7 +78,8 @@ pub proof fn asking_again_leads_on(town: Town, trip: Trip, room: Size) {
   if plan(town, trip, room) returns :rest(leg) { leads_on(town, trip, room, leg) }
 }
 
-fn can_split(town: Town, route: [Direction], room: Size) -> Bool {
+fn can_split(town: Town, route: [Direction], room: Room) -> Bool {
+  proved require are_on_map(town, route)
   claim if result { can_send(town, route, room) }
 
   var remaining = route
@@ -93,22 +94,23 @@ fn can_split(town: Town, route: [Direction], room: Size) -> Bool {
 
 // How many directions to send: all if they fit, or else those up to the last resting place that
 // fits.
-fn first_leg_size(town: Town, route: [Direction], room: Size) -> Size? {
+fn first_leg_size(town: Town, route: [Direction], room: Room) -> Size? {
+  proved require are_on_map(town, route)
   claim if result is some(count) { can_stop_after(town, route, room, count) }
   claim every other in 0..=route.size {
     if can_stop_after(town, route, room, other) { result is some(count) and other <= count }
   }
 
-  var used = 0, count_to_rest: Size? = none
+  // No line runs past a rest, so the parts between them can be measured one at a time.
+  var used = 0, count: Size = 0
   for at, direction in route {
-    invariant used == size_of(town, route[..at]) and used <= room
-    invariant every i in 0..at {
-      if is_rest(town, route[i].to) { count_to_rest is some(count) and i < count }
+    if at + 1 < route.size and not town.places[direction.to].is_resting_place { continue }
+    used += styles.lines(town, room.style, route[count..at + 1]).size
+    if used > room.bytes {
+      return if count > 0 { count } else { none }
     }
 
-    used += wording.line(town, direction).size
-    if used > room { return count_to_rest }
-    if town.places[direction.to].is_resting_place { count_to_rest = at + 1 }
+    count = at + 1
   }
 
   route.size

@@ -1,5 +1,7 @@
-import ./samples { sidewalk, town_of, traveler }
+import ./samples { add_corner, block, blocks, sidewalk, street_of, town_of, traveler }
+import ./styles { Style }
 import ./town { Segment }
+import ./wording
 
 const line_size = "s0-1 p1 sidewalk - 10 0 Rua Direita\n".size
 
@@ -12,8 +14,8 @@ fn Leg.summary(self) -> Text {
   "{@directions.map(direction => direction.to)} of {wording.meters(@route_length)} m"
 }
 
-fn summary(town: Town, from: Size, to: Size, room: Size) -> Text {
-  match plan(town, Trip { from, to, access: traveler() }, room) {
+fn summary(town: Town, from: Size, to: Size, room: Size, style: Style = :by_segment) -> Text {
+  match plan(town, Trip { from, to, access: traveler() }, Room { style, bytes: room }) {
     :arrive(leg) => "arrive {leg.summary()}"
     :rest(leg) => "rest {leg.summary()}"
     :no_route => "no route"
@@ -56,4 +58,42 @@ test "a route may turn aside to a resting place and come back, but not by stairs
 
   stairs = Segment { ..sidewalk(3, 7), kind: :stairs }
   expect summary(town_of(8, [7], segments + [stairs]), 0, 6, 4 * line_size) == "no rest"
+}
+
+test "a guide's lines are measured as they're joined, to the byte" {
+  whole = "s1 p4 N s50,s50,s50,s50 Rua Direita\n".size
+  expect summary(street_of(blocks(4)), 0, 4, whole, :by_street) == "arrive [1, 2, 3, 4] of 200 m"
+  expect summary(street_of(blocks(4)), 0, 4, whole - 1, :by_street) == "no rest"
+
+  half = "s1 p2 N s50,s50 Rua Direita\n".size
+  town = street_of(blocks(4), [2])
+  expect summary(town, 0, 4, 2 * half, :by_street) == "arrive [1, 2, 3, 4] of 200 m"
+  expect summary(town, 0, 4, 2 * half - 1, :by_street) == "rest [1, 2] of 200 m"
+  expect summary(town, 0, 4, half - 1, :by_street) == "no rest"
+}
+
+test "long ids in the middle of a line take no room" {
+  var town = street_of([])
+  middle = add_corner(edit town, "m".repeat(32), 38.701, -9.1)
+  end = add_corner(edit town, "end", 38.702, -9.1)
+  town.add_segment(Segment { ..sidewalk(0, middle), id: "a" })
+  town.add_segment(Segment { ..sidewalk(middle, end), id: "b".repeat(32) })
+  room = "a end N s10,s10 Rua Direita\n".size
+  expect summary(town, 0, end, room, :by_street) == "arrive [1, 2] of 20 m"
+
+  // A shortcut that doesn't fit makes the search count bytes too.
+  town.add_segment(Segment { ..sidewalk(end, add_corner(edit town, "far", 38.702, -9.0)), id: "c" })
+  town.add_segment(Segment { ..sidewalk(0, 3), name: "n".repeat(100) })
+  expect summary(town, 0, 3, room + "c far E s10 Rua Direita\n".size, :by_street)
+    == "arrive [1, 2, 3] of 30 m"
+}
+
+test "a guide goes back a segment if only that makes its first line fit" {
+  town = street_of([
+    Segment { ..block(1), name: "" },
+    Segment { ..block(2), id: "i".repeat(32), name: "" },
+  ])
+  room = "s1 p0 S s50\ns1 p2 N s50,s50\n".size
+  expect summary(town, 1, 2, room, :by_street) == "arrive [0, 1, 2] of 150 m"
+  expect summary(town, 1, 2, room - 1, :by_street) == "no rest"
 }

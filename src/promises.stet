@@ -2,6 +2,7 @@
 // wording of a line, it calls none of the code that it judges, so that one slip can't change both.
 import ./access { Access }
 import ./search { Trip }
+import ./styles { Room, Style }
 import ./town { Direction, Heading, Place, Segment, Town }
 import ./wording
 
@@ -108,25 +109,37 @@ pub spec fn joins(town: Town, way: Direction, next: Direction) -> Bool {
 }
 
 // The size of the lines up to the first resting place that they reach, or else of them all.
-pub spec fn bytes_to_rest(town: Town, directions: [Direction]) -> Int {
+pub spec fn bytes_to_rest(town: Town, style: Style, directions: [Direction]) -> Int {
   claim result >= 0
 
   first = directions.first() else return 0
-  wording.line_size(town, first)
-    + if is_rest(town, first.to) { 0 } else { bytes_to_rest(town, directions[1..]) }
+  onward = directions[1..]
+  styles.line_size(town, style, first)
+    + if is_rest(town, first.to) {
+      0
+    } else {
+      bytes_to_rest(town, style, onward) - styles.saving(town, style, first, onward)
+    }
 }
 
-// From anywhere along the route, the lines up to the next resting place or the end fit in `room`.
-pub spec fn can_send(town: Town, route: [Direction], room: Int) -> Bool {
-  route.is_empty() or (bytes_to_rest(town, route) <= room and can_send(town, route[1..], room))
+// From each resting place that the route reaches, the lines up to the next one or the end fit.
+pub spec fn fits_after_rests(town: Town, route: [Direction], room: Room) -> Bool {
+  first = route.first() else return true
+  fits_after_rests(town, route[1..], room)
+    and (not is_rest(town, first.to) or bytes_to_rest(town, room.style, route[1..]) <= room.bytes)
 }
 
-pub spec fn has_route_to_send(town: Town, trip: Trip, room: Int) -> Bool {
+// The route can be split at resting places into parts that fit.
+pub spec fn can_send(town: Town, route: [Direction], room: Room) -> Bool {
+  bytes_to_rest(town, room.style, route) <= room.bytes and fits_after_rests(town, route, room)
+}
+
+pub spec fn has_route_to_send(town: Town, trip: Trip, room: Room) -> Bool {
   any route: Route { is_route(town, trip, route) and can_send(town, route, room) }
 }
 
 // The shortest of the routes that can be sent.
-pub spec fn is_best_route(town: Town, trip: Trip, room: Int, route: [Direction]) -> Bool {
+pub spec fn is_best_route(town: Town, trip: Trip, room: Room, route: [Direction]) -> Bool {
   is_route(town, trip, route) and can_send(town, route, room) and every other: Route {
     if is_route(town, trip, other) and can_send(town, other, room) {
       distance(town, route) <= distance(town, other)
@@ -135,16 +148,16 @@ pub spec fn is_best_route(town: Town, trip: Trip, room: Int, route: [Direction])
 }
 
 // The first `count` directions fit, and are the whole route or end at a resting place.
-pub spec fn can_stop_after(town: Town, route: [Direction], room: Int, count: Int) -> Bool {
+pub spec fn can_stop_after(town: Town, route: [Direction], room: Room, count: Int) -> Bool {
   (count == route.size or (0 < count < route.size and is_rest(town, route[count - 1].to)))
-    and wording.size_of(town, route[..count]) <= room
+    and styles.size_of(town, room.style, route[..count]) <= room.bytes
 }
 
 // The directions are the start of the route, and go as far along it as they can.
 pub spec fn is_first_leg(
   town: Town,
   route: [Direction],
-  room: Int,
+  room: Room,
   directions: [Direction],
 ) -> Bool {
   directions.is_prefix_of(route)

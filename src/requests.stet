@@ -3,6 +3,7 @@ import codec
 import ./access { Limits }
 import ./elevators { Condition, Mark, Stamp }
 import ./ids { Id, is_printable }
+import ./styles { Style }
 import ./town { Cobbles, Incline, Millimeters, Percent, Slope }
 
 pub const max_tag_size = 16
@@ -20,7 +21,7 @@ pub table Verb | word: Str {
 
 pub data Envelope { tag: Tag, verb: Verb, arguments: List<Text> }
 
-pub data RouteRequest { from: Id, to: Id, limits: Limits }
+pub data RouteRequest { style: Style, from: Id, to: Id, limits: Limits }
 
 pub type Request =
   | route(RouteRequest)
@@ -93,6 +94,7 @@ pub fn parse(envelope: Envelope) -> Request {
 
   match (envelope.verb, envelope.arguments[..]) {
     (:route, [from, to, ..]) => :route(RouteRequest {
+      style: :by_segment,
       from: parse_id(from, "from"),
       to: parse_id(to, "to"),
       limits: parse_limits(envelope.arguments[2..]),

@@ -4,6 +4,7 @@ import ./planner { Leg, Plan }
 import ./promises { has_route }
 import ./requests { RouteRequest }
 import ./search { Trip }
+import ./styles { Room, Style }
 import ./town { Town }
 import ./wording
 
@@ -17,12 +18,12 @@ spec fn has_place(town: Town, id: Str) -> Bool {
   any place in town.places { place.id == id }
 }
 
-spec fn tells(town: Town, plan: Plan, reply: [u8]) -> Bool {
+spec fn tells(town: Town, style: Style, plan: Plan, reply: [u8]) -> Bool {
   match plan {
-    :arrive(leg) =>
-      reply == "ARRIVE {wording.meters(leg.route_length)}\n" + wording.text_of(town, leg.directions)
-    :rest(leg) =>
-      reply == "REST {wording.meters(leg.route_length)}\n" + wording.text_of(town, leg.directions)
+    :arrive(leg) => reply
+      == "ARRIVE {wording.meters(leg.route_length)}\n" + styles.text_of(town, style, leg.directions)
+    :rest(leg) => reply
+      == "REST {wording.meters(leg.route_length)}\n" + styles.text_of(town, style, leg.directions)
     :no_route => reply == "NO-ROUTE\n"
     :no_rest => reply == "NO-REST\n"
   }
@@ -45,7 +46,8 @@ pub fn answer(
     every to, end in town.places {
       if start.id == request.from and end.id == request.to {
         trip = Trip { from, to, access: Access { limits: request.limits, closed_elevators } }
-        tells(town, planner.plan(town, trip, packet_size - 48), result)
+        room = Room { style: request.style, bytes: packet_size - 48 }
+        tells(town, request.style, planner.plan(town, trip, room), result)
           and (result == "NO-ROUTE\n") == not has_route(town, trip)
       }
     }
@@ -60,14 +62,19 @@ pub fn answer(
   from = town.find_place(request.from) else return "UNKNOWN {request.from}\n"
   to = town.find_place(request.to) else return "UNKNOWN {request.to}\n"
   trip = Trip { from, to, access: Access { limits: request.limits, closed_elevators } }
-  match planner.plan(town, trip, packet_size - first_line_room) {
-    :arrive(leg) => describe(town, "ARRIVE", leg)
-    :rest(leg) => describe(town, "REST", leg)
+  match planner.plan(town, trip, Room {
+    style: request.style,
+    bytes: packet_size - first_line_room,
+  }) {
+    :arrive(leg) => describe(town, request.style, "ARRIVE", leg)
+    :rest(leg) => describe(town, request.style, "REST", leg)
     :no_route => "NO-ROUTE\n"
     :no_rest => "NO-REST\n"
   }
 }
 
-fn describe(town: Town, ending: Str, leg: Leg) -> Text {
-  "{ending} {wording.meters(leg.route_length)}\n" + wording.lines(town, leg.directions)
+fn describe(town: Town, style: Style, ending: Str, leg: Leg) -> Text {
+  proved require promises.are_on_map(town, leg.directions)
+
+  "{ending} {wording.meters(leg.route_length)}\n" + styles.lines(town, style, leg.directions)
 }

@@ -111,7 +111,7 @@ fn Progress.follow(edit self, town: Town, access: Access, line: Str) {
 type Journey = direct | with_rests | detour | no_route | no_rest
 
 fn ask(town: Town, access: Access, from: Size, to: Size, room: Size) -> Text {
-  request = RouteRequest { from: "p{from}", to: "p{to}", limits: access.limits }
+  request = RouteRequest { style: :by_segment, from: "p{from}", to: "p{to}", limits: access.limits }
   reply = answer(town, request, access.closed_elevators, room + 48)
   expect "the-longest-tags {reply}".size <= room + 48
   reply
@@ -191,6 +191,7 @@ test "the longest direction fits in the smallest packet" {
   })
 
   request = RouteRequest {
+    style: :by_segment,
     from: "p0",
     to: id,
     limits: Limits { ..traveler().limits, up: cliff, down: cliff },

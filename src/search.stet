@@ -8,20 +8,22 @@ import ./promises {
   bytes_to_rest, can_follow, can_send, distance, is_passable, is_rest, is_route, length_of,
   place_after,
 }
+import ./styles { Room }
 import ./town { Direction, Meters, Town }
-import ./wording
 
 pub data Trip { from: Size, to: Size, access: Access }
 
 // A way from `place` to the destination. The destination's own has no first step. `bytes` is the
 // size of its directions as far as its first resting place, and is only counted if there's a
-// `room`. No route that ends with this trail is shorter than `estimate`, in centimeters. `route` is
-// all of its directions.
+// `room`. A step that joins its first line would save `overlap` bytes, which is 0 if none can. No
+// route that ends with this trail is shorter than `estimate`, in centimeters. `route` is all of its
+// directions.
 data Trail {
   place: Size,
   length: Meters,
   estimate: Int,
   bytes: Size,
+  overlap: Size,
   first_step: Step?,
   route: ProofOnly<List<Direction>>,
 }
@@ -31,14 +33,14 @@ data Step { direction: Direction, onward: Size }
 
 fn is_likelier(a: Trail, b: Trail) -> Bool { a.estimate < b.estimate }
 
-pub spec fn fits(town: Town, route: [Direction], room: Size?) -> Bool {
+pub spec fn fits(town: Town, route: [Direction], room: Room?) -> Bool {
   if room is some(limit) { can_send(town, route, limit) } else { true }
 }
 
 // With a `room`, this only considers routes whose directions take at most that many bytes between
 // resting places. A place can then be settled again, by a longer trail that takes fewer bytes.
 // That can happen dozens of times, so bounds on the way before each place keep the trails few.
-pub fn shortest_route(town: Town, trip: Trip, room: Size? = none) -> List<Direction>? {
+pub fn shortest_route(town: Town, trip: Trip, room: Room? = none) -> List<Direction>? {
   require trip.from < town.places.size, trip.to < town.places.size
   claim if result is some(route) { is_route(town, trip, route) and fits(town, route, room) }
 
@@ -51,7 +53,7 @@ pub fn shortest_route(town: Town, trip: Trip, room: Size? = none) -> List<Direct
 
   length_before = if room is none { Bounds.zero() } else { bounds.survey(town, trip, :length) }
   var bytes_before = Bounds.zero()
-  var fewest_bytes = List<Size?>.filled(town.places.size, none)  // of each place's settled trails
+  var fewest = FewestBytes.new(town, room)
   var settled = List<Trail>(), queue = Heap<Trail>()
   queue.push(
     Trail {
@@ -59,6 +61,7 @@ pub fn shortest_route(town: Town, trip: Trip, room: Size? = none) -> List<Direct
       length: 0,
       estimate: length_before.at(trip.to),
       bytes: 0,
+      overlap: 0,
       first_step: none,
       route: proof_only([]),
     },
@@ -70,19 +73,19 @@ pub fn shortest_route(town: Town, trip: Trip, room: Size? = none) -> List<Direct
     invariant are_sound(town, trip, room, settled, settled)
     invariant are_sound(town, trip, room, queue.items(), settled)
 
-    // The search stops before it would settle the start.
-    invariant every done in settled { done.place != trip.from }
+    // The search stops before it would settle a complete trail.
+    invariant every done in settled { not done.is_complete(trip, room) }
 
     // Trails are settled in order of their estimates, and no way to extend one has been overlooked.
     invariant is_heap(queue.items(), is_likelier)
     invariant are_in_order(length_before, settled, reached, queue.items())
-    invariant are_recorded(fewest_bytes, settled)
+    invariant are_recorded(fewest.by_place, settled)
     invariant is_matched(trip.to, 0, 0, settled, queue.items())
     invariant are_extended(town, trip, room, settled.size, settled, queue.items())
-    invariant if room is some(limit) { are_bounds(town, trip, :bytes(limit), bytes_before) }
+    invariant if room is some(limit) { are_bounds(town, trip, :bytes(limit.bytes), bytes_before) }
 
     spec reached = trail.estimate
-    if trail.place == trip.from {
+    if trail.is_complete(trip, room) {
       proof none_is_shorter(
         town,
         trip,
@@ -95,14 +98,15 @@ pub fn shortest_route(town: Town, trip: Trip, room: Size? = none) -> List<Direct
       return follow(town, trip, room, trail, settled)
     }
 
-    if is_outdone(trail.bytes, fewest_bytes[trail.place]) { continue }
-    fewest_bytes[trail.place] = trail.bytes
+    if fewest.outdoes(trail) { continue }
+    needs_joining = is_outdone(trail.bytes, fewest.by_place[trail.place])
+    fewest.record(trail)
     onward = settled.size
     settled.push(trail)
 
     // This survey may cover the whole map, so it waits until the search has done as much work.
-    if room is some(limit) and settled.size == town.places.size {
-      bytes_before = bounds.survey(town, trip, :bytes(limit))
+    if room is some(limit) and limit.style is :by_segment and settled.size == town.places.size {
+      bytes_before = bounds.survey(town, trip, :bytes(limit.bytes))
     }
 
     ways = town.ways_into[trail.place]
@@ -114,11 +118,15 @@ pub fn shortest_route(town: Town, trip: Trip, room: Size? = none) -> List<Direct
         is_tried(town, trip, room, trail, way, settled, queue.items())
       }
 
-      if is_outdone(trail.bytes, fewest_bytes[direction.from]) { continue }
+      if needs_joining and trail.saving(town, direction) == 0 { continue }
+      if room?.style != :by_street and is_outdone(trail.bytes, fewest.by_place[direction.from]) {
+        continue
+      }
+
       if not trip.access.allows(town, direction) { continue }
       next = trail.extended(town, Step { direction, onward }, room, length_before, bytes_before)
         else continue
-      if not is_outdone(next.bytes, fewest_bytes[next.place]) { queue.push(next, is_likelier) }
+      if not fewest.outdoes(next) { queue.push(next, is_likelier) }
     }
   }
 
@@ -131,26 +139,66 @@ pub fn shortest_route(town: Town, trip: Trip, room: Size? = none) -> List<Direct
   none
 }
 
+// A trail may reach the start with too many bytes, and yet fit if the traveler first goes back a
+// segment, so that its first line begins with a shorter id.
+fn Trail.is_complete(self, trip: Trip, room: Room?) -> Bool {
+  @place == trip.from and if room is some(limit) { @bytes <= limit.bytes } else { true }
+}
+
+// The fewest bytes of the settled trails from each place, and of those with an overlap that begin
+// with each direction.
+data FewestBytes { by_place: List<Size?>, by_way: List<Size?> }
+
+fn FewestBytes.new(town: Town, room: Room?) -> FewestBytes {
+  way_count = if room?.style == :by_street { 2 * town.segments.size } else { 0 }
+  FewestBytes {
+    by_place: List.filled(town.places.size, none),
+    by_way: List.filled(way_count, none),
+  }
+}
+
 // A place's trails are settled from shortest to longest, so a later one can only be better by its
-// bytes.
-fn is_outdone(bytes: Size, fewest: Size?) -> Bool { fewest is some(earlier) and earlier <= bytes }
+// bytes, or by a line that could be joined.
+fn FewestBytes.outdoes(self, trail: Trail) -> Bool {
+  is_outdone(trail.bytes - trail.overlap, @by_place[trail.place])
+    or (trail.joinable_way() is some(way) and is_outdone(trail.bytes, @by_way[way.index()]))
+}
+
+fn FewestBytes.record(edit self, trail: Trail) {
+  if not is_outdone(trail.bytes, @by_place[trail.place]) { @by_place[trail.place] = trail.bytes }
+  if trail.joinable_way() is some(way) { @by_way[way.index()] = trail.bytes }
+}
+
+fn is_outdone(bytes: Int, fewest: Size?) -> Bool { fewest is some(earlier) and earlier <= bytes }
+
+fn Trail.joinable_way(self) -> Direction? {
+  if @overlap > 0 { @first_step?.direction } else { none }
+}
+
+fn Trail.saving(self, town: Town, way: Direction) -> Size {
+  if @joinable_way() is some(next) and town.joins(way, next) { @overlap } else { 0 }
+}
 
 // The trail that takes `step` and then this one, unless there can't be room for it.
 fn Trail.extended(
   self,
   town: Town,
   step: Step,
-  room: Size?,
+  room: Room?,
   length_before: Bounds,
   bytes_before: Bounds,
 ) -> Trail? {
   proved require promises.is_on_map(town.segments, step.direction)
 
   direction = step.direction
-  var bytes: Size = 0
+  var bytes: Size = 0, overlap: Size = 0
   if room is some(limit) {
-    needed = @bytes + town.line_size(direction)
-    if bytes_before.at(direction.from) + needed > limit { return none }
+    needed = @bytes + limit.style.line_size(town, direction) - @saving(town, direction)
+    if limit.style is :by_street and town.may_continue_line(direction) {
+      overlap = town.overlap(direction)
+    }
+
+    if bytes_before.at(direction.from) + needed - overlap > limit.bytes { return none }
     if not town.places[direction.from].is_resting_place { bytes = needed }
   }
 
@@ -160,12 +208,13 @@ fn Trail.extended(
     length,
     estimate: length_before.at(direction.from) + length.units,
     bytes,
+    overlap,
     first_step: step,
     route: proof_only([direction] + @route),
   }
 }
 
-fn follow(town: Town, trip: Trip, room: Size?, trail: Trail, settled: [Trail]) -> List<Direction> {
+fn follow(town: Town, trip: Trip, room: Room?, trail: Trail, settled: [Trail]) -> List<Direction> {
   proved require trail.place == trip.from and is_sound(town, trip, room, trail, settled)
   proved require are_sound(town, trip, room, settled, settled)
   claim is_route(town, trip, result) and result == trail.route

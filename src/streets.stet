@@ -3,6 +3,56 @@ import ./promises { are_on_map }
 import ./town { Direction, Segment, Town }
 import ./wording
 
+pub spec fn piece_size(town: Town, direction: Direction) -> Int {
+  claim result >= 0
+
+  segment = town.segments.get(direction.segment) else return 0
+  piece(segment, direction.from).size
+}
+
+// The size of a line that begins with this direction, without its TO and its pieces.
+spec fn frame_size(town: Town, first: Direction) -> Int {
+  claim result >= 0
+
+  segment = town.segments.get(first.segment) else return 0
+  name_size = if segment.name.is_empty() { 0 } else { 1 + segment.name.size }
+  segment.id.size + promises.heading_of(town.places, first).word.size + name_size + 4
+}
+
+spec fn id_size(town: Town, place: Int) -> Int { town.places.get(place)?.id.size else 0 }
+
+// The size of a direction that has a line to itself.
+pub spec fn line_size(town: Town, direction: Direction) -> Int {
+  frame_size(town, direction) + id_size(town, direction.to) + piece_size(town, direction)
+}
+
+// When `next` joins the line before it, a comma replaces its own frame and that line's TO.
+pub spec fn overlap(town: Town, next: Direction) -> Int {
+  frame_size(town, next) + id_size(town, next.from) - 1
+}
+
+// How many of the directions go on the first line.
+pub spec fn stretch_size(town: Town, directions: [Direction]) -> Int {
+  claim min(1, directions.size) <= result <= directions.size
+
+  if directions.size < 2 { return directions.size }
+  1
+    + if promises.joins(town, directions[0], directions[1]) {
+      stretch_size(town, directions[1..])
+    } else {
+      0
+    }
+}
+
+// Each stretch's line, once and in order.
+pub spec fn text_of(town: Town, directions: [Direction]) -> [u8] {
+  decreases directions.size
+
+  if directions.is_empty() { return [] }
+  count = stretch_size(town, directions)
+  line(town, directions[..count]).bytes + text_of(town, directions[count..])
+}
+
 pub fn lines(town: Town, directions: [Direction]) -> Text {
   proved require are_on_map(town, directions)
 
@@ -16,7 +66,6 @@ pub fn lines(town: Town, directions: [Direction]) -> Text {
   text
 }
 
-// How many of the directions go on the first line.
 fn first_stretch_size(town: Town, directions: [Direction]) -> Size {
   proved require are_on_map(town, directions)
 

@@ -1,6 +1,7 @@
 // The sidewalk map. Places and segments are referred to by their indexes in the Town's lists.
 import ./ids { Id }
 import ./promises
+import ./streets
 import ./wording
 
 pub type Percent = Decimal(2)
@@ -69,10 +70,18 @@ pub data Direction { segment: Size, from: Size, to: Size }
 
 pub fn Direction.reversed(self) -> Direction { Direction { ..self, from: @to, to: @from } }
 
+// Numbers the map's directions, two for each segment.
+pub fn Direction.index(self) -> Size {
+  2 * @segment + if @from < @to { 0 } else { 1 }
+}
+
 // The sizes of a segment's line in a reply, on the way from `from` to `to` and on the way back.
 data LineSizes { going: Size, returning: Size }
 
-data Headings { going: Heading, returning: Heading }
+// What a search has to know of a direction's piece in a guide's line.
+data Piece { heading: Heading, size: u8 }
+
+data Pieces { going: Piece, returning: Piece }
 
 // How many segments leave a place with some heading.
 type Exits = zero | one | several
@@ -86,7 +95,7 @@ pub type Town {
   pub readonly segments: List<Segment> = [],
   pub readonly ways_into: List<List<Direction>> = [],  // for each place
   line_sizes: List<LineSizes> = [],                    // for each segment
-  headings: List<Headings> = [],                       // for each segment
+  pieces: List<Pieces> = [],                           // for each segment
   exits: List<[Exits; 9]> = [],                        // for each place and heading
   place_indexes: Map<Text, Size> = Map(),
   pub readonly elevators: Set<Text> = Set(),
@@ -168,7 +177,11 @@ pub fn Town.add_segment(edit self, take segment: Segment) {
 
   going = wording.heading(@places[from], @places[to])
   returning = wording.heading(@places[to], @places[from])
-  @headings.push(Headings { going, returning })
+  @pieces.push(Pieces {
+    going: Piece { heading: going, size: u8(streets.piece(segment, from).size) },
+    returning: Piece { heading: returning, size: u8(streets.piece(segment, to).size) },
+  })
+
   @exits[from][Int(going)] = @exits[from][Int(going)].and_another()
   @exits[to][Int(returning)] = @exits[to][Int(returning)].and_another()
   @segments.push(segment)
@@ -183,15 +196,39 @@ pub fn Town.line_size(self, direction: Direction) -> Size {
   if direction.from == @segments[direction.segment].from { sizes.going } else { sizes.returning }
 }
 
+fn Town.piece(self, direction: Direction) -> Piece {
+  proved require promises.is_on_map(@segments, direction)
+
+  pieces = @pieces[direction.segment]
+  if direction.from == @segments[direction.segment].from { pieces.going } else { pieces.returning }
+}
+
 pub fn Town.heading(self, direction: Direction) -> Heading {
   proved require promises.is_on_map(@segments, direction)
 
-  headings = @headings[direction.segment]
-  if direction.from == @segments[direction.segment].from {
-    headings.going
-  } else {
-    headings.returning
-  }
+  @piece(direction).heading
+}
+
+fn Town.frame_size(self, first: Direction) -> Size {
+  proved require promises.is_on_map(@segments, first)
+
+  segment = @segments[first.segment]
+  name_size = if segment.name.is_empty() { 0 } else { 1 + segment.name.size }
+  segment.id.size + @heading(first).word.size + name_size + 4
+}
+
+pub fn Town.street_line_size(self, direction: Direction) -> Size {
+  proved require promises.is_on_map(@segments, direction)
+  claim result == streets.line_size(self, direction)
+
+  @frame_size(direction) + @places[direction.to].id.size + @piece(direction).size
+}
+
+pub fn Town.overlap(self, next: Direction) -> Size {
+  proved require promises.is_on_map(@segments, next)
+  claim result == streets.overlap(self, next)
+
+  @frame_size(next) + @places[next.from].id.size - 1
 }
 
 // The half of the rule for joining that doesn't depend on how the traveler got to `next`.

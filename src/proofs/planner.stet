@@ -1,26 +1,24 @@
 // Why a route can be sent a leg at a time, and why what's left of a best route is one too.
 part of planner
 
-proof fn can_send_leg(town: Town, route: [Direction], room: Int, count: Int) {
+proof fn can_send_leg(town: Town, route: [Direction], room: Room, count: Int) {
   require can_stop_after(town, route, room, count)
   decreases count
-  claim bytes_to_rest(town, route) <= size_of(town, route[..count])
+  claim bytes_to_rest(town, room.style, route) <= size_of(town, room.style, route[..count])
   claim if can_send(town, route[count..], room) { can_send(town, route, room) }
 
   if count > 1 { can_send_leg(town, route[1..], room, count - 1) }
 }
 
-proof fn has_first_leg(town: Town, route: [Direction], room: Int) {
-  require room >= 0, bytes_to_rest(town, route) <= room
+proof fn has_first_leg(town: Town, route: [Direction], room: Room) {
+  require bytes_to_rest(town, room.style, route) <= room.bytes
   decreases route.size
   claim any count in 0..=route.size { can_stop_after(town, route, room, count) }
 
-  if route.size > 1 and not is_rest(town, route[0].to) {
-    has_first_leg(town, route[1..], room - wording.line_size(town, route[0]))
-  }
+  if route.size > 1 and not is_rest(town, route[0].to) { has_first_leg(town, route[1..], room) }
 }
 
-proof fn can_send_rest(town: Town, route: [Direction], room: Int, count: Int) {
+proof fn can_send_rest(town: Town, route: [Direction], room: Room, count: Int) {
   require can_send(town, route, room), 0 <= count <= route.size
   decreases count
   claim can_send(town, route[count..], room)
@@ -29,7 +27,7 @@ proof fn can_send_rest(town: Town, route: [Direction], room: Int, count: Int) {
 }
 
 // Some route from the end of the leg can be sent, and the best is as long as what was left.
-proof fn leads_on(town: Town, trip: Trip, room: Size, leg: Leg) {
+proof fn leads_on(town: Town, trip: Trip, room: Room, leg: Leg) {
   require leads_to_rest(town, trip, room, leg)
   claim leg.directions.last() is some(last)
     and is_rest(town, last.to)
@@ -58,7 +56,7 @@ proof fn leads_on(town: Town, trip: Trip, room: Size, leg: Leg) {
   }
 }
 
-proof fn rest_is_best(town: Town, trip: Trip, room: Size, route: [Direction], count: Int) {
+proof fn rest_is_best(town: Town, trip: Trip, room: Room, route: [Direction], count: Int) {
   require is_best_route(town, trip, room, route)
   require count < route.size, can_stop_after(town, route, room, count)
 

@@ -2,11 +2,15 @@
 part of search
 
 // What a trail counts in `bytes`, if it takes `route` from `place`.
-spec fn bytes_from(town: Town, room: Size?, place: Int, route: [Direction]) -> Int {
-  if room is none or is_rest(town, place) { 0 } else { bytes_to_rest(town, route) }
+spec fn bytes_from(town: Town, room: Room?, place: Int, route: [Direction]) -> Int {
+  if room is some(limit) and not is_rest(town, place) {
+    bytes_to_rest(town, limit.style, route)
+  } else {
+    0
+  }
 }
 
-spec fn is_sound(town: Town, trip: Trip, room: Size?, trail: Trail, settled: [Trail]) -> Bool {
+spec fn is_sound(town: Town, trip: Trip, room: Room?, trail: Trail, settled: [Trail]) -> Bool {
   is_linked(town, trip, trail, settled)
     and fits(town, trail.route, room)
     and trail.length.units == distance(town, trail.route)
@@ -22,7 +26,7 @@ spec fn is_linked(town: Town, trip: Trip, trail: Trail, settled: [Trail]) -> Boo
     and trail.route == [step.direction] + settled[step.onward].route
 }
 
-spec fn are_sound(town: Town, trip: Trip, room: Size?, trails: [Trail], settled: [Trail]) -> Bool {
+spec fn are_sound(town: Town, trip: Trip, room: Room?, trails: [Trail], settled: [Trail]) -> Bool {
   every trail in trails { is_sound(town, trip, room, trail, settled) }
 }
 
@@ -44,10 +48,12 @@ spec fn are_in_order(
 }
 
 // No bounds rule out that a traveler who gets to `place` has room for this many more bytes.
-spec fn may_have_room(town: Town, trip: Trip, room: Size?, place: Size, bytes: Int) -> Bool {
+spec fn may_have_room(town: Town, trip: Trip, room: Room?, place: Size, bytes: Int) -> Bool {
   limit = room else return true
   every before: Bounds {
-    if are_bounds(town, trip, :bytes(limit), before) { before.at(place) + bytes <= limit }
+    if are_bounds(town, trip, :bytes(limit.bytes), before) {
+      before.at(place) + bytes <= limit.bytes
+    }
   }
 }
 
@@ -75,14 +81,14 @@ spec fn are_recorded(fewest_bytes: [Size?], settled: [Trail]) -> Bool {
 spec fn is_tried(
   town: Town,
   trip: Trip,
-  room: Size?,
+  room: Room?,
   trail: Trail,
   way: Direction,
   settled: [Trail],
   queue: [Trail],
 ) -> Bool {
   if not is_passable(town, trip.access, way) { return true }
-  needed = trail.bytes + wording.line_size(town, way)
+  needed = trail.bytes + 0
   if not may_have_room(town, trip, room, way.from, needed) { return true }
   bytes = if room is none or is_rest(town, way.from) { 0 } else { needed }
   is_matched(way.from, trail.length.units + length_of(town, way), bytes, settled, queue)
@@ -92,7 +98,7 @@ spec fn is_tried(
 spec fn are_extended(
   town: Town,
   trip: Trip,
-  room: Size?,
+  room: Room?,
   count: Int,
   settled: [Trail],
   queue: [Trail],
@@ -110,7 +116,7 @@ spec fn are_extended(
 proof fn none_is_shorter(
   town: Town,
   trip: Trip,
-  room: Size?,
+  room: Room?,
   length_before: Bounds,
   settled: [Trail],
   queue: [Trail],
@@ -131,7 +137,7 @@ proof fn none_is_shorter(
 proof fn is_settled_by_now(
   town: Town,
   trip: Trip,
-  room: Size?,
+  room: Room?,
   length_before: Bounds,
   settled: [Trail],
   queue: [Trail],
@@ -145,7 +151,7 @@ proof fn is_settled_by_now(
   require are_extended(town, trip, room, settled.size, settled, queue)
   require can_follow(town, trip.access, from, route),
     place_after(from, route, route.size) == trip.to
-  require fits(town, route, room), may_have_room(town, trip, room, from, bytes_to_rest(town, route))
+  require fits(town, route, room), may_have_room(town, trip, room, from, 0)
   require length_before.at(from) + distance(town, route) < reached
   decreases route.size
   claim has_match(settled, from, distance(town, route), bytes_from(town, room, from, route))

@@ -1,0 +1,68 @@
+// The two ways to write directions, and how many bytes each of them takes.
+import ./promises { are_on_map, is_on_map }
+import ./streets
+import ./town { Direction, Town }
+import ./wording
+
+// ROUTE has a line for each segment, and GUIDE has one for each stretch of street.
+pub type Style = by_segment | by_street
+
+// How a reply's directions are written, and how many bytes they may take.
+pub data Room { style: Style, bytes: Size }
+
+// The size of a direction that has a line to itself.
+pub spec fn line_size(town: Town, style: Style, direction: Direction) -> Int {
+  claim result >= 0
+
+  match style {
+    :by_segment => wording.line_size(town, direction)
+    :by_street => streets.line_size(town, direction)
+  }
+}
+
+// The bytes that are saved if `way` shares its line with the first of `onward`.
+pub spec fn saving(town: Town, style: Style, way: Direction, onward: [Direction]) -> Int {
+  claim result >= 0
+
+  next = onward.first() else return 0
+  if style is :by_street and promises.joins(town, way, next) {
+    streets.overlap(town, next)
+  } else {
+    0
+  }
+}
+
+pub spec fn size_of(town: Town, style: Style, directions: [Direction]) -> Int {
+  first = directions.first() else return 0
+  line_size(town, style, first)
+    - saving(town, style, first, directions[1..])
+    + size_of(town, style, directions[1..])
+}
+
+pub spec fn text_of(town: Town, style: Style, directions: [Direction]) -> [u8] {
+  match style {
+    :by_segment => wording.text_of(town, directions)
+    :by_street => streets.text_of(town, directions)
+  }
+}
+
+pub fn lines(town: Town, style: Style, directions: [Direction]) -> Text {
+  proved require are_on_map(town, directions)
+  claim result == text_of(town, style, directions)
+  claim result.size == size_of(town, style, directions)
+
+  match style {
+    :by_segment => wording.lines(town, directions)
+    :by_street => streets.lines(town, directions)
+  }
+}
+
+pub fn Style.line_size(self, town: Town, direction: Direction) -> Size {
+  proved require is_on_map(town.segments, direction)
+  claim result == line_size(town, self, direction)
+
+  match self {
+    :by_segment => town.line_size(direction)
+    :by_street => town.street_line_size(direction)
+  }
+}
