@@ -110,8 +110,21 @@ fn Progress.follow(edit self, town: Town, access: Access, line: Str) {
 
 type Journey = direct | with_rests | detour | no_route | no_rest
 
-fn ask(town: Town, access: Access, from: Size, to: Size, room: Size) -> Text {
-  request = RouteRequest { style: :by_segment, from: "p{from}", to: "p{to}", limits: access.limits }
+fn ask(
+  town: Town,
+  access: Access,
+  from: Size,
+  to: Size,
+  room: Size,
+  style: Style = :by_segment,
+) -> Text {
+  request = RouteRequest {
+    style,
+    from: town.places[from].id,
+    to: town.places[to].id,
+    limits: access.limits,
+  }
+
   reply = answer(town, request, access.closed_elevators, room + 48)
   expect "the-longest-tags {reply}".size <= room + 48
   reply
@@ -198,4 +211,184 @@ test "the longest direction fits in the smallest packet" {
   }
 
   expect answer(town, request, Set(), min_packet_size).starts_with("ARRIVE 99999.99\n")
+}
+
+// Two streets run north, and are linked here and there. Ids vary in size, so that a line can shrink
+// as it goes on, and the last few segments make forks and bends.
+fn random_streets(edit rng: random.Rng) -> Town {
+  var town = Town.new()
+  for i in 0..place_count {
+    town.add_place(Place {
+      id: "p{i}" + "_".repeat(15 * rng.below(3)),
+      latitude: 38.7 + F64(i / 2) * 0.0005,
+      longitude: -9.1 + F64(i % 2) * 0.0005,
+      is_resting_place: rng.below(5) == 0,
+    })
+  }
+
+  names: List<Text> = ["x".repeat(40 + rng.below(61)), "y".repeat(rng.below(2) * 70)]
+  for index in 0..20 {
+    var segment = random_segment(edit rng, index)
+    from = if index < 8 { index } else { rng.below(place_count) }
+    to = (from + if index < 8 { 2 } else { 1 + rng.below(4) }) % place_count
+    (segment.from, segment.to) = if rng.below(2) == 0 { (from, to) } else { (to, from) }
+    segment.id = "{index}" + "_".repeat(15 * rng.below(3))
+    segment.name = names[rng.below(5) / 4]
+    town.add_segment(segment)
+  }
+
+  town
+}
+
+fn ways_out(town: Town, here: Size) -> List<Direction> {
+  var ways = List<Direction>()
+  for index, segment in town.segments {
+    if segment.from == here {
+      ways.push(Direction { segment: index, from: here, to: segment.to })
+    }
+
+    if segment.to == here {
+      ways.push(Direction { segment: index, from: here, to: segment.from })
+    }
+  }
+
+  ways
+}
+
+fn heading_of(town: Town, way: Direction) -> Text {
+  wording.heading(town.places[way.from], town.places[way.to]).word
+}
+
+// The ways on for a traveler who keeps to the heading of `way`.
+fn ways_straight_on(town: Town, way: Direction) -> List<Direction> {
+  ways_out(town, way.to).filter(next => heading_of(town, next) == heading_of(town, way))
+}
+
+fn goes_on_same_line(town: Town, way: Direction, next: Direction) -> Bool {
+  (first, second) = (town.segments[way.segment], town.segments[next.segment])
+  first.name == second.name
+    and heading_of(town, way) != "-"
+    and first.elevator is none
+    and second.elevator is none
+    and not town.places[way.to].is_resting_place
+    and ways_straight_on(town, way) == [next]
+}
+
+// Rewrites the words of ROUTE's line, so it shares nothing with the way that GUIDE is written.
+fn street_line(town: Town, stretch: [Direction]) -> Text {
+  pieces = stretch.map(way => {
+    text = wording.line(town, way)
+    words = text.words().list()
+    "{Char(words[2][0])}{words[4]}{if words[5] == "0" { "" } else { words[5] }}"
+  })
+
+  first = town.segments[stretch[0].segment]
+  end = town.places[stretch[stretch.size - 1].to]
+  "{first.id} {end.id} {heading_of(town, stretch[0])} {pieces.join(",")} {first.name}".trim_end()
+    + "\n"
+}
+
+// A traveler who is partway along `stretch`, and whose earlier lines since a rest take `used`
+// bytes.
+data Walk { place: Size, used: Int = 0, stretch: List<Direction> = [], length: Meters = 0 }
+
+// Tries every walk, and writes out its lines to see whether they fit.
+fn least_guided_length(town: Town, access: Access, to: Size, room: Size) -> Meters? {
+  var lengths = Map<(Size, Int, List<Size>), Meters>()
+  var pending = Deque<Walk>()
+  var arrivals = List<Meters>()
+  pending.push_back(Walk { place: 0 })
+  while pending.pop_front() is some(walk) {
+    key = (walk.place, walk.used, walk.stretch.map(way => way.segment))
+    if walk.used > room or (lengths.get(key) is some(known) and known <= walk.length) { continue }
+    lengths[key] = walk.length
+
+    var used = walk.used
+      + if walk.stretch.is_empty() { 0 } else { street_line(town, walk.stretch).size }
+    if used <= room and walk.place == to { arrivals.push(walk.length) }
+    if used <= room and town.places[walk.place].is_resting_place { used = 0 }
+    for next in ways_out(town, walk.place) {
+      segment = town.segments[next.segment]
+      if not can_use(access, segment, walk.place) { continue }
+      (place, length) = (next.to, walk.length + segment.length)
+      pending.push_back(
+        if walk.stretch.last() is some(way) and goes_on_same_line(town, way, next) {
+          Walk { place, used: walk.used, stretch: walk.stretch + [next], length }
+        } else {
+          Walk { place, used, stretch: [next], length }
+        }
+      )
+    }
+  }
+
+  arrivals.min()
+}
+
+// Takes the line's first segment, and keeps straight on until its TO. Returns the way that's taken.
+fn Progress.follow_street(edit self, town: Town, access: Access, line: Str) -> List<Direction> {
+  words = line.words().list()
+  var stretch = List<Direction>()
+  var ways = ways_out(town, @place).filter(way => town.segments[way.segment].id == words[0])
+  while town.places[@place].id != words[1] {
+    [way] = ways else panic("there's just one way on")
+    expect can_use(access, town.segments[way.segment], @place)
+    if stretch.last() is some(before) { expect goes_on_same_line(town, before, way) }
+    stretch.push(way)
+    @place = way.to
+    @length += town.segments[way.segment].length
+    ways = ways_straight_on(town, way)
+  }
+
+  expect "{line}\n" == street_line(town, stretch)
+  stretch
+}
+
+fn length_told(reply: Str) -> Int? { reply.words().get(1)?.to_int() }
+
+type Guidance = as_route | shorter_than_route | only_guided | no_route | no_rest
+
+fn guidance_for(who: Who, seed: u64) -> Guidance {
+  var rng = random.new(seed)
+  access = if who is :anyone { random_traveler(edit rng) } else { traveler() }
+  town = random_streets(edit rng)
+  (to, room) = (4 + rng.below(place_count - 4), 208 + rng.below(100))
+
+  by_route = ask(town, access, 0, to, room)
+  expected = least_guided_length(town, access, to, room) else {
+    expect by_route == "NO-ROUTE\n" or by_route == "NO-REST\n"
+    expect ask(town, access, 0, to, room, :by_street) == by_route
+    return if by_route == "NO-ROUTE\n" { :no_route } else { :no_rest }
+  }
+
+  var progress = Progress { place: 0 }, latest: Direction? = none
+  while progress.place != to {
+    reply = ask(town, access, progress.place, to, room, :by_street)
+    lines = reply.lines()
+    length_left = expected - progress.length
+    expect lines.size > 1 and reply.size - lines[0].size - 1 <= room
+    for line in lines[1..] {
+      stretch = progress.follow_street(town, access, line)
+      if latest is some(way) { expect not goes_on_same_line(town, way, stretch[0]) }
+      latest = stretch.last()
+    }
+
+    ending = if progress.place == to { "ARRIVE" } else { "REST" }
+    expect lines[0] == "{ending} {length_left.units / 100}"
+    expect progress.place == to or town.places[progress.place].is_resting_place
+  }
+
+  expect progress.length == expected
+  routed = length_told(by_route) else return :only_guided
+  expect expected.units <= 100 * routed
+  if expected.units < 100 * routed { :shorter_than_route } else { :as_route }
+}
+
+test "keeping straight on along a guide's lines leads there, by the model's length" (seed: u64) {
+  for who in Who.all { _ = guidance_for(who, seed) }
+}
+
+test "the random streets give every kind of guidance" {
+  who = each(Who.all)
+  outcomes = List.filled_by(1200, seed => guidance_for(who, u64(seed)))
+  for kind in Guidance.all { expect outcomes.count(outcome => outcome == kind) >= 10 }
 }
