@@ -495,8 +495,10 @@ test "routes and statuses follow the operators' latest marks, whatever else arri
         latest = marks[Int(elevator)]
         expect status(elevator.id()) == "{latest.condition.name} {latest.number}"
         trip = if elevator is :castelo { "vitoria madalena" } else { "rossio carmo" }
-        expect ask("a ROUTE {trip} {manual_chair}")
-          .starts_with(if latest.condition is :open { "a ARRIVE " } else { "a NO-ROUTE\n" })
+        for verb in ["ROUTE", "GUIDE"] {
+          expect ask("a {verb} {trip} {manual_chair}")
+            .starts_with(if latest.condition is :open { "a ARRIVE " } else { "a NO-ROUTE\n" })
+        }
       }
     }
   })
@@ -663,6 +665,59 @@ test "a place that isn't on the map is named, and isn't taken for a lack of rout
   })
 }
 
+const guide_to_carmo = """
+  1 arco N c77 Praça do Comércio
+  2 justa N s142+1,s158+1,s171+1 Rua Augusta
+  7 justa-foot SW s80 Rua de Santa Justa
+  8 justa-top - e30 Elevador de Santa Justa
+  9 carmo W r114-3 Passadiço do Carmo
+
+  """
+const guide_from_carmo = "10 chiado SW s210+2/-4 Rua Serpa Pinto\n"
+
+test "a guide gives a street in one line, until it bends" {
+  with_server(() => {
+    expect ask("a GUIDE comercio chiado {manual_chair}")
+      == "a ARRIVE 982\n{guide_to_carmo}{guide_from_carmo}"
+    expect ask("a GUIDE rossio comercio {manual_chair}") == """
+      a ARRIVE 708
+      5 justa SE s160-1 Rua Augusta
+      4 arco S s171-1,s158-1,s142-1 Rua Augusta
+      1 comercio S c77 Praça do Comércio
+
+      """
+  })
+}
+
+test "in a small packet, a guide needs no detour where a route does" {
+  with_server(() => {
+    replies = simulate(only: [], () => {
+      tasks.map(
+        ["GUIDE", "ROUTE"],
+        verb => ask("a {verb} comercio chiado {manual_chair}", size: 256, client: verb),
+      )
+    })
+
+    expect replies[0] == "a REST 982\n{guide_to_carmo}"
+    expect replies[1].starts_with("a REST 1302\n") and replies[1].contains("\n5 rossio ")
+    expect ask("a GUIDE carmo chiado {manual_chair}", size: 256)
+      == "a ARRIVE 210\n{guide_from_carmo}"
+
+    _ = mark("santa-justa closed 1")
+    expect ask("a GUIDE comercio chiado {manual_chair}", size: 256) == "a NO-ROUTE\n"
+  })
+}
+
+test "a guide is refused as a route is" {
+  with_server(() => {
+    expect ask("a GUIDE rossio rossio {manual_chair}") == "a ARRIVE 0\n"
+    expect ask("a GUIDE rossio nowhere {manual_chair}") == "a UNKNOWN nowhere\n"
+    expect ask("a GUIDE rossio rossio {manual_chair.replace("width=800", "")}") == "a BAD width\n"
+    expect ask("a GUIDE rossio rossio {manual_chair}", size: 255) == "a PAD 256\n"
+    expect ask("a GUIDE rossio") == "a BAD arguments\n"
+  })
+}
+
 // The proofs don't cover a request that panics, which would get no reply.
 test "a request is answered within its size, whatever one of its words is" (
   junk: List<u8>,
@@ -673,6 +728,7 @@ test "a request is answered within its size, whatever one of its words is" (
     closure = "MARK castelo closed 1"
     for request in [
       "ROUTE rossio chiado {manual_chair}",
+      "GUIDE rossio chiado {manual_chair}",
       "STATUS castelo",
       "{closure} {signature(closure)}",
       opening("castelo", 1).trim_prefix("m "),

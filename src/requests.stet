@@ -15,6 +15,7 @@ pub type Tag = Text where 1 <= it.size <= max_tag_size and is_printable(it)
 // No reply has one of these as its second word, so two servers can't keep answering each other.
 pub table Verb | word: Str {
   route        | "ROUTE"
+  guide        | "GUIDE"
   status       | "STATUS"
   mark         | "MARK"
 }
@@ -78,6 +79,11 @@ pub fn parse(envelope: Envelope) -> Request {
       and gives_limits(envelope.arguments[2..], request.limits)
   }
 
+  // ROUTE and GUIDE each get their own style of directions.
+  claim if succeeds and result is :route(request) {
+    envelope.verb.word == if request.style is :by_street { "GUIDE" } else { "ROUTE" }
+  }
+
   // A signature is checked against the mark written out again, so that has to give the same words.
   claim if succeeds and result is :mark(elevator, mark, seen, _) {
     envelope.verb is :mark
@@ -93,8 +99,8 @@ pub fn parse(envelope: Envelope) -> Request {
   }
 
   match (envelope.verb, envelope.arguments[..]) {
-    (:route, [from, to, ..]) => :route(RouteRequest {
-      style: :by_segment,
+    (:route | :guide, [from, to, ..]) => :route(RouteRequest {
+      style: if envelope.verb is :guide { :by_street } else { :by_segment },
       from: parse_id(from, "from"),
       to: parse_id(to, "to"),
       limits: parse_limits(envelope.arguments[2..]),

@@ -1,4 +1,4 @@
-// Answers a request for a route.
+// Answers a request for a route, whether by ROUTE or by GUIDE.
 import ./access { Access }
 import ./planner { Leg, Plan }
 import ./promises { has_route }

@@ -2,7 +2,7 @@
 // with a slow model.
 import random
 import ./access { Limits }
-import ./samples { sidewalk, town_of, traveler }
+import ./samples { add_corner, blocks, sidewalk, street_of, town_of, traveler }
 import ./town { Cobbles, Direction, Incline, Meters, Percent, Place, Segment }
 
 const place_count = 10
@@ -204,13 +204,53 @@ test "the longest direction fits in the smallest packet" {
   })
 
   request = RouteRequest {
-    style: :by_segment,
+    style: each(Style.all),
     from: "p0",
     to: id,
     limits: Limits { ..traveler().limits, up: cliff, down: cliff },
   }
 
   expect answer(town, request, Set(), min_packet_size).starts_with("ARRIVE 99999.99\n")
+}
+
+fn guide(town: Town, from: Size, to: Size, packet_size: Size) -> Text {
+  ask(town, traveler(), from, to, packet_size - 48, :by_street)
+}
+
+fn block_pieces(count: Size) -> Text { "s50" + ",s50".repeat(count - 1) }
+
+test "a guide's first line has the whole length" {
+  var segments = blocks(4)
+  expect guide(street_of(segments, [2]), 0, 4, 1200)
+    == "ARRIVE 200\ns1 p2 N s50,s50 Rua Direita\ns3 p4 N s50,s50 Rua Direita\n"
+
+  for at, length in [Meters.units(8050), 12, 6] { segments[at].length = length }
+  expect guide(street_of(segments), 0, 4, 1200)
+    == "ARRIVE 148.5\ns1 p4 N s80.5,s12,s6,s50 Rua Direita\n"
+}
+
+test "a line that's a byte too long is only split at resting places" {
+  line = "s1 p47 N {block_pieces(47)} Rua Direita\n"
+  expect line.size == 209
+  expect guide(street_of(blocks(47)), 0, 47, 257) == "ARRIVE 2350\n{line}"
+  expect guide(street_of(blocks(47)), 0, 47, 256) == "NO-REST\n"
+
+  town = street_of(blocks(47), [10, 40])
+  expect guide(town, 0, 47, 256)
+    == "REST 2350\ns1 p10 N {block_pieces(10)} Rua Direita\ns11 p40 N {block_pieces(30)} Rua Direita\n"
+  expect guide(town, 40, 47, 256)
+    == "ARRIVE 350\ns41 p47 N s50,s50,s50,s50,s50,s50,s50 Rua Direita\n"
+}
+
+test "a guide takes a detour only while the street's line doesn't fit" {
+  var town = street_of(blocks(47))
+  corner = add_corner(edit town, "q", 38.71, -9.09)
+  town.add_segment(Segment { ..sidewalk(0, corner), id: "x", length: 1500 })
+  town.add_segment(Segment { ..sidewalk(corner, 47), id: "y", length: 1500 })
+  expect guide(town, 0, 47, 256)
+    == "ARRIVE 3000\nx q NE s1500 Rua Direita\ny p47 NW s1500 Rua Direita\n"
+  expect guide(town, 0, 47, 257).starts_with("ARRIVE 2350\n")
+  expect ask(town, traveler(), 0, 47, 257 - 48).starts_with("ARRIVE 3000\n")
 }
 
 // Two streets run north, and are linked here and there. Ids vary in size, so that a line can shrink
