@@ -13,7 +13,10 @@ from city import CENTER, CHAIR, CORNER, POWER_CHAIR, ask, serving, write_places,
 
 
 def answer_however_few_the_rests():
-    """RETRY means that the server is busy, so a traveler who is the only one asking never gets it."""
+    """RETRY means that the server is busy, so a traveler who is the only one asking never gets it.
+
+    GUIDE has to answer too, wherever ROUTE isn't stopped by a lack of rests.
+    """
     rng = random.Random(2)
     write_uneven_segments(rng)
     endings = []
@@ -24,9 +27,13 @@ def answer_however_few_the_rests():
             trips += [(rng.randint(0, CORNER), rng.randint(0, CORNER), chair, size) for size in (800, 1200)]
         with serving():
             for start, end, chair, size in trips:
-                ending = ask(f"ROUTE {start} {end} {chair}", size).split()[0]
+                routed = ask(f"ROUTE {start} {end} {chair}", size).split()
+                ending = routed[0]
                 assert ending in ("ARRIVE", "REST", "NO-REST", "NO-ROUTE"), (share_of_rests, start, end, ending)
                 endings.append(ending)
+                if ending != "NO-REST":
+                    guided = ask(f"GUIDE {start} {end} {chair}", size).split()
+                    assert guided == routed or float(guided[1]) <= float(routed[1]), (share_of_rests, start, end)
     assert endings[0] == "REST" and "NO-REST" in endings, endings
 
 

@@ -4,12 +4,12 @@ part proofs/bounds
 
 import ./promises { is_passable, is_rest, length_of }
 import ./search { Trip }
+import ./styles { Room }
 import ./town { Direction, Town }
-import ./wording
 
 pub type Measure =
   | length             // in centimeters, from the start
-  | bytes(room: Size)  // of directions, from the last resting place or else from the start
+  | bytes(room: Room)  // of directions, from the last resting place or else from the start
 
 // No bound is over `ceiling`, which is also the bound of a place that has no cost.
 pub data Bounds { costs: List<Size?>, ceiling: Int } where ceiling >= 0
@@ -25,7 +25,7 @@ pub fn Bounds.at(self, place: Size) -> Int {
 pub spec fn are_bounds(town: Town, trip: Trip, measure: Measure, bounds: Bounds) -> Bool {
   bounds.at(trip.from) == 0 and every way: Direction {
     if is_passable(town, trip.access, way) {
-      is_bound_after(town, measure, bounds.at(way.from), way, bounds.at(way.to))
+      is_bound_after(town, trip, measure, bounds.at(way.from), way, bounds.at(way.to))
     }
   }
 }
@@ -33,15 +33,16 @@ pub spec fn are_bounds(town: Town, trip: Trip, measure: Measure, bounds: Bounds)
 // A traveler who has spent `cost`, and can take `way`, has then spent at least `bound`.
 spec fn is_bound_after(
   town: Town,
+  trip: Trip,
   measure: Measure,
   cost: Int,
   way: Direction,
   bound: Int?,
 ) -> Bool {
   :bytes(room) = measure else return bound is some(least) and least <= cost + length_of(town, way)
-  needed = cost + wording.line_size(town, way)
+  needed = cost + styles.least_size(town, room.style, trip.from, way)
   spent = if is_rest(town, way.to) { 0 } else { needed }
-  needed > room or (bound is some(least) and least <= spent)
+  needed > room.bytes or (bound is some(least) and least <= spent)
 }
 
 data Visit { place: Size, cost: Size }
@@ -75,7 +76,7 @@ pub fn survey(town: Town, trip: Trip, measure: Measure) -> Bounds {
 
       way = way_in.reversed()
       if not trip.access.allows(town, way) { continue }
-      next = cost_after(town, measure, cost, way) else continue
+      next = cost_after(town, trip, measure, cost, way) else continue
       if costs[way.to] is some(known) and known <= next { continue }
       costs[way.to] = next
       queue.push(Visit { place: way.to, cost: next }, is_cheaper)
@@ -86,10 +87,10 @@ pub fn survey(town: Town, trip: Trip, measure: Measure) -> Bounds {
 }
 
 // Returns none if the way's line doesn't fit.
-fn cost_after(town: Town, measure: Measure, cost: Size, way: Direction) -> Size? {
+fn cost_after(town: Town, trip: Trip, measure: Measure, cost: Size, way: Direction) -> Size? {
   proved require promises.is_on_map(town.segments, way)
 
   :bytes(room) = measure else return cost + town.segments[way.segment].length.units
-  needed = cost + town.line_size(way)
-  if needed > room { none } else if town.places[way.to].is_resting_place { 0 } else { needed }
+  needed = cost + room.style.least_size(town, trip.from, way)
+  if needed > room.bytes { none } else if town.places[way.to].is_resting_place { 0 } else { needed }
 }

@@ -1,5 +1,5 @@
 // The claims would allow bounds of 0 everywhere, which wouldn't speed up any search.
-import ./samples { sidewalk, town_of, traveler }
+import ./samples { blocks, sidewalk, street_of, town_of, traveler }
 import ./town { Segment }
 
 const line_size = "s0-1 p1 sidewalk - 10 0 Rua Direita\n".size
@@ -18,6 +18,15 @@ test "lengths are exact as far out as the destination" {
 
 test "bytes start again at a resting place, and rule out what's too far from one" {
   room = 3 * line_size
-  bytes = survey_street(1, :bytes(room))
+  bytes = survey_street(1, :bytes(Room { style: :by_segment, bytes: room }))
   expect bytes[..6] == [0, line_size, 0, line_size, 2 * line_size, room] and bytes[6] > room
+}
+
+test "a guide's bytes are those of its lines so far, without the last TO" {
+  var segments = blocks(4)
+  segments[2].name = ""
+  room = Room { style: :by_street, bytes: 208 }
+  bounds = survey(street_of(segments), Trip { from: 0, to: 4, access: traveler() }, :bytes(room))
+  expect bounds.at(2) == "s1  N s50,s50 Rua Direita\n".size
+  expect bounds.at(3) == "s1 p2 N s50,s50 Rua Direita\ns3  N s50\n".size
 }

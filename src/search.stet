@@ -15,13 +15,11 @@ pub data Trip { from: Size, to: Size, access: Access }
 
 // A way from `place` to the destination. The destination's own has no first step. `bytes` is the
 // size of its directions as far as its first resting place, and is only counted if there's a
-// `room`. A step that joins its first line would save `overlap` bytes, which is 0 if none can. No
-// route that ends with this trail is shorter than `estimate`, in centimeters. `route` is all of its
-// directions.
+// `room`. A step that joins its first line would save `overlap` bytes, which is 0 if none can.
+// `route` is all of its directions.
 data Trail {
   place: Size,
   length: Meters,
-  estimate: Int,
   bytes: Size,
   overlap: Size,
   first_step: Step?,
@@ -31,7 +29,15 @@ data Trail {
 // `onward` is the index of the settled trail that this step leads to.
 data Step { direction: Direction, onward: Size }
 
-fn is_likelier(a: Trail, b: Trail) -> Bool { a.estimate < b.estimate }
+// No route that ends with the trail is shorter than `estimate`, in centimeters. The trail is boxed
+// because a queue of small items misses the cache far less.
+data Candidate { estimate: Int, trail: Box<Trail> }
+
+fn candidate_for(take trail: Trail, length_before: Bounds) -> Candidate {
+  Candidate { estimate: length_before.at(trail.place) + trail.length.units, trail: Box.of(trail) }
+}
+
+fn is_likelier(a: Candidate, b: Candidate) -> Bool { a.estimate < b.estimate }
 
 pub spec fn fits(town: Town, route: [Direction], room: Room?) -> Bool {
   if room is some(limit) { can_send(town, route, limit) } else { true }
@@ -54,24 +60,22 @@ pub fn shortest_route(town: Town, trip: Trip, room: Room? = none) -> List<Direct
   length_before = if room is none { Bounds.zero() } else { bounds.survey(town, trip, :length) }
   var bytes_before = Bounds.zero()
   var fewest = FewestBytes.new(town, room)
-  var settled = List<Trail>(), queue = Heap<Trail>()
-  queue.push(
-    Trail {
-      place: trip.to,
-      length: 0,
-      estimate: length_before.at(trip.to),
-      bytes: 0,
-      overlap: 0,
-      first_step: none,
-      route: proof_only([]),
-    },
-    is_likelier,
-  )
+  var settled = List<Trail>(), queue = Heap<Candidate>()
+  arrival = Trail {
+    place: trip.to,
+    length: 0,
+    bytes: 0,
+    overlap: 0,
+    first_step: none,
+    route: proof_only([]),
+  }
+
+  queue.push(candidate_for(arrival, length_before), is_likelier)
   spec var reached = 0  // the estimate of the latest trail to leave the queue
-  while queue.pop(is_likelier) is some(trail) {
+  while queue.pop(is_likelier) is some(candidate) {
     // Every trail is a real one.
     invariant are_sound(town, trip, room, settled, settled)
-    invariant are_sound(town, trip, room, queue.items(), settled)
+    invariant are_sound(town, trip, room, trails_of(queue.items()), settled)
 
     // The search stops before it would settle a complete trail.
     invariant every done in settled { not done.is_complete(trip, room) }
@@ -82,9 +86,10 @@ pub fn shortest_route(town: Town, trip: Trip, room: Room? = none) -> List<Direct
     invariant are_recorded(fewest.by_place, settled)
     invariant is_matched(trip.to, 0, 0, settled, queue.items())
     invariant are_extended(town, trip, room, settled.size, settled, queue.items())
-    invariant if room is some(limit) { are_bounds(town, trip, :bytes(limit.bytes), bytes_before) }
+    invariant if room is some(limit) { are_bounds(town, trip, :bytes(limit), bytes_before) }
 
-    spec reached = trail.estimate
+    spec reached = candidate.estimate
+    trail = candidate.trail.value
     if trail.is_complete(trip, room) {
       proof none_is_shorter(
         town,
@@ -92,7 +97,7 @@ pub fn shortest_route(town: Town, trip: Trip, room: Room? = none) -> List<Direct
         room,
         length_before,
         settled,
-        queue.items() + [trail],
+        queue.items() + [candidate],
         reached,
       )
       return follow(town, trip, room, trail, settled)
@@ -105,13 +110,13 @@ pub fn shortest_route(town: Town, trip: Trip, room: Room? = none) -> List<Direct
     settled.push(trail)
 
     // This survey may cover the whole map, so it waits until the search has done as much work.
-    if room is some(limit) and limit.style is :by_segment and settled.size == town.places.size {
-      bytes_before = bounds.survey(town, trip, :bytes(limit.bytes))
+    if room is some(limit) and settled.size == town.places.size {
+      bytes_before = bounds.survey(town, trip, :bytes(limit))
     }
 
     ways = town.ways_into[trail.place]
     for at, direction in ways {
-      invariant are_sound(town, trip, room, queue.items(), settled)
+      invariant are_sound(town, trip, room, trails_of(queue.items()), settled)
       invariant are_in_order(length_before, settled, reached, queue.items())
       invariant are_extended(town, trip, room, onward, settled, queue.items())
       invariant every way in ways[..at] {
@@ -123,10 +128,10 @@ pub fn shortest_route(town: Town, trip: Trip, room: Room? = none) -> List<Direct
         continue
       }
 
-      if not trip.access.allows(town, direction) { continue }
-      next = trail.extended(town, Step { direction, onward }, room, length_before, bytes_before)
-        else continue
-      if not fewest.outdoes(next) { queue.push(next, is_likelier) }
+      next = trail.extended(town, Step { direction, onward }, room, bytes_before) else continue
+      if not fewest.outdoes(next) and trip.access.allows(town, direction) {
+        queue.push(candidate_for(next, length_before), is_likelier)
+      }
     }
   }
 
@@ -180,24 +185,14 @@ fn Trail.saving(self, town: Town, way: Direction) -> Size {
 }
 
 // The trail that takes `step` and then this one, unless there can't be room for it.
-fn Trail.extended(
-  self,
-  town: Town,
-  step: Step,
-  room: Room?,
-  length_before: Bounds,
-  bytes_before: Bounds,
-) -> Trail? {
+fn Trail.extended(self, town: Town, step: Step, room: Room?, bytes_before: Bounds) -> Trail? {
   proved require promises.is_on_map(town.segments, step.direction)
 
   direction = step.direction
   var bytes: Size = 0, overlap: Size = 0
   if room is some(limit) {
     needed = @bytes + limit.style.line_size(town, direction) - @saving(town, direction)
-    if limit.style is :by_street and town.may_continue_line(direction) {
-      overlap = town.overlap(direction)
-    }
-
+    if limit.style is :by_street { overlap = town.overlap(direction) }
     if bytes_before.at(direction.from) + needed - overlap > limit.bytes { return none }
     if not town.places[direction.from].is_resting_place { bytes = needed }
   }
@@ -206,7 +201,6 @@ fn Trail.extended(
   Trail {
     place: direction.from,
     length,
-    estimate: length_before.at(direction.from) + length.units,
     bytes,
     overlap,
     first_step: step,

@@ -1,6 +1,6 @@
 // Writes each stretch of street as a line: `SEGMENT TO HEADING PIECES NAME`.
 import ./promises { are_on_map }
-import ./town { Direction, Segment, Town }
+import ./town { Direction, Heading, Place, Segment, Town }
 import ./wording
 
 pub spec fn piece_size(town: Town, direction: Direction) -> Int {
@@ -19,7 +19,7 @@ spec fn frame_size(town: Town, first: Direction) -> Int {
   segment.id.size + promises.heading_of(town.places, first).word.size + name_size + 4
 }
 
-spec fn id_size(town: Town, place: Int) -> Int { town.places.get(place)?.id.size else 0 }
+pub spec fn id_size(town: Town, place: Int) -> Int { town.places.get(place)?.id.size else 0 }
 
 // The size of a direction that has a line to itself.
 pub spec fn line_size(town: Town, direction: Direction) -> Int {
@@ -53,6 +53,23 @@ pub spec fn text_of(town: Town, directions: [Direction]) -> [u8] {
   line(town, directions[..count]).bytes + text_of(town, directions[count..])
 }
 
+// What a search has to know of a direction that has a line to itself. `overlap` is 0 if it
+// couldn't join the line before it, even without a fork.
+pub data Line { heading: Heading, size: u16, overlap: u16 }
+
+// `start` is the index of `from`.
+pub fn measure(segment: Segment, start: Size, from: Place, to: Place) -> Line {
+  heading = wording.heading(from, to)
+  name_size = if segment.name.is_empty() { 0 } else { 1 + segment.name.size }
+  frame = segment.id.size + heading.word.size + name_size + 4
+  begins_line = heading is :vertical or segment.kind is :elevator or from.is_resting_place
+  Line {
+    heading,
+    size: u16(frame + to.id.size + piece(segment, start).size),
+    overlap: if begins_line { 0 } else { u16(frame + from.id.size - 1) },
+  }
+}
+
 pub fn lines(town: Town, directions: [Direction]) -> Text {
   proved require are_on_map(town, directions)
 
@@ -81,7 +98,7 @@ fn line(town: Town, stretch: [Direction]) -> Text {
 
   (first, last) = (stretch[0], stretch[stretch.size - 1])
   segment = town.segments[first.segment]
-  var text = "{segment.id} {town.places[last.to].id} {town.heading(first).word} "
+  var text = "{segment.id} {town.places[last.to].id} {town.street_line(first).heading.word} "
   for at, direction in stretch {
     if at > 0 { text.add(",") }
     text.add(piece(town.segments[direction.segment], direction.from))
@@ -92,7 +109,7 @@ fn line(town: Town, stretch: [Direction]) -> Text {
 }
 
 // A kind's letter is its initial. Stairs would pass for a sidewalk, but no route has any.
-pub fn piece(segment: Segment, start: Size) -> Text {
+fn piece(segment: Segment, start: Size) -> Text {
   (up, down) = segment.inclines_from(start)
 
   var text = "{segment.kind.name.first_bytes(1)}{wording.meters(segment.length)}"

@@ -39,6 +39,24 @@ pub spec fn size_of(town: Town, style: Style, directions: [Direction]) -> Int {
     + size_of(town, style, directions[1..])
 }
 
+// The least that `way` adds to a leg of a trip from `start`. A guide's TO can't be known until its
+// line ends, so it's counted with the direction that begins the next line.
+pub spec fn least_size(town: Town, style: Style, start: Int, way: Direction) -> Int {
+  claim result >= 0
+
+  if style is :by_segment { return wording.line_size(town, way) }
+  if any before: Direction {
+    is_on_map(town.segments, before) and promises.joins(town, before, way)
+  } {
+    return streets.piece_size(town, way) + 1
+  }
+
+  is_first = way.from == start or promises.is_rest(town, way.from)
+  streets.line_size(town, way)
+    - streets.id_size(town, way.to)
+    + if is_first { 0 } else { streets.id_size(town, way.from) }
+}
+
 pub spec fn text_of(town: Town, style: Style, directions: [Direction]) -> [u8] {
   match style {
     :by_segment => wording.text_of(town, directions)
@@ -63,6 +81,21 @@ pub fn Style.line_size(self, town: Town, direction: Direction) -> Size {
 
   match self {
     :by_segment => town.line_size(direction)
-    :by_street => town.street_line_size(direction)
+    :by_street => town.street_line(direction).size
   }
+}
+
+pub fn Style.least_size(self, town: Town, start: Size, way: Direction) -> Size {
+  proved require is_on_map(town.segments, way)
+  claim result == least_size(town, self, start, way)
+
+  if self is :by_segment { return town.line_size(way) }
+  from = town.places[way.from]
+  without_to = town.street_line(way).size - town.places[way.to].id.size
+  overlap = town.overlap(way)
+  if overlap > 0 and town.ways_into[way.from].any(before => town.joins(before, way)) {
+    return without_to + from.id.size - overlap
+  }
+
+  if way.from == start or from.is_resting_place { without_to } else { without_to + from.id.size }
 }

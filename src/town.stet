@@ -78,10 +78,9 @@ pub fn Direction.index(self) -> Size {
 // The sizes of a segment's line in a reply, on the way from `from` to `to` and on the way back.
 data LineSizes { going: Size, returning: Size }
 
-// What a search has to know of a direction's piece in a guide's line.
-data Piece { heading: Heading, size: u8 }
-
-data Pieces { going: Piece, returning: Piece }
+// A segment's line in a guide, on the way to the end with the higher index and on the way back. A
+// search can then pick one without fetching the segment.
+data StreetLines { ascending: streets.Line, descending: streets.Line }
 
 // How many segments leave a place with some heading.
 type Exits = zero | one | several
@@ -95,7 +94,7 @@ pub type Town {
   pub readonly segments: List<Segment> = [],
   pub readonly ways_into: List<List<Direction>> = [],  // for each place
   line_sizes: List<LineSizes> = [],                    // for each segment
-  pieces: List<Pieces> = [],                           // for each segment
+  street_lines: List<StreetLines> = [],                // for each segment
   exits: List<[Exits; 9]> = [],                        // for each place and heading
   place_indexes: Map<Text, Size> = Map(),
   pub readonly elevators: Set<Text> = Set(),
@@ -175,15 +174,12 @@ pub fn Town.add_segment(edit self, take segment: Segment) {
     returning: wording.line_between(segment, to, @places[to], @places[from]).size,
   })
 
-  going = wording.heading(@places[from], @places[to])
-  returning = wording.heading(@places[to], @places[from])
-  @pieces.push(Pieces {
-    going: Piece { heading: going, size: u8(streets.piece(segment, from).size) },
-    returning: Piece { heading: returning, size: u8(streets.piece(segment, to).size) },
-  })
-
-  @exits[from][Int(going)] = @exits[from][Int(going)].and_another()
-  @exits[to][Int(returning)] = @exits[to][Int(returning)].and_another()
+  (low, high) = (min(from, to), max(from, to))
+  ascending = streets.measure(segment, low, @places[low], @places[high])
+  descending = streets.measure(segment, high, @places[high], @places[low])
+  @street_lines.push(StreetLines { ascending, descending })
+  @exits[low][Int(ascending.heading)] = @exits[low][Int(ascending.heading)].and_another()
+  @exits[high][Int(descending.heading)] = @exits[high][Int(descending.heading)].and_another()
   @segments.push(segment)
 }
 
@@ -196,50 +192,19 @@ pub fn Town.line_size(self, direction: Direction) -> Size {
   if direction.from == @segments[direction.segment].from { sizes.going } else { sizes.returning }
 }
 
-fn Town.piece(self, direction: Direction) -> Piece {
+pub fn Town.street_line(self, direction: Direction) -> streets.Line {
   proved require promises.is_on_map(@segments, direction)
 
-  pieces = @pieces[direction.segment]
-  if direction.from == @segments[direction.segment].from { pieces.going } else { pieces.returning }
+  lines = @street_lines[direction.segment]
+  if direction.from < direction.to { lines.ascending } else { lines.descending }
 }
 
-pub fn Town.heading(self, direction: Direction) -> Heading {
-  proved require promises.is_on_map(@segments, direction)
-
-  @piece(direction).heading
-}
-
-fn Town.frame_size(self, first: Direction) -> Size {
-  proved require promises.is_on_map(@segments, first)
-
-  segment = @segments[first.segment]
-  name_size = if segment.name.is_empty() { 0 } else { 1 + segment.name.size }
-  segment.id.size + @heading(first).word.size + name_size + 4
-}
-
-pub fn Town.street_line_size(self, direction: Direction) -> Size {
-  proved require promises.is_on_map(@segments, direction)
-  claim result == streets.line_size(self, direction)
-
-  @frame_size(direction) + @places[direction.to].id.size + @piece(direction).size
-}
-
+// The bytes that are saved if `next` joins the line before it, or 0 if it could join none.
 pub fn Town.overlap(self, next: Direction) -> Size {
   proved require promises.is_on_map(@segments, next)
-  claim result == streets.overlap(self, next)
 
-  @frame_size(next) + @places[next.from].id.size - 1
-}
-
-// The half of the rule for joining that doesn't depend on how the traveler got to `next`.
-pub fn Town.may_continue_line(self, next: Direction) -> Bool {
-  proved require promises.is_on_map(@segments, next)
-
-  heading = @heading(next)
-  heading is not :vertical
-    and @exits[next.from][Int(heading)] is :one
-    and @segments[next.segment].kind is not :elevator
-    and not @places[next.from].is_resting_place
+  line = @street_line(next)
+  if @exits[next.from][Int(line.heading)] is :one { line.overlap } else { 0 }
 }
 
 // Whether a guide puts `next` on the same line as `way`.
@@ -248,8 +213,8 @@ pub fn Town.joins(self, way: Direction, next: Direction) -> Bool {
   claim result == promises.joins(self, way, next)
 
   way.to == next.from
-    and @heading(way) == @heading(next)
-    and @may_continue_line(next)
+    and @street_line(way).heading == @street_line(next).heading
+    and @overlap(next) > 0
     and @segments[way.segment].kind is not :elevator
     and @segments[way.segment].name == @segments[next.segment].name
 }

@@ -11,6 +11,7 @@ import time
 SIDE = 500
 CORNER = SIDE * SIDE - 1
 CENTER = (SIDE + 1) * SIDE // 2
+LONG_ID = 1_000_000_000
 KEY = "a key that is only for tests"
 PORT = int(os.environ["PORT"])
 CHAIR = "slope_up=5 slope_down=8 curb_up=20 curb_down=50 width=800 cobbles=flat"
@@ -23,14 +24,14 @@ def grid_ends():
     return ends + [(place, place + SIDE) for place in range(SIDE * SIDE - SIDE)]
 
 
-def write_places(rng, share_of_rests):
+def write_places(rng, share_of_rests, first_id=0):
     """Writes the grid's places, and a tower. Returns the grid's resting places."""
     rests = {place for place in range(SIDE * SIDE) if rng.random() < share_of_rests}
     with open("map/places.csv", "w") as file:
         file.write("id,latitude,longitude,rest\ntower,38.7,-9.2,yes\n")
         for place in range(SIDE * SIDE):
             row, column = divmod(place, SIDE)
-            file.write(f"{place},{38.7 + row / 5000:.4f},{column / 5000 - 9.2:.4f},{place in rests}\n")
+            file.write(f"{first_id + place},{38.7 + row / 5000:.4f},{column / 5000 - 9.2:.4f},{place in rests}\n")
     return rests
 
 
@@ -56,6 +57,17 @@ def write_uneven_segments(rng):
             name = "" if rng.random() < 0.6 else "Rua " + "x" * rng.randint(3, 35)
             file.write(f"{index},{a},{b},sidewalk,,{length:.1f},{max(slope, 0)},{max(-slope, 0)},")
             file.write(f"0,0,1500,flat,{name}\n")
+
+
+def write_named_streets(rng):
+    """Each row and column is a street, so most segments can join a line. Ids have 10 digits."""
+    with open("map/segments.csv", "w") as file:
+        file.write(SEGMENTS_HEADER)
+        for index, (a, b) in enumerate(grid_ends()):
+            length, slope = rng.randint(5, 60), round(rng.gauss(0, 4))
+            name = f"Rua {a // SIDE}" if b == a + 1 else f"Avenida {a % SIDE}"
+            file.write(f"{LONG_ID + index},{LONG_ID + a},{LONG_ID + b},sidewalk,,{length},")
+            file.write(f"{max(slope, 0)},{max(-slope, 0)},0,0,1500,flat,{name}\n")
 
 
 @contextlib.contextmanager
@@ -114,10 +126,11 @@ def cross_town(rests, segments):
     print(f"crossed town in {replies} replies and {time.monotonic() - start:.1f} s")
 
 
-def close_elevator_during_search():
+def close_elevator_during_search(verb):
     """A search from the far corner takes about a second. In a scene, it would take no time."""
-    route = f"ROUTE {CORNER} tower {CHAIR}"
-    for number in range(1, 10, 2):
+    route = f"{verb} {CORNER} tower {CHAIR}"
+    first = int(ask("STATUS lift").split()[3]) + 1
+    for number in range(first, first + 10, 2):
         with connect() as client:  # Replies to one socket show which was sent first.
             client.send(f"r {route}".encode().ljust(1200))
             time.sleep(0.1)
@@ -136,8 +149,8 @@ def close_elevator_during_flood():
     assert ask(f"ROUTE 0 tower {CHAIR}") == "ARRIVE 9\nlift tower elevator - 9 0\n"
     number = int(ask("STATUS lift").split()[3]) + 1
     with connect() as flooder:
-        for _ in range(3000):
-            flooder.send(f"f ROUTE 0 {CORNER} {CHAIR}".encode().ljust(1200))
+        for verb in ("ROUTE", "GUIDE") * 1500:
+            flooder.send(f"f {verb} 0 {CORNER} {CHAIR}".encode().ljust(1200))
             time.sleep(0.0005)
         time.sleep(0.5)  # The mark mustn't be lost to a full socket buffer.
         start = time.monotonic()
@@ -157,11 +170,27 @@ def reach_center_with_few_rests():
         assert reply.startswith("REST "), reply
 
 
+def guide_from_corner_to_corner():
+    """One place in 50 is a rest. The search is hardest in a packet of middling size."""
+    rng = random.Random(3)
+    write_named_streets(rng)
+    write_places(rng, 0.02, LONG_ID)
+    trip = f"{LONG_ID} {LONG_ID + CORNER} {CHAIR}"
+    with serving("--gone", "lift"):
+        replies = [ask(f"GUIDE {trip}", size) for size in (1200, 600, 400)]
+        routed = ask(f"ROUTE {trip}")
+    assert all(reply.startswith("REST ") for reply in [*replies, routed]), [*replies, routed]
+    lengths = [int(reply.split()[1]) for reply in replies]
+    assert lengths == sorted(lengths) and lengths[0] < int(routed.split()[1]), lengths
+
+
 if __name__ == "__main__":
     os.mkdir("map")
     rests, segments = write_map()
     with serving():
         cross_town(rests, segments)
-        close_elevator_during_search()
+        close_elevator_during_search("ROUTE")
+        close_elevator_during_search("GUIDE")
         close_elevator_during_flood()
     reach_center_with_few_rests()
+    guide_from_corner_to_corner()

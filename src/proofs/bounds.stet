@@ -11,7 +11,7 @@ spec fn is_passed_on(
   way: Direction,
 ) -> Bool {
   if not is_passable(town, trip.access, way) { return true }
-  way.to < costs.size and is_bound_after(town, measure, cost, way, costs[way.to])
+  way.to < costs.size and is_bound_after(town, trip, measure, cost, way, costs[way.to])
 }
 
 // Each place's cost has been passed on to its neighbors, or is queued to be.

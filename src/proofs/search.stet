@@ -30,6 +30,8 @@ spec fn are_sound(town: Town, trip: Trip, room: Room?, trails: [Trail], settled:
   every trail in trails { is_sound(town, trip, room, trail, settled) }
 }
 
+spec fn trails_of(queue: [Candidate]) -> [Trail] { queue.map(candidate => candidate.trail.value) }
+
 spec fn estimate_of(length_before: Bounds, trail: Trail) -> Int {
   length_before.at(trail.place) + trail.length.units
 }
@@ -39,11 +41,11 @@ spec fn are_in_order(
   length_before: Bounds,
   settled: [Trail],
   reached: Int,
-  queue: [Trail],
+  queue: [Candidate],
 ) -> Bool {
   (every trail in settled { estimate_of(length_before, trail) <= reached })
-    and every trail in queue {
-      reached <= trail.estimate == estimate_of(length_before, trail)
+    and every candidate in queue {
+      reached <= candidate.estimate == estimate_of(length_before, candidate.trail.value)
     }
 }
 
@@ -51,9 +53,7 @@ spec fn are_in_order(
 spec fn may_have_room(town: Town, trip: Trip, room: Room?, place: Size, bytes: Int) -> Bool {
   limit = room else return true
   every before: Bounds {
-    if are_bounds(town, trip, :bytes(limit.bytes), before) {
-      before.at(place) + bytes <= limit.bytes
-    }
+    if are_bounds(town, trip, :bytes(limit), before) { before.at(place) + bytes <= limit.bytes }
   }
 }
 
@@ -64,8 +64,14 @@ spec fn has_match(trails: [Trail], place: Int, length: Int, bytes: Int) -> Bool 
   }
 }
 
-spec fn is_matched(place: Int, length: Int, bytes: Int, settled: [Trail], queue: [Trail]) -> Bool {
-  has_match(settled, place, length, bytes) or has_match(queue, place, length, bytes)
+spec fn is_matched(
+  place: Int,
+  length: Int,
+  bytes: Int,
+  settled: [Trail],
+  queue: [Candidate],
+) -> Bool {
+  has_match(settled, place, length, bytes) or has_match(trails_of(queue), place, length, bytes)
 }
 
 // Each figure in `fewest_bytes` is that of a settled trail.
@@ -85,7 +91,7 @@ spec fn is_tried(
   trail: Trail,
   way: Direction,
   settled: [Trail],
-  queue: [Trail],
+  queue: [Candidate],
 ) -> Bool {
   if not is_passable(town, trip.access, way) { return true }
   needed = trail.bytes + 0
@@ -101,7 +107,7 @@ spec fn are_extended(
   room: Room?,
   count: Int,
   settled: [Trail],
-  queue: [Trail],
+  queue: [Candidate],
 ) -> Bool {
   every i, trail in settled {
     every way: Direction {
@@ -119,12 +125,12 @@ proof fn none_is_shorter(
   room: Room?,
   length_before: Bounds,
   settled: [Trail],
-  queue: [Trail],
+  queue: [Candidate],
   reached: Int,
 ) {
   require every trail in settled { trail.place != trip.from }
   require are_bounds(town, trip, :length, length_before)
-  require every trail in queue { reached <= estimate_of(length_before, trail) }
+  require every trail in trails_of(queue) { reached <= estimate_of(length_before, trail) }
   require is_matched(trip.to, 0, 0, settled, queue)
   require are_extended(town, trip, room, settled.size, settled, queue)
   claim every route: promises.Route {
@@ -140,13 +146,13 @@ proof fn is_settled_by_now(
   room: Room?,
   length_before: Bounds,
   settled: [Trail],
-  queue: [Trail],
+  queue: [Candidate],
   reached: Int,
   from: Size,
   route: [Direction],
 ) {
   require are_bounds(town, trip, :length, length_before)
-  require every trail in queue { reached <= estimate_of(length_before, trail) }
+  require every trail in trails_of(queue) { reached <= estimate_of(length_before, trail) }
   require is_matched(trip.to, 0, 0, settled, queue)
   require are_extended(town, trip, room, settled.size, settled, queue)
   require can_follow(town, trip.access, from, route),
