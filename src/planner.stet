@@ -2,11 +2,11 @@
 part proofs/planner
 
 import ./promises {
-  are_on_map, bytes_to_rest, can_follow, can_send, can_stop_after, distance, has_route,
-  has_route_to_send, is_best_route, is_first_leg, is_rest, is_route, place_after,
+  are_on_map, bytes_to_rest, can_follow, can_send, can_stop_after, distance, fits_after_rests,
+  has_route, has_route_to_send, is_best_route, is_first_leg, is_rest, is_route, place_after,
 }
 import ./search { Trip }
-import ./styles { Room, size_of }
+import ./styles { Room, size_of, Style }
 import ./town { Direction, Meters, Town }
 
 // The part of a route that's in one reply. `route_length` also counts the parts that are to come.
@@ -54,8 +54,8 @@ pub fn plan(town: Town, trip: Trip, room: Room) -> Plan {
   prove is_best_route(town, trip, room, route)
 
   // So the panic can't happen.
-  prove any count in 0..=route.size { can_stop_after(town, route, room, count) } by {
-    has_first_leg(town, route, room)
+  prove can_stop_after(town, route, room, count_to_rest(town, route)) by {
+    has_first_leg(town, route, room.style)
   }
 
   count = first_leg_size(town, route, room) else panic("the route can be split")
@@ -76,6 +76,27 @@ pub proof fn asking_again_leads_on(town: Town, trip: Trip, room: Room) {
   }
 
   if plan(town, trip, room) returns :rest(leg) { leads_on(town, trip, room, leg) }
+}
+
+// GUIDE gives directions wherever ROUTE would, by a way that's no longer, and they agree on whether
+// there's a route at all.
+pub proof fn guide_is_never_worse(town: Town, trip: Trip, bytes: Size) {
+  require trip.from < town.places.size, trip.to < town.places.size
+  claim if plan(town, trip, Room { style: :by_segment, bytes }) returns routed
+      and plan(town, trip, Room { style: :by_street, bytes }) returns guided {
+    (routed is :no_route) == (guided is :no_route)
+      and if routed is :arrive(leg) | :rest(leg) {
+        guided is :arrive(better) | :rest(better) and better.route_length <= leg.route_length
+      }
+  }
+
+  prove every route: promises.Route {
+    if is_route(town, trip, route) and can_send(town, route, Room { style: :by_segment, bytes }) {
+      can_send(town, route, Room { style: :by_street, bytes })
+    }
+  } by {
+    styles.guide_fits_too(town, route, bytes)
+  }
 }
 
 fn can_split(town: Town, route: [Direction], room: Room) -> Bool {
@@ -104,8 +125,19 @@ fn first_leg_size(town: Town, route: [Direction], room: Room) -> Size? {
   // No line runs past a rest, so the parts between them can be measured one at a time.
   var used = 0, count: Size = 0
   for at, direction in route {
+    invariant count <= at
+      and used == size_of(town, room.style, route[..count])
+      and used <= room.bytes
+    invariant count == 0 or count == route.size or is_rest(town, route[count - 1].to)
+    invariant every i in count..at { i + 1 < route.size and not is_rest(town, route[i].to) }
+
     if at + 1 < route.size and not town.places[direction.to].is_resting_place { continue }
     used += styles.lines(town, room.style, route[count..at + 1]).size
+    proof splits_at_rest(town, room.style, route, count, at + 1)
+    prove every end in at + 1..=route.size { used <= size_of(town, room.style, route[..end]) } by {
+      splits_at_rest(town, room.style, route, at + 1, end)
+    }
+
     if used > room.bytes {
       return if count > 0 { count } else { none }
     }

@@ -80,11 +80,13 @@ pub spec fn is_rest(town: Town, place: Int) -> Bool {
 pub spec fn heading_of(places: [Place], direction: Direction) -> Heading {
   from = places.get(direction.from) else return :vertical
   to = places.get(direction.to) else return :vertical
-  wording.heading(from, to)
+  wording.heading_if_finite(from, to) else :vertical
 }
 
 // No other segment leaves the direction's start with its heading, whether it's passable or not.
 pub spec fn is_only_way(places: [Place], segments: [Segment], direction: Direction) -> Bool {
+  opaque
+
   every other: Direction {
     if is_on_map(segments, other)
         and other.from == direction.from
@@ -110,7 +112,7 @@ pub spec fn joins(town: Town, way: Direction, next: Direction) -> Bool {
 
 // The size of the lines up to the first resting place that they reach, or else of them all.
 pub spec fn bytes_to_rest(town: Town, style: Style, directions: [Direction]) -> Int {
-  claim result >= 0
+  claim result >= styles.frame_size(town, style, directions) >= 0
 
   first = directions.first() else return 0
   onward = directions[1..]

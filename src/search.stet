@@ -5,9 +5,10 @@ part proofs/search
 import ./access { Access }
 import ./bounds { are_bounds, Bounds }
 import ./promises {
-  bytes_to_rest, can_follow, can_send, distance, is_passable, is_rest, is_route, length_of,
-  place_after,
+  bytes_to_rest, can_follow, can_send, distance, fits_after_rests, is_on_map, is_passable, is_rest,
+  is_route, length_of, place_after,
 }
+import ./streets
 import ./styles { Room }
 import ./town { Direction, Meters, Town }
 
@@ -75,7 +76,7 @@ pub fn shortest_route(town: Town, trip: Trip, room: Room? = none) -> List<Direct
   while queue.pop(is_likelier) is some(candidate) {
     // Every trail is a real one.
     invariant are_sound(town, trip, room, settled, settled)
-    invariant are_sound(town, trip, room, trails_of(queue.items()), settled)
+    invariant is_queue_sound(town, trip, room, queue.items(), settled)
 
     // The search stops before it would settle a complete trail.
     invariant every done in settled { not done.is_complete(trip, room) }
@@ -83,13 +84,14 @@ pub fn shortest_route(town: Town, trip: Trip, room: Room? = none) -> List<Direct
     // Trails are settled in order of their estimates, and no way to extend one has been overlooked.
     invariant is_heap(queue.items(), is_likelier)
     invariant are_in_order(length_before, settled, reached, queue.items())
-    invariant are_recorded(fewest.by_place, settled)
-    invariant is_matched(trip.to, 0, 0, settled, queue.items())
+    invariant are_recorded(fewest, settled)
+    invariant is_matched(goal_for(town, room, trip.to, []), settled, queue.items())
     invariant are_extended(town, trip, room, settled.size, settled, queue.items())
     invariant if room is some(limit) { are_bounds(town, trip, :bytes(limit), bytes_before) }
 
     spec reached = candidate.estimate
     trail = candidate.trail.value
+    prove is_sound(town, trip, room, trail, settled)
     if trail.is_complete(trip, room) {
       proof none_is_shorter(
         town,
@@ -103,7 +105,11 @@ pub fn shortest_route(town: Town, trip: Trip, room: Room? = none) -> List<Direct
       return follow(town, trip, room, trail, settled)
     }
 
-    if fewest.outdoes(trail) { continue }
+    if fewest.outdoes(trail) {
+      proof outdone_is_met(town, trip, room, fewest, settled, trail)
+      continue
+    }
+
     needs_joining = is_outdone(trail.bytes, fewest.by_place[trail.place])
     fewest.record(trail)
     onward = settled.size
@@ -116,20 +122,61 @@ pub fn shortest_route(town: Town, trip: Trip, room: Room? = none) -> List<Direct
 
     ways = town.ways_into[trail.place]
     for at, direction in ways {
-      invariant are_sound(town, trip, room, trails_of(queue.items()), settled)
+      invariant is_queue_sound(town, trip, room, queue.items(), settled)
       invariant are_in_order(length_before, settled, reached, queue.items())
       invariant are_extended(town, trip, room, onward, settled, queue.items())
       invariant every way in ways[..at] {
         is_tried(town, trip, room, trail, way, settled, queue.items())
       }
 
-      if needs_joining and trail.saving(town, direction) == 0 { continue }
-      if room?.style != :by_street and is_outdone(trail.bytes, fewest.by_place[direction.from]) {
+      if needs_joining and trail.saving(town, direction) == 0 {
+        proof unjoined_is_tried(town, trip, room, trail, direction, onward, settled, queue.items())
         continue
       }
 
-      next = trail.extended(town, Step { direction, onward }, room, bytes_before) else continue
-      if not fewest.outdoes(next) and trip.access.allows(town, direction) {
+      if room?.style != :by_street and is_outdone(trail.bytes, fewest.by_place[direction.from]) {
+        proof unhelpful_is_tried(
+          town,
+          trip,
+          room,
+          length_before,
+          fewest,
+          trail,
+          direction,
+          settled,
+          queue.items(),
+        )
+        continue
+      }
+
+      next = trail.extended(town, Step { direction, onward }, room, bytes_before) else {
+        prove not may_have_room(
+          town,
+          trip,
+          room,
+          direction.from,
+          bytes_with(town, room, trail, direction) - overlap_of(town, room, direction),
+        )
+        continue
+      }
+
+      prove if is_passable(town, trip.access, direction) {
+        is_sound(town, trip, room, next, settled) and reached <= estimate_of(length_before, next)
+      } by {
+        step_is_sound(town, trip, room, next, settled)
+      }
+
+      if fewest.outdoes(next) {
+        prove is_tried(town, trip, room, trail, direction, settled, queue.items()) by {
+          if is_passable(town, trip.access, direction) {
+            outdone_is_met(town, trip, room, fewest, settled, next)
+          }
+        }
+
+        continue
+      }
+
+      if trip.access.allows(town, direction) {
         queue.push(candidate_for(next, length_before), is_likelier)
       }
     }
@@ -165,6 +212,8 @@ fn FewestBytes.new(town: Town, room: Room?) -> FewestBytes {
 // A place's trails are settled from shortest to longest, so a later one can only be better by its
 // bytes, or by a line that could be joined.
 fn FewestBytes.outdoes(self, trail: Trail) -> Bool {
+  claim if result { is_covered(trail, self) }
+
   is_outdone(trail.bytes - trail.overlap, @by_place[trail.place])
     or (trail.joinable_way() is some(way) and is_outdone(trail.bytes, @by_way[way.index()]))
 }
@@ -181,12 +230,28 @@ fn Trail.joinable_way(self) -> Direction? {
 }
 
 fn Trail.saving(self, town: Town, way: Direction) -> Size {
+  proved require is_on_map(town.segments, way)
+  proved require if @first_step is some(step) { is_on_map(town.segments, step.direction) }
+  claim result == saving_for(town, self, way)
+
   if @joinable_way() is some(next) and town.joins(way, next) { @overlap } else { 0 }
 }
 
 // The trail that takes `step` and then this one, unless there can't be room for it.
 fn Trail.extended(self, town: Town, step: Step, room: Room?, bytes_before: Bounds) -> Trail? {
-  proved require promises.is_on_map(town.segments, step.direction)
+  proved require is_on_map(town.segments, step.direction)
+  proved require if @first_step is some(first) { is_on_map(town.segments, first.direction) }
+  claim if result is some(next) {
+    next.first_step == step
+      and follows(town, room, self, step.direction, next)
+      and meets(next, goal_with(town, room, self, step.direction))
+  } else {
+    room is some(limit)
+      and bytes_before.at(step.direction.from)
+          + bytes_with(town, room, self, step.direction)
+          - overlap_of(town, room, step.direction)
+        > limit.bytes
+  }
 
   direction = step.direction
   var bytes: Size = 0, overlap: Size = 0

@@ -1,5 +1,7 @@
 // The two ways to write directions, and how many bytes each of them takes.
-import ./promises { are_on_map, is_on_map }
+part proofs/styles
+
+import ./promises { are_on_map, bytes_to_rest, is_on_map, is_rest }
 import ./streets
 import ./town { Direction, Town }
 import ./wording
@@ -32,26 +34,41 @@ pub spec fn saving(town: Town, style: Style, way: Direction, onward: [Direction]
   }
 }
 
+// The part of the first line that stays, however the directions go on.
+pub spec fn frame_size(town: Town, style: Style, directions: [Direction]) -> Int {
+  first = directions.first() else return 0
+  if style is :by_street { streets.frame_size(town, first) } else { 0 }
+}
+
 pub spec fn size_of(town: Town, style: Style, directions: [Direction]) -> Int {
+  claim result >= frame_size(town, style, directions) >= 0
+  claim if style is :by_segment { result == wording.size_of(town, directions) }
+
   first = directions.first() else return 0
   line_size(town, style, first)
     - saving(town, style, first, directions[1..])
     + size_of(town, style, directions[1..])
 }
 
+spec fn is_joinable(town: Town, way: Direction) -> Bool {
+  opaque
+
+  any before: Direction {
+    is_on_map(town.segments, before) and promises.joins(town, before, way)
+  }
+}
+
 // The least that `way` adds to a leg of a trip from `start`. A guide's TO can't be known until its
 // line ends, so it's counted with the direction that begins the next line.
 pub spec fn least_size(town: Town, style: Style, start: Int, way: Direction) -> Int {
+  opaque
+
   claim result >= 0
 
   if style is :by_segment { return wording.line_size(town, way) }
-  if any before: Direction {
-    is_on_map(town.segments, before) and promises.joins(town, before, way)
-  } {
-    return streets.piece_size(town, way) + 1
-  }
+  if is_joinable(town, way) { return streets.piece_size(town, way) + 1 }
 
-  is_first = way.from == start or promises.is_rest(town, way.from)
+  is_first = way.from == start or is_rest(town, way.from)
   streets.line_size(town, way)
     - streets.id_size(town, way.to)
     + if is_first { 0 } else { streets.id_size(town, way.from) }
@@ -92,10 +109,21 @@ pub fn Style.least_size(self, town: Town, start: Size, way: Direction) -> Size {
   if self is :by_segment { return town.line_size(way) }
   from = town.places[way.from]
   without_to = town.street_line(way).size - town.places[way.to].id.size
-  overlap = town.overlap(way)
-  if overlap > 0 and town.ways_into[way.from].any(before => town.joins(before, way)) {
-    return without_to + from.id.size - overlap
-  }
+  if can_be_joined(town, way) { return without_to + from.id.size - town.overlap(way) }
 
   if way.from == start or from.is_resting_place { without_to } else { without_to + from.id.size }
+}
+
+fn can_be_joined(town: Town, way: Direction) -> Bool {
+  proved require is_on_map(town.segments, way)
+  claim result == is_joinable(town, way)
+  claim if result { streets.most_saving(town, way) == streets.overlap(town, way) }
+
+  if town.overlap(way) == 0 { return false }
+  ways = town.ways_into[way.from]
+  prove every before: Direction {
+    if is_on_map(town.segments, before) and before.to == way.from { ways.has(before) }
+  }
+
+  ways.any(before => town.joins(before, way))
 }

@@ -1,4 +1,6 @@
 // The sidewalk map. Places and segments are referred to by their indexes in the Town's lists.
+part proofs/town
+
 import ./ids { Id }
 import ./promises
 import ./streets
@@ -132,8 +134,28 @@ pub type Town {
   claim @line_sizes.size == @segments.size
   claim every index, segment in @segments {
     (from, to) = (@places[segment.from], @places[segment.to])
-    @line_sizes[index].going == wording.line_between(segment, segment.from, from, to).size
+    wording.line_between(segment, segment.from, from, to) returns _
+      and wording.line_between(segment, segment.to, to, from) returns _
+      and @line_sizes[index].going == wording.line_between(segment, segment.from, from, to).size
       and @line_sizes[index].returning == wording.line_between(segment, segment.to, to, from).size
+  }
+
+  claim @street_lines.size == @segments.size
+  claim every index, segment in @segments {
+    (low, high) = (min(segment.from, segment.to), max(segment.from, segment.to))
+    streets.measure(segment, low, @places[low], @places[high]) returns _
+      and streets.measure(segment, high, @places[high], @places[low]) returns _
+      and @street_lines[index].ascending
+        == streets.measure(segment, low, @places[low], @places[high])
+      and @street_lines[index].descending
+        == streets.measure(segment, high, @places[high], @places[low])
+  }
+
+  claim @exits.size == @places.size
+  claim every place, exits in @exits {
+    every heading: Heading {
+      is_count(@places, @segments, place, heading, exits[Int(heading)])
+    }
   }
 
 pub fn Town.new() -> Town { Town {} }
@@ -180,6 +202,17 @@ pub fn Town.add_segment(edit self, take segment: Segment) {
   @street_lines.push(StreetLines { ascending, descending })
   @exits[low][Int(ascending.heading)] = @exits[low][Int(ascending.heading)].and_another()
   @exits[high][Int(descending.heading)] = @exits[high][Int(descending.heading)].and_another()
+  prove every place, exits in @exits {
+    every heading: Heading {
+      is_count(@places, @segments + [segment], place, heading, exits[Int(heading)])
+    }
+  } by {
+    prove leaves(@places, segment, place, heading)
+      == ((place == low and heading == ascending.heading)
+        or (place == high and heading == descending.heading))
+    counts_another(@places, @segments, segment, place, heading, (old @exits)[place][Int(heading)])
+  }
+
   @segments.push(segment)
 }
 
@@ -194,16 +227,29 @@ pub fn Town.line_size(self, direction: Direction) -> Size {
 
 pub fn Town.street_line(self, direction: Direction) -> streets.Line {
   proved require promises.is_on_map(@segments, direction)
+  claim result.heading == promises.heading_of(@places, direction)
+  claim result.size == streets.line_size(self, direction)
+  claim result.overlap
+    == if streets.begins_line(self, direction) { 0 } else { streets.overlap(self, direction) }
 
   lines = @street_lines[direction.segment]
-  if direction.from < direction.to { lines.ascending } else { lines.descending }
+  line = if direction.from < direction.to { lines.ascending } else { lines.descending }
+  prove line == streets.measure(
+    @segments[direction.segment],
+    direction.from,
+    @places[direction.from],
+    @places[direction.to],
+  )
+  line
 }
 
 // The bytes that are saved if `next` joins the line before it, or 0 if it could join none.
 pub fn Town.overlap(self, next: Direction) -> Size {
   proved require promises.is_on_map(@segments, next)
+  claim result == streets.most_saving(self, next)
 
   line = @street_line(next)
+  proof counts_forks(@places, @segments, next, @exits[next.from][Int(line.heading)])
   if @exits[next.from][Int(line.heading)] is :one { line.overlap } else { 0 }
 }
 

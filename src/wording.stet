@@ -68,12 +68,18 @@ pub fn slopes(up: Slope, down: Slope) -> Text {
   }
 }
 
-// Over the length of a segment, the ground is as good as flat.
 pub fn heading(from: Place, to: Place) -> Heading {
+  heading_if_finite(from, to) else panic("coordinates are finite")
+}
+
+// Over the length of a segment, the ground is as good as flat. Claims call this for any two places,
+// so it mustn't panic.
+pub fn heading_if_finite(from: Place, to: Place) -> Heading? {
+  claim never panics
+
   north = (to.latitude - from.latitude).to_radians()
   east = (to.longitude - from.longitude).to_radians().sin() * from.latitude.to_radians().cos()
   if north == 0.0 and east == 0.0 { return :vertical }
-  eighths =
-    (east.atan2(north).to_degrees() / 45.0).round().to_int() else panic("coordinates are finite")
+  eighths = try (east.atan2(north).to_degrees() / 45.0).round().to_int()
   Heading.all[eighths.floor_mod(8)]
 }

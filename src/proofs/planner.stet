@@ -3,27 +3,84 @@ part of planner
 
 proof fn can_send_leg(town: Town, route: [Direction], room: Room, count: Int) {
   require can_stop_after(town, route, room, count)
-  decreases count
-  claim bytes_to_rest(town, room.style, route) <= size_of(town, room.style, route[..count])
   claim if can_send(town, route[count..], room) { can_send(town, route, room) }
 
-  if count > 1 { can_send_leg(town, route[1..], room, count - 1) }
+  leg_fits(town, route, room, count)
 }
 
-proof fn has_first_leg(town: Town, route: [Direction], room: Room) {
-  require bytes_to_rest(town, room.style, route) <= room.bytes
-  decreases route.size
-  claim any count in 0..=route.size { can_stop_after(town, route, room, count) }
+proof fn leg_fits(town: Town, route: [Direction], room: Room, count: Int) {
+  require count == route.size or (0 < count < route.size and is_rest(town, route[count - 1].to))
+  decreases count
 
-  if route.size > 1 and not is_rest(town, route[0].to) { has_first_leg(town, route[1..], room) }
+  spec size = size_of(town, room.style, route[..count])
+  claim bytes_to_rest(town, room.style, route) <= size
+  claim if can_send(town, route[count..], room)
+      and later_size(town, room.style, route[..count]) <= room.bytes {
+    fits_after_rests(town, route, room)
+  }
+
+  claim later_size(town, room.style, route[..count]) <= size
+
+  if count > 1 {
+    leg_fits(town, route[1..], room, count - 1)
+    prove route[..count][1..] == route[1..][..count - 1]
+  }
+}
+
+// The size of the lines after the first resting place.
+spec fn later_size(town: Town, style: Style, route: [Direction]) -> Int {
+  claim result == size_of(town, style, route) - bytes_to_rest(town, style, route)
+  claim result >= 0
+
+  first = route.first() else return 0
+  if is_rest(town, first.to) {
+    size_of(town, style, route[1..])
+  } else {
+    later_size(town, style, route[1..])
+  }
+}
+
+// How many directions there are up to the first resting place, or else in all.
+spec fn count_to_rest(town: Town, route: [Direction]) -> Int {
+  claim result == route.size or (0 < result < route.size and is_rest(town, route[result - 1].to))
+
+  first = route.first() else return 0
+  1 + if is_rest(town, first.to) { 0 } else { count_to_rest(town, route[1..]) }
+}
+
+proof fn has_first_leg(town: Town, route: [Direction], style: Style) {
+  decreases route.size
+
+  spec count = count_to_rest(town, route)
+  claim size_of(town, style, route[..count]) == bytes_to_rest(town, style, route)
+
+  if route.size > 1 and not is_rest(town, route[0].to) {
+    has_first_leg(town, route[1..], style)
+    prove route[..count][1..] == route[1..][..count - 1]
+  }
 }
 
 proof fn can_send_rest(town: Town, route: [Direction], room: Room, count: Int) {
-  require can_send(town, route, room), 0 <= count <= route.size
+  require fits_after_rests(town, route, room),
+    0 < count <= route.size,
+    is_rest(town, route[count - 1].to)
   decreases count
   claim can_send(town, route[count..], room)
 
-  if count > 0 { can_send_rest(town, route[1..], room, count - 1) }
+  if count > 1 { can_send_rest(town, route[1..], room, count - 1) }
+}
+
+// No line runs past a rest, so the lines before it are the same however the route goes on.
+proof fn splits_at_rest(town: Town, style: Style, route: [Direction], count: Int, end: Int) {
+  require 0 <= count <= end <= route.size,
+    count == 0 or count == end or is_rest(town, route[count - 1].to)
+  claim size_of(town, style, route[..end])
+    == size_of(town, style, route[..count]) + size_of(town, style, route[count..end])
+
+  if count > 0 {
+    styles.sizes_add_up(town, style, route[..end], count)
+    prove route[..end][..count] == route[..count] and route[..end][count..] == route[count..end]
+  }
 }
 
 // Some route from the end of the leg can be sent, and the best is as long as what was left.
