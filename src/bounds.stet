@@ -68,7 +68,6 @@ pub fn survey(town: Town, trip: Trip, measure: Measure) -> Bounds {
 
     ways = town.ways_into[place]
     for at, way_in in ways {
-      invariant is_heap(queue.items(), is_cheaper)
       invariant are_passed_on(town, trip, measure, costs, queue.items() + [visit])
       invariant every done in ways[..at] {
         is_passed_on(town, trip, measure, costs, cost, done.reversed())

@@ -137,7 +137,6 @@ pub fn lines(town: Town, directions: [Direction]) -> Text {
 
   var text = "", remaining = directions
   while not remaining.is_empty() {
-    invariant are_on_map(town, remaining)
     invariant text + text_of(town, remaining) == text_of(town, directions)
     invariant text.size + size_of(town, :by_street, remaining)
       == size_of(town, :by_street, directions)
@@ -158,12 +157,9 @@ fn first_stretch_size(town: Town, directions: [Direction]) -> Size {
   claim result == stretch_size(town, directions)
 
   for at in 1..directions.size {
-    invariant every i in 1..at { joins(town, directions[i - 1], directions[i]) }
-
     if not town.joins(directions[at - 1], directions[at]) { return at }
   }
 
-  prove every i in 1..directions.size { joins(town, directions[i - 1], directions[i]) }
   directions.size
 }
 

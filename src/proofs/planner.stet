@@ -21,10 +21,7 @@ proof fn leg_fits(town: Town, route: [Direction], room: Room, count: Int) {
 
   claim later_size(town, room.style, route[..count]) <= size
 
-  if count > 1 {
-    leg_fits(town, route[1..], room, count - 1)
-    prove route[..count][1..] == route[1..][..count - 1]
-  }
+  if count > 1 { leg_fits(town, route[1..], room, count - 1) }
 }
 
 // The size of the lines after the first resting place.
@@ -54,10 +51,7 @@ proof fn has_first_leg(town: Town, route: [Direction], style: Style) {
   spec count = count_to_rest(town, route)
   claim size_of(town, style, route[..count]) == bytes_to_rest(town, style, route)
 
-  if route.size > 1 and not is_rest(town, route[0].to) {
-    has_first_leg(town, route[1..], style)
-    prove route[..count][1..] == route[1..][..count - 1]
-  }
+  if route.size > 1 and not is_rest(town, route[0].to) { has_first_leg(town, route[1..], style) }
 }
 
 proof fn can_send_rest(town: Town, route: [Direction], room: Room, count: Int) {
@@ -76,11 +70,6 @@ proof fn splits_at_rest(town: Town, style: Style, route: [Direction], count: Int
     count == 0 or count == end or is_rest(town, route[count - 1].to)
   claim size_of(town, style, route[..end])
     == size_of(town, style, route[..count]) + size_of(town, style, route[count..end])
-
-  if count > 0 {
-    styles.sizes_add_up(town, style, route[..end], count)
-    prove route[..end][..count] == route[..count] and route[..end][count..] == route[count..end]
-  }
 }
 
 // Some route from the end of the leg can be sent, and the best is as long as what was left.
@@ -124,18 +113,15 @@ proof fn rest_is_best(town: Town, trip: Trip, room: Room, route: [Direction], co
 
   can_send_rest(town, route, room, count)
   prove is_route(town, onward, route[count..])
-  prove distance(town, route) == distance(town, route[..count]) + distance(town, route[count..])
   prove every other: promises.Route {
     if is_route(town, onward, other) and can_send(town, other, room) {
       distance(town, route[count..]) <= distance(town, other)
     }
   } by {
     joined = route[..count] + other
-    prove joined[..count] == route[..count] and joined[count..] == other
     can_send_leg(town, joined, room, count)
     routes_join(town, trip, route[..count], other)
     prove distance(town, joined) == distance(town, route[..count]) + distance(town, other)
-    prove distance(town, route) <= distance(town, joined)
   }
 }
 

@@ -204,11 +204,6 @@ proof fn unjoined_is_tried(
   } by {
     prove is_tried(town, trip, room, done, way, settled, queue)
     prove bytes_with(town, room, done, way) <= bytes_with(town, room, trail, way)
-    prove every other: Trail {
-      if meets(other, goal_with(town, room, done, way)) {
-        meets(other, goal_with(town, room, trail, way))
-      }
-    }
   }
 }
 
@@ -388,6 +383,7 @@ proof fn none_is_shorter(
   claim every route: promises.Route {
     if is_route(town, trip, route) and fits(town, route, room) { reached <= distance(town, route) }
   } by {
+    // At the start, the bytes ahead are at most the first leg's, which fit.
     if room is some(limit) {
       styles.bounds_bytes_ahead(town, limit.style, trip.from, route)
     }

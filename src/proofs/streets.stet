@@ -7,10 +7,6 @@ proof fn line_has_its_size(town: Town, directions: [Direction], count: Int) {
   spec stretch = directions[..count]
   claim line_for(town, stretch).size == size_of(town, :by_street, stretch)
 
-  prove every i in 1..count { joins(town, stretch[i - 1], stretch[i]) } by {
-    prove joins(town, directions[i - 1], directions[i])
-  }
-
   pieces_add_up(town, stretch)
 }
 
@@ -26,13 +22,6 @@ proof fn pieces_add_up(town: Town, stretch: [Direction]) {
 
   if stretch.size > 1 {
     pieces_add_up(town, stretch[1..])
-    prove joins(town, stretch[0], stretch[1])
-    prove piece_for(town, stretch[1]).size == piece_size(town, stretch[1])
-    prove stretch[1..][1..] == stretch[2..]
-    prove size_of(town, :by_street, stretch)
-      == line_size(town, stretch[0])
-        - overlap(town, stretch[1])
-        + size_of(town, :by_street, stretch[1..])
     prove later_pieces(town, stretch[1..])
       == [','] + piece_for(town, stretch[1]) + later_pieces(town, stretch[2..])
   }

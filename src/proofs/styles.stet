@@ -9,10 +9,7 @@ pub proof fn sizes_add_up(town: Town, style: Style, route: [Direction], count: I
       + size_of(town, style, route[count..])
       - saving(town, style, route[count - 1], route[count..])
 
-  if count > 1 {
-    sizes_add_up(town, style, route[1..], count - 1)
-    prove route[..count][1..] == route[1..][..count - 1]
-  }
+  if count > 1 { sizes_add_up(town, style, route[1..], count - 1) }
 }
 
 // The bytes to the next rest that are left once `least_size` has been counted for the way so far.
@@ -46,11 +43,6 @@ pub proof fn spends_least_size(town: Town, style: Style, start: Int, route: [Dir
       + if is_rest(town, route[0].to) { 0 } else { bytes_ahead(town, style, start, route[1..]) }
 }
 
-proof fn street_line_is_smaller(town: Town, way: Direction) {
-  require is_on_map(town.segments, way)
-  claim line_size(town, :by_street, way) <= line_size(town, :by_segment, way)
-}
-
 pub proof fn guide_fits_too(town: Town, route: [Direction], bytes: Size) {
   require are_on_map(town, route)
   decreases route.size
@@ -59,8 +51,5 @@ pub proof fn guide_fits_too(town: Town, route: [Direction], bytes: Size) {
     promises.fits_after_rests(town, route, Room { style: :by_street, bytes })
   }
 
-  if route.first() is some(way) {
-    street_line_is_smaller(town, way)
-    guide_fits_too(town, route[1..], bytes)
-  }
+  if route.size > 0 { guide_fits_too(town, route[1..], bytes) }
 }

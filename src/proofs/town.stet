@@ -41,9 +41,6 @@ proof fn counts_another(
     heading,
     if leaves(places, added, place, heading) { exits.and_another() } else { exits },
   )
-
-  prove (segments + [added])[segments.size] == added
-  prove every i, segment in segments { (segments + [added])[i] == segment }
 }
 
 proof fn counts_forks(places: [Place], segments: [Segment], way: Direction, exits: Exits) {
