@@ -85,7 +85,7 @@ pub fn survey(town: Town, trip: Trip, measure: Measure) -> Bounds {
   Bounds { costs, ceiling: Size.largest() + 1 }  // A place that wasn't reached can't be.
 }
 
-// Returns none if the way's line doesn't fit.
+// Returns none if the way can't fit.
 fn cost_after(town: Town, trip: Trip, measure: Measure, cost: Size, way: Direction) -> Size? {
   proved require promises.is_on_map(town.segments, way)
 

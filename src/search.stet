@@ -110,6 +110,8 @@ pub fn shortest_route(town: Town, trip: Trip, room: Room? = none) -> List<Direct
       continue
     }
 
+    // If a shorter trail from here has no more bytes, this one only helps a step that joins its
+    // line.
     needs_joining = is_outdone(trail.bytes, fewest.by_place[trail.place])
     fewest.record(trail)
     onward = settled.size
@@ -134,6 +136,7 @@ pub fn shortest_route(town: Town, trip: Trip, room: Room? = none) -> List<Direct
         continue
       }
 
+      // Only a step that joins a line can take bytes away.
       if room?.style != :by_street and is_outdone(trail.bytes, fewest.by_place[direction.from]) {
         proof unhelpful_is_tried(
           town,
@@ -176,6 +179,7 @@ pub fn shortest_route(town: Town, trip: Trip, room: Room? = none) -> List<Direct
         continue
       }
 
+      // This comes last, since it has to fetch the whole segment.
       if trip.access.allows(town, direction) {
         queue.push(candidate_for(next, length_before), is_likelier)
       }
@@ -258,6 +262,8 @@ fn Trail.extended(self, town: Town, step: Step, room: Room?, bytes_before: Bound
   if room is some(limit) {
     needed = @bytes + limit.style.line_size(town, direction) - @saving(town, direction)
     if limit.style is :by_street { overlap = town.overlap(direction) }
+
+    // The step before may join this line, and a rest has no overlap.
     if bytes_before.at(direction.from) + needed - overlap > limit.bytes { return none }
     if not town.places[direction.from].is_resting_place { bytes = needed }
   }
