@@ -1,7 +1,7 @@
 # Notes
 
 ## Open questions
-None.
+- Rule 10 and the 5 seconds can clash. `GUIDE` has more routes to weigh, so on a large map with scarce rests, a busy server can say `RETRY` to it where `ROUTE` gets directions. Should it then send `ROUTE`'s way in its own lines? For now it doesn't, since that could be further than I need to go.
 
 ## Rules that must always hold
 1. I'm never sent along stairs, or along a segment that breaks one of my limits in the direction that I travel it.

@@ -28,6 +28,14 @@ The demo map has real street names but **invented figures**, so don't travel by 
     $ demo/client.py --size 256 ROUTE carmo chiado $chair
     ARRIVE 210
     10 chiado sidewalk SW 210 +2/-4 Rua Serpa Pinto
+    $ demo/client.py GUIDE comercio chiado $chair
+    ARRIVE 982
+    1 arco N c77 Praça do Comércio
+    2 justa N s142+1,s158+1,s171+1 Rua Augusta
+    7 justa-foot SW s80 Rua de Santa Justa
+    8 justa-top - e30 Elevador de Santa Justa
+    9 carmo W r114-3 Passadiço do Carmo
+    10 chiado SW s210+2/-4 Rua Serpa Pinto
     $ demo/client.py MARK santa-justa closed 1
     MARKED santa-justa closed 1
     $ demo/client.py ROUTE rossio chiado $chair
@@ -49,6 +57,7 @@ A request is one datagram of text: `TAG VERB ARGUMENTS`. The tag is 1 to 16 prin
 | | `REST METERS`, then directions | They end at a resting place. Ask again from there. METERS is the whole way to TO. |
 | | `NO-ROUTE` | There's none within these limits. |
 | | `NO-REST` | There are routes, but their resting places are too far apart for this size of packet. |
+| `GUIDE FROM TO LIMITS` | As for `ROUTE` | A line gives a whole stretch of street, so more of the way fits, and fewer trips need a detour to a resting place. |
 | `STATUS ID` | `ELEVATOR ID open\|closed N STAMP` | N counts the elevator's marks so far. STAMP is 16 lowercase hex digits, drawn at random for each mark. |
 | `MARK ID closed N SIGNATURE` or `MARK ID open N STAMP SIGNATURE` | `MARKED ID open\|closed N` | The mark is on disk. |
 | | `CONFLICT ID open\|closed N` | Your N wasn't one more than that of the latest mark, which is shown, or your STAMP isn't that mark's. |
@@ -69,7 +78,9 @@ All six limits are required, in any order. A segment that exactly meets one is w
 | `width=` | The narrowest passage, in millimeters |
 | `cobbles=` | The roughest cobblestones: `none`, `flat` or `rough` |
 
-Each direction is a line, `SEGMENT TO KIND HEADING METERS SLOPE NAME`, and starts at the previous line's TO. HEADING is a compass point, or `-` for straight up or down. SLOPE is the steepest climb and descent.
+Each of `ROUTE`'s directions is a line, `SEGMENT TO KIND HEADING METERS SLOPE NAME`, and starts at the previous line's TO. HEADING is a compass point, or `-` for straight up or down. SLOPE is the steepest climb and descent.
+
+Each of `GUIDE`'s lines is `SEGMENT TO HEADING PIECES NAME`. Take SEGMENT, and keep straight on until TO. PIECES has one piece for each segment, joined by commas: its kind (`s` sidewalk, `c` crossing, `r` ramp or `e` elevator), its meters, and its SLOPE unless that's 0. So `s80.5+2/-4,c12` is a sidewalk and then a level crossing. A line ends where the name or the heading changes, at a resting place, and at a fork, which is where any other segment leaves with the same heading, even one that you can't use. An elevator, or a segment whose heading is `-`, has a line to itself.
 
 ## The map
 
@@ -79,19 +90,37 @@ A map is a folder with two CSV files and their sums, like those in demo/lisbon. 
 - **segments.csv** has `id`, `from`, `to`, `kind` (sidewalk, crossing, ramp, stairs or elevator), `elevator` (its id, for that kind only), `length` (in meters), a column for each of the six limits, and `name` (up to 100 bytes, or empty). Up and down are as met going from `from` to `to`, and are swapped on the way back.
 - **SHA256SUMS** is made in the map's folder, by `sha256sum places.csv segments.csv > SHA256SUMS`. Make it where the map is written, and copy it along with the map. **It can't reveal a cut that was made before the sums were,** so don't make new sums just to get past a refusal.
 
+**A crossing only joins a street whose name it bears,** byte for byte. So give it the name of the street that it continues, and not of the road that it crosses, or `GUIDE` has to spend a line on it and another on the street after it.
+
 **A new map has to keep each elevator's id,** since one with a new id counts as open. The server refuses a map that lacks a closed elevator, and names each one. If one is really gone, `--gone ID` excuses it for that start, and may be repeated. That changes no mark, so the elevator is still closed if a later map brings it back. `--gone` is refused for an elevator that the map has, and ignored for any other id that isn't closed.
 
-A map of 250,000 places and 499,000 segments loads in about a second and takes about 220 MB. A request from corner to corner takes about a second, or up to three where resting places are scarce.
+A map of 250,000 places and 499,000 segments loads in about a second and takes about 225 MB, or 355 MB while it loads, and more if its names are long. A `ROUTE` from corner to corner takes about a second, or up to three where resting places are scarce.
+
+These are for a lone `GUIDE` from corner to corner, on hilly grids of that size with 10-digit ids. The ranges cover two chairs, packets of 256 to 1,200 bytes, and maps with named streets or with a jumble of names. A `NO-REST` took about 0.2 s.
+
+| Places that are rests | Time to get directions | The server's peak memory |
+|-|-|-|
+| 1 in 50 | 0.3 to 1.6 s | 355 MB |
+| 1 in 200 | 0.7 to 3.1 s | 400 MB |
+| 1 in 500 | 2.2 to 4.6 s | 545 MB |
+| 1 in 2,000 | `RETRY` after 5 s | 550 MB |
+
+At 1 in 500 and beyond, `ROUTE` said `NO-REST` for these trips. The times were up to twice as long while the machine was busy. Each core can run a search, and on four cores eight of the hardest at once took 1.8 GB.
 
 ## What's proved, and what's tested
 
-Proved of routes, for every map and all limits:
-- Unless it's `RETRY` or a refusal of the request itself, the reply that's sent is worked out from the request's own two places and six limits. Its lines are the planned directions, in order, and each begins with its segment and the place that it leads to.
+Proved of `ROUTE` and `GUIDE`, for every map and all limits:
+- Unless it's `RETRY` or a refusal of the request itself, the reply that's sent is worked out from the request's own verb, two places and six limits. Its lines are the planned directions, in order, and each begins with its first segment and the place that it leads to.
 - They have no stairs, no segment that breaks a limit in the direction of travel, and no elevator that was closed when the server last looked, which it does after the search.
 - The first direction starts at the traveler's place, and each other one where the previous one ended.
-- They follow the shortest route that can be split at resting places. They reach the destination if all of it fits, and otherwise end at the last resting place that does.
+- They follow the shortest route that can be split at resting places, by the true size of that verb's lines. They reach the destination if all of it fits, and otherwise end at the last resting place that does.
 - Asking again from there, with the same limits, packet size and closures, gives directions again, and the way that's left is shorter by just what was traveled. So the traveler arrives.
 - `NO-ROUTE` is said exactly when there's no route, and `NO-REST` exactly when there are routes but none can be split. Both go by the closures as they stood at one moment during the request.
+
+Proved of `GUIDE`:
+- Segments share a line exactly when the rule for joining says so, and the line has their heading, a piece for each in order, and their name.
+- If you take a line's first segment and keep to its heading, the map has just one way on at each place until its TO, and that's the line's next piece.
+- For the same places, limits, packet size and closures, it finds directions wherever `ROUTE` does, by a way that's no longer, and finds no route exactly when `ROUTE` does. Its search is longer, though, so it can run out of time where `ROUTE`'s doesn't.
 
 Proved of marks:
 - The saved closures are changed only by a mark whose signature, over its elevator, condition, number and any stamp as they were sent, has been checked against OPERATOR_KEY. It changes no other elevator.
@@ -111,13 +140,13 @@ The proofs take the libraries' word for storage, signatures, sums and reading nu
 
 Only tested:
 - That valid requests are accepted, and that junk in a request doesn't stop its reply.
-- That a search ends within its 5 seconds, on maps of 250,000 places. slow/few_rests.py tries the hardest ones. On a much larger map, a long trip could get `RETRY` every time.
+- That a search ends within its 5 seconds, on maps of 250,000 places. slow/few_rests.py tries the hardest ones for `ROUTE`, and that `GUIDE` answers wherever `ROUTE` gives directions. On a much larger map, or for `GUIDE` with very few rests, a long trip could get `RETRY` every time.
 - That a whole map is accepted, and which file a refusal blames.
 - Reading the map's rows, receiving a datagram, splitting it into words, and reading a signature's hex and the words of `STATUS`.
-- How METERS and the rest of a direction's line are written, and the replies to `STATUS` and to a mark that's refused.
+- Which compass point a segment has, how METERS, a piece and the rest of a `ROUTE` line are written, and the replies to `STATUS` and to a mark that's refused.
 - That a confirmed mark survives crashes and power cuts, that a start on a lost data folder is refused, and that a second `--first-start` is too.
 - That stamps differ from mark to mark and from store to store, so that an earlier `open` never fits, that they survive restarts, and that a store from before stamps keeps its marks. That they can't be guessed rests on the system's random numbers.
 - What a refused start says and exits with, and that it doesn't listen or create a store.
 - That a flood of searches doesn't hold up marks, and that one from fewer than 1,024 addresses leaves other senders a turn. It can still slow their long trips until those get `RETRY`.
 
-Tests also compare routes with a slow model, on random towns and limits, and close an elevator while the built server is searching through it.
+Tests also compare both verbs with slow models, on random towns and limits, follow `GUIDE`'s lines by their headings, and close an elevator while the built server is searching through it.

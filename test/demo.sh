@@ -24,6 +24,7 @@ chair="slope_up=5 slope_down=8 curb_up=20 curb_down=50 width=800 cobbles=flat"
 start --first-start
 expect "ARRIVE 384" ROUTE rossio carmo "$chair"
 expect "REST 594" --size 256 ROUTE rossio chiado "$chair"
+expect "REST 982" --size 256 GUIDE comercio chiado "$chair"
 expect "MARKED santa-justa closed 1" MARK santa-justa closed 1
 
 kill -KILL $server
