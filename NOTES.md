@@ -1,7 +1,7 @@
 # Notes
 
 ## Open questions
-- Rule 10 and the 5 seconds can clash. `GUIDE` has more routes to weigh, so on a large map with scarce rests, a busy server can say `RETRY` to it where `ROUTE` gets directions. Should it then send `ROUTE`'s way in its own lines? For now it doesn't, since that could be further than I need to go.
+- A line for each closed elevator can clash with rule 7, since two `CLOSED` lines can overfill a packet of 256 bytes, and nine one of 1,200. Rule 7 wins, so the list ends before the first line that doesn't fit. The first always fits. Should the reply say that it was cut short? For now it doesn't, since the ticket has no line for that.
 
 ## Rules that must always hold
 1. I'm never sent along stairs, or along a segment that breaks one of my limits in the direction that I travel it.
@@ -13,12 +13,17 @@
 7. Nobody can use the server to flood me: a reply is never larger than its request.
 8. I'm never given a route, or told there's none, from a map file that doesn't match its sum.
 9. If I take the first segment of a `GUIDE` line and keep to its heading, there's only one way on at each place until its TO. That way is just the line's pieces, and has no stairs, no closed elevator and nothing beyond my limits.
-10. `GUIDE` never sends me further than I need to go for its directions to fit, and always gives directions where `ROUTE` would.
+10. `GUIDE` never sends me further than I need to go for its directions to fit, and unless it says `RETRY`, it gives directions wherever `ROUTE` would.
+11. An elevator that I'm told of is marked as closed, and lies on a way to my destination that's within all of my limits.
+12. If `NO-ROUTE` comes alone, waiting for an elevator won't help me.
 
 ## Other rules
 - A route that's too long for one packet needs resting places that are close enough together. The server takes the shortest such route, even if that's a detour. If there's none, it says `NO-REST`, and not that there's no route.
 - `GUIDE` puts a segment on the line before it exactly when they have the same name and the same heading, that isn't `-`, neither is an elevator, the place between them isn't a rest, and no other segment on the map leaves that place with that heading.
 - Each verb goes by the true size of its own lines. A `GUIDE` line names only its first segment and its last place, so a route may fit though a part of it wouldn't. If nothing shorter fits, `GUIDE` may even go back a segment, to begin a line with a shorter id.
+- `NO-ROUTE` is followed by a `CLOSED` line for each closed elevator on the shortest way that I could use with every elevator open, wherever its resting places are. They come in the order that I'd meet them, once each, with the name of the first segment that I'd ride.
+- `CLOSED` lines go by the same closures as their `NO-ROUTE`, so one may name an elevator that reopened during the search. They may use all of the packet that the tag and `NO-ROUTE` leave.
+- A `GUIDE` that runs out of time says `RETRY`, and doesn't fall back on `ROUTE`'s way.
 - The map says which places are level resting places. The server doesn't guess that from the slopes nearby.
 - A limit on cobblestones is the roughest kind that the traveler accepts, and isn't a distance.
 - Only an operator who holds the server's key marks an elevator. It counts as open until it's first marked.
