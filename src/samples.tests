@@ -32,6 +32,10 @@ pub fn sidewalk(from: Size, to: Size) -> Segment {
   }
 }
 
+pub fn as_elevator(segment: Segment, elevator: Str, name: Str) -> Segment {
+  Segment { ..segment, kind: :elevator, elevator: "{elevator}", name }
+}
+
 // The places are named p0, p1 and so on.
 pub fn town_of(place_count: Size, resting_places: [Int], segments: [Segment]) -> Town {
   var town = Town.new()
