@@ -1,4 +1,4 @@
-// Finds the closed elevators that are in a traveler's way.
+// Finds the closed elevators that are in a traveler's way, and writes each as `CLOSED ID NAME`.
 import ./access { Access }
 import ./ids { Id }
 import ./search { Trip }
@@ -30,4 +30,22 @@ fn along(town: Town, closed: Set<Text>, route: [Direction]) -> List<Closure> {
   }
 
   closures
+}
+
+// Ends before the first line that doesn't fit in `room` bytes.
+pub fn lines(closures: [Closure], room: Size) -> Text {
+  var text = ""
+  for closure in closures {
+    next = line(closure)
+    if text.size + next.size > room { break }
+    text.add(next)
+  }
+
+  text
+}
+
+fn line(closure: Closure) -> Text {
+  var text = "CLOSED {closure.elevator}"
+  if not closure.name.is_empty() { text.add(" {closure.name}") }
+  text + "\n"
 }

@@ -33,3 +33,15 @@ test "an elevator isn't in the way if there would be no route with it open" {
   town = street_of([as_elevator(block(1), "a", "A"), Segment { ..block(2), kind: :stairs }])
   expect found(town, 0, 2, ["a"]) == []
 }
+
+test "the lines end before the first that doesn't fit, even if a later one would" {
+  closures = [
+    Closure { elevator: "a", name: "" },
+    Closure { elevator: "b", name: "Elevador da Glória" },
+    Closure { elevator: "c", name: "" },
+  ]
+  two = "CLOSED a\nCLOSED b Elevador da Glória\n"
+  expect lines(closures, two.size + 9) == "{two}CLOSED c\n"
+  expect lines(closures, two.size) == two
+  expect lines(closures, two.size - 1) == "CLOSED a\n"
+}

@@ -445,6 +445,9 @@ type Elevator = santa_justa | castelo
 
 fn Elevator.id(self) -> Text { @name.replace("_", "-") }
 
+const santa_justa_line = "CLOSED santa-justa Elevador de Santa Justa\n"
+const castelo_line = "CLOSED castelo Elevador Castelo\n"
+
 type Event =
   | next_mark(Elevator, elevators.Condition)
   | forged_opening(Elevator)
@@ -496,8 +499,13 @@ test "routes and statuses follow the operators' latest marks, whatever else arri
         expect status(elevator.id()) == "{latest.condition.name} {latest.number}"
         trip = if elevator is :castelo { "vitoria madalena" } else { "rossio carmo" }
         for verb in ["ROUTE", "GUIDE"] {
-          expect ask("a {verb} {trip} {manual_chair}")
-            .starts_with(if latest.condition is :open { "a ARRIVE " } else { "a NO-ROUTE\n" })
+          reply = ask("a {verb} {trip} {manual_chair}")
+          expect if latest.condition is :open {
+            reply.starts_with("a ARRIVE ")
+          } else {
+            reply
+              == "a NO-ROUTE\n{if elevator is :castelo { castelo_line } else { santa_justa_line }}"
+          }
         }
       }
     }
@@ -620,7 +628,7 @@ test "a closed elevator is avoided until it's opened again" {
 
     // This chair can come down the hill, but can't climb it.
     _ = mark("santa-justa closed 1")
-    expect ask("a ROUTE rossio carmo {manual_chair}") == "a NO-ROUTE\n"
+    expect ask("a ROUTE rossio carmo {manual_chair}") == "a NO-ROUTE\n{santa_justa_line}"
     expect ask("a ROUTE carmo rossio {manual_chair}").starts_with("a ARRIVE 1241\n10 chiado ")
 
     _ = ask(opening("santa-justa", 2))
@@ -704,7 +712,8 @@ test "in a small packet, a guide needs no detour where a route does" {
       == "a ARRIVE 210\n{guide_from_carmo}"
 
     _ = mark("santa-justa closed 1")
-    expect ask("a GUIDE comercio chiado {manual_chair}", size: 256) == "a NO-ROUTE\n"
+    expect ask("a GUIDE comercio chiado {manual_chair}", size: 256)
+      == "a NO-ROUTE\n{santa_justa_line}"
   })
 }
 
@@ -715,6 +724,70 @@ test "a guide is refused as a route is" {
     expect ask("a GUIDE rossio rossio {manual_chair.replace("width=800", "")}") == "a BAD width\n"
     expect ask("a GUIDE rossio rossio {manual_chair}", size: 255) == "a PAD 256\n"
     expect ask("a GUIDE rossio") == "a BAD arguments\n"
+  })
+}
+
+// Returns the reply that both verbs give, without its tag.
+fn ask_both(trip: Str, chair: Str = manual_chair) -> Text {
+  reply = ask("a ROUTE {trip} {chair}")
+  expect ask("a GUIDE {trip} {chair}") == reply
+  reply.trim_prefix("a ")
+}
+
+test "a closed elevator is named while it's why there's no route, and others aren't" {
+  with_server(() => {
+    for elevator in Elevator.all {
+      _ = mark("{elevator.id()} closed 1")
+      expect ask_both("rossio chiado") == "NO-ROUTE\n{santa_justa_line}"
+    }
+
+    verb = each("ROUTE", "GUIDE")
+    downhill = ask("a {verb} chiado rossio {manual_chair}")
+    expect downhill.starts_with("a ARRIVE 1031\n13 ") and not downhill.contains("CLOSED")
+
+    _ = ask(opening("santa-justa", 2))
+    expect ask("a {verb} rossio chiado {manual_chair}").starts_with("a ARRIVE 594\n5 justa ")
+  })
+}
+
+test "NO-ROUTE comes alone if no elevator would help" {
+  with_server(() => {
+    for elevator in Elevator.all { _ = mark("{elevator.id()} closed 1") }
+    expect ask_both("rossio chiado", manual_chair.replace("width=800", "width=851")) == "NO-ROUTE\n"
+    expect ask_both("rossio castelo") == "NO-ROUTE\n"
+  })
+}
+
+test "closed elevators are named in the order that the shortest way meets them" {
+  with_server(() => {
+    for elevator in Elevator.all { _ = mark("{elevator.id()} closed 1") }
+    expect ask_both("madalena chiado") == "NO-ROUTE\n{castelo_line}{santa_justa_line}"
+    expect ask_both("carmo madalena") == "NO-ROUTE\n{santa_justa_line}{castelo_line}"
+
+    _ = ask(opening("castelo", 2))
+    expect ask_both("madalena chiado") == "NO-ROUTE\n{santa_justa_line}"
+    expect ask("a ROUTE carmo madalena {manual_chair}").starts_with("a ARRIVE 1103\n10 chiado ")
+  })
+}
+
+test "CLOSED lines fill the packet to the byte, and the longest fits in the smallest" {
+  with_server(() => {
+    (first, second, name) = ("a".repeat(32), "b".repeat(32), "n".repeat(100))
+    write_segments("""
+      id,from,to,kind,elevator,length,slope_up,slope_down,curb_up,curb_down,width,cobbles,name
+      1,rossio,carmo,elevator,{first},9,0,0,0,0,900,none,{name}
+      2,carmo,chiado,elevator,{second},9,0,0,0,0,900,none,{name}
+
+      """)
+    expect_start(restart())
+    for id in [first, second] { _ = mark("{id} closed 1") }
+
+    tag = each("a", "the-longest-tags")
+    request = "{tag} {each("ROUTE", "GUIDE")} rossio chiado {manual_chair}"
+    one = "{tag} NO-ROUTE\nCLOSED {first} {name}\n"
+    both = "{one}CLOSED {second} {name}\n"
+    expect ask(request, size: both.size) == both
+    for size in [256, both.size - 1] { expect ask(request, size) == one }
   })
 }
 

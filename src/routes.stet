@@ -1,5 +1,6 @@
 // Answers a request for a route, whether by ROUTE or by GUIDE.
 import ./access { Access }
+import ./closures
 import ./planner { Leg, Plan }
 import ./promises { has_route }
 import ./requests { RouteRequest }
@@ -11,7 +12,7 @@ import ./wording
 // This much of a packet is kept for the first line, so where a leg ends doesn't depend on the tag.
 const first_line_room = 48
 
-// This holds the first line and the longest direction that a map can give.
+// This holds the first line and the longest direction or `CLOSED` line that a map can give.
 pub const min_packet_size = 256
 
 spec fn has_place(town: Town, id: Str) -> Bool {
@@ -35,11 +36,12 @@ pub fn answer(
   request: RouteRequest,
   closed_elevators: Set<Text>,
   packet_size: Size,
+  tag_size: Size,
 ) -> Text {
-  require packet_size >= min_packet_size
+  require packet_size >= min_packet_size, tag_size <= requests.max_tag_size
 
-  // The reply fits in its packet, along with the longest tag and a space.
-  claim requests.max_tag_size + 1 + result.size <= packet_size
+  // The reply fits in its packet, along with its tag and a space.
+  claim tag_size + 1 + result.size <= packet_size
 
   // It tells the plan for the request's own places and limits, and for these closures.
   claim every from, start in town.places {
@@ -68,7 +70,7 @@ pub fn answer(
   }) {
     :arrive(leg) => describe(town, request.style, "ARRIVE", leg)
     :rest(leg) => describe(town, request.style, "REST", leg)
-    :no_route => "NO-ROUTE\n"
+    :no_route => describe_no_route(town, trip, packet_size - tag_size - 1)
     :no_rest => "NO-REST\n"
   }
 }
@@ -77,4 +79,9 @@ fn describe(town: Town, style: Style, ending: Str, leg: Leg) -> Text {
   proved require promises.are_on_map(town, leg.directions)
 
   "{ending} {wording.meters(leg.route_length)}\n" + styles.lines(town, style, leg.directions)
+}
+
+fn describe_no_route(town: Town, trip: Trip, room: Size) -> Text {
+  first_line = "NO-ROUTE\n"
+  first_line + closures.lines(closures.in_the_way(town, trip), room - first_line.size)
 }

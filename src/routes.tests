@@ -2,7 +2,7 @@
 // with a slow model.
 import random
 import ./access { Limits }
-import ./samples { add_corner, blocks, sidewalk, street_of, town_of, traveler }
+import ./samples { add_corner, as_elevator, blocks, sidewalk, street_of, town_of, traveler }
 import ./town { Cobbles, Direction, Incline, Meters, Percent, Place, Segment }
 
 const place_count = 10
@@ -108,7 +108,39 @@ fn Progress.follow(edit self, town: Town, access: Access, line: Str) {
   @length += segment.length
 }
 
-type Journey = direct | with_rests | detour | no_route | no_rest
+// Lists every shortest way from `here` to `to`, as its segments.
+fn shortest_ways(town: Town, access: Access, here: Size, to: Size) -> List<List<Segment>> {
+  if here == to { return [[]] }
+  left = least_length(town, access, here, to, none) else return []
+  ways_out(town, here).flat_map(way => {
+    segment = town.segments[way.segment]
+    is_on_the_way = can_use(access, segment, here)
+      and least_length(town, access, way.to, to, none) == left - segment.length
+    if not is_on_the_way { return List<List<Segment>>() }
+    shortest_ways(town, access, way.to, to).map(onward => [segment] + onward)
+  })
+}
+
+// What a traveler who has no route may be told, which depends on how ties are broken.
+fn no_route_replies(town: Town, access: Access, from: Size, to: Size, room: Size) -> List<Text> {
+  ways = shortest_ways(town, Access { ..access, closed_elevators: Set() }, from, to)
+  if ways.is_empty() { return ["NO-ROUTE\n"] }
+  ways.map(way => {
+    var lines: List<Text> = ["NO-ROUTE\n"]
+    for at, segment in way {
+      id = segment.elevator else continue
+      if access.closed_elevators.has(id) and way.find_where(it => it.elevator == id) == at {
+        lines.push("CLOSED {id} {segment.name}".trim_end() + "\n")
+      }
+    }
+
+    while "the-longest-tags {lines.join("")}".size > room + 48 { _ = lines.pop() }
+    expect lines.size > 1
+    lines.join("")
+  })
+}
+
+type Journey = direct | with_rests | detour | no_route | closed_off | no_rest
 
 fn ask(
   town: Town,
@@ -125,15 +157,16 @@ fn ask(
     limits: access.limits,
   }
 
-  reply = answer(town, request, access.closed_elevators, room + 48)
+  reply = answer(town, request, access.closed_elevators, room + 48, "the-longest-tags".size)
   expect "the-longest-tags {reply}".size <= room + 48
   reply
 }
 
 fn travel(town: Town, access: Access, from: Size, to: Size, room: Size) -> Journey {
   shortest = least_length(town, access, from, to, none) else {
-    expect ask(town, access, from, to, room) == "NO-ROUTE\n"
-    return :no_route
+    reply = ask(town, access, from, to, room)
+    expect no_route_replies(town, access, from, to, room).has(reply)
+    return if reply == "NO-ROUTE\n" { :no_route } else { :closed_off }
   }
 
   expected = least_length(town, access, from, to, room) else {
@@ -210,7 +243,28 @@ test "the longest direction fits in the smallest packet" {
     limits: Limits { ..traveler().limits, up: cliff, down: cliff },
   }
 
-  expect answer(town, request, Set(), min_packet_size).starts_with("ARRIVE 99999.99\n")
+  expect answer(town, request, Set(), min_packet_size, 16).starts_with("ARRIVE 99999.99\n")
+}
+
+test "an elevator is named once, by the first of its segments that's ridden" {
+  var segments = blocks(4)
+  segments[1] = as_elevator(segments[1], "lift", "Elevador da Bica")
+  segments[2] = as_elevator(segments[2], "lift", "")
+  access = Access { ..traveler(), closed_elevators: Set.of(["lift"]) }
+  style = each(Style.all)
+  expect ask(street_of(segments), access, 0, 4, 1200 - 48, style)
+    == "NO-ROUTE\nCLOSED lift Elevador da Bica\n"
+  expect ask(street_of(segments), access, 4, 0, 1200 - 48, style) == "NO-ROUTE\nCLOSED lift\n"
+}
+
+test "a closed elevator is named even if its way has no rests" {
+  var segments = blocks(300)
+  segments[0] = as_elevator(segments[0], "lift", "Elevador da Bica")
+  access = Access { ..traveler(), closed_elevators: Set.of(["lift"]) }
+  style = each(Style.all)
+  expect ask(street_of(segments), access, 0, 300, 1200 - 48, style)
+    == "NO-ROUTE\nCLOSED lift Elevador da Bica\n"
+  expect ask(street_of(segments), traveler(), 0, 300, 1200 - 48, style) == "NO-REST\n"
 }
 
 fn guide(town: Town, from: Size, to: Size, packet_size: Size) -> Text {
@@ -395,9 +449,9 @@ fn guidance_for(who: Who, seed: u64) -> Guidance {
 
   by_route = ask(town, access, 0, to, room)
   expected = least_guided_length(town, access, to, room) else {
-    expect by_route == "NO-ROUTE\n" or by_route == "NO-REST\n"
+    expect by_route == "NO-REST\n" or no_route_replies(town, access, 0, to, room).has(by_route)
     expect ask(town, access, 0, to, room, :by_street) == by_route
-    return if by_route == "NO-ROUTE\n" { :no_route } else { :no_rest }
+    return if by_route == "NO-REST\n" { :no_rest } else { :no_route }
   }
 
   var progress = Progress { place: 0 }, latest: Direction? = none

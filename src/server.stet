@@ -6,7 +6,7 @@ import tasks
 import server/saved_state
 import ./elevators { database, Mark }
 import ./operators
-import ./requests { Envelope, RouteRequest }
+import ./requests { Envelope, RouteRequest, Tag }
 import ./routes
 import ./town { Town }
 import ./turns
@@ -23,8 +23,8 @@ data Datagram { sender: net.Peer, bytes: List<u8> }
 
 fn Datagram.reply_room(self) -> Size { min(@bytes.size, max_reply_size) }
 
-spec fn has_room_for(datagram: Datagram, response: [u8]) -> Bool {
-  requests.max_tag_size + 1 + response.size <= datagram.reply_room()
+spec fn has_room_for(datagram: Datagram, tag: Tag, response: [u8]) -> Bool {
+  tag.size + 1 + response.size <= datagram.reply_room()
 }
 
 // Returns when it's canceled, or when the socket fails.
@@ -72,9 +72,9 @@ fn Server.answer(self, datagram: Datagram) {
 
 // Returns the reply, without its tag.
 fn Server.respond(self, envelope: Envelope, datagram: Datagram) -> Text {
-  claim if datagram.bytes.size >= 256 { has_room_for(datagram, result) }
+  claim if datagram.bytes.size >= 256 { has_room_for(datagram, envelope.tag, result) }
   claim if datagram.bytes.size >= 256 and requests.parse(envelope) returns :route(asked) {
-    last Server.find_route(self, asked, datagram) returned found
+    last Server.find_route(self, asked, envelope.tag, datagram) returned found
       and result == (found else "RETRY\n")
   }
 
@@ -94,7 +94,7 @@ fn Server.respond(self, envelope: Envelope, datagram: Datagram) -> Text {
   if datagram.bytes.size < min_request_size { return "PAD {min_request_size}\n" }
   request = requests.parse(envelope) catch e { return "BAD {e.part}\n" }
   match request {
-    :route(route) => @find_route(route, datagram) else "RETRY\n"
+    :route(route) => @find_route(route, envelope.tag, datagram) else "RETRY\n"
     :status(elevator) | :mark(elevator, _, _, _) if not @town.has_elevator(elevator) =>
       "UNKNOWN {elevator}\n"
     :status(elevator) => {
@@ -114,8 +114,8 @@ fn Server.respond(self, envelope: Envelope, datagram: Datagram) -> Text {
 }
 
 // Returns none if the server is too busy.
-fn Server.find_route(self, request: RouteRequest, datagram: Datagram) -> Text? {
-  claim if result is some(reply) { has_room_for(datagram, reply) }
+fn Server.find_route(self, request: RouteRequest, tag: Tag, datagram: Datagram) -> Text? {
+  claim if result is some(reply) { has_room_for(datagram, tag, reply) }
 
   // The reply was worked out for this request, and for the closures in a saved state. The state was
   // read again after the search, and the reply also avoids every elevator that was closed by then.
@@ -124,11 +124,12 @@ fn Server.find_route(self, request: RouteRequest, datagram: Datagram) -> Text? {
   }
 
   claim if result is some(reply) {
-    any routes.answer(town, asked, avoided, size) returned text {
+    any routes.answer(town, asked, avoided, size, tag_size) returned text {
       text == reply
         and identical(town, @town)
         and asked == request
         and size == datagram.reply_room()
+        and tag_size == tag.size
         and elevators.were_closed(avoided)
         and elevators.has_latest_closures(avoided)
     }
@@ -136,13 +137,21 @@ fn Server.find_route(self, request: RouteRequest, datagram: Datagram) -> Text? {
 
   sender = datagram.sender.endpoint() else panic("a UDP sender has an address")
   turns.run(sender.address, () => {
-    elevators.avoiding_closures(closed => search(@town, request, closed, datagram.reply_room()))
+    elevators.avoiding_closures(
+      closed => search(@town, request, closed, datagram.reply_room(), tag)
+    )
   })
 }
 
 // This runs on another thread, so that the server's own stays free for marks.
-fn search(town: Town, request: RouteRequest, closed: Set<Text>, packet_size: Size) -> Text? {
-  cores.compute(() => routes.answer(town, request, closed, packet_size))
+fn search(
+  town: Town,
+  request: RouteRequest,
+  closed: Set<Text>,
+  packet_size: Size,
+  tag: Tag,
+) -> Text? {
+  cores.compute(() => routes.answer(town, request, closed, packet_size, tag.size))
 }
 
 fn describe(elevator: Str, mark: Mark) -> Text { "{elevator} {mark.condition.name} {mark.number}" }

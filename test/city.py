@@ -139,7 +139,7 @@ def close_elevator_during_search(verb):
         stamp = ask("STATUS lift").split()[4]
         assert ask(signed(f"MARK lift open {number + 1} {stamp}")) == f"MARKED lift open {number + 1}\n"
         if replies[0].startswith("m "):
-            assert replies == [f"m MARKED lift closed {number}\n", "r NO-ROUTE\n"], replies
+            assert replies == [f"m MARKED lift closed {number}\n", "r NO-ROUTE\nCLOSED lift\n"], replies
             assert ask(route).startswith("REST ")
             return
     raise AssertionError("no mark was saved before its search had ended")
@@ -157,7 +157,7 @@ def close_elevator_during_flood():
         assert ask(signed(f"MARK lift closed {number}")) == f"MARKED lift closed {number}\n"
         print(f"a mark took {time.monotonic() - start:.3f} s during a flood")
         time.sleep(6)  # By now, every search in the flood has had its 5 seconds.
-    assert ask(f"ROUTE 0 tower {CHAIR}") == "NO-ROUTE\n"
+    assert ask(f"ROUTE 0 tower {CHAIR}") == "NO-ROUTE\nCLOSED lift\n"
 
 
 def reach_center_with_few_rests():
