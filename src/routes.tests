@@ -222,6 +222,40 @@ test "the random towns give every kind of journey" {
   for kind in Journey.all { expect journeys.count(journey => journey == kind) >= 10 }
 }
 
+// Half of the segments are of five elevators, so a way may ride several, or one of them twice.
+// Returns how many are named.
+fn closures_told(seed: u64) -> Int {
+  var rng = random.new(seed)
+  segments = List.filled_by(14, index => {
+    segment = random_segment(edit rng, index)
+    if rng.below(2) == 0 { return segment }
+    as_elevator(segment, "e{rng.below(5)}", "x".repeat(50 * rng.below(3)))
+  })
+
+  town = town_of(place_count, [], segments)
+  closed = Set.of(town.elevators.keys().filter(_ => rng.below(4) > 0))
+  access = Access { ..traveler(), closed_elevators: closed }
+  (to, room) = (1 + rng.below(place_count - 1), 208 + rng.below(100))
+  reply = ask(town, access, 0, to, room)
+  if least_length(town, access, 0, to, none) is not none {
+    expect not reply.contains("NO-ROUTE") and not reply.contains("CLOSED")
+    return 0
+  }
+
+  expect no_route_replies(town, access, 0, to, room).has(reply)
+  expect ask(town, access, 0, to, room, :by_street) == reply
+  reply.lines().size - 1
+}
+
+test "among many elevators, those that are named are the model's" (seed: u64) {
+  _ = closures_told(seed)
+}
+
+test "the towns with many elevators give lists of several sizes" {
+  counts = List.filled_by(1200, seed => closures_told(u64(seed)))
+  for size in 0..=3 { expect counts.count(count => count == size) >= 10 }
+}
+
 test "the longest direction fits in the smallest packet" {
   var town = town_of(1, [], [])
   id = "i".repeat(32)

@@ -70,6 +70,14 @@ def write_named_streets(rng):
             file.write(f"{max(slope, 0)},{max(-slope, 0)},0,0,1500,flat,{name}\n")
 
 
+def write_elevator_line():
+    """One way winds through every place, and every 250 of its segments are one elevator."""
+    with open("map/segments.csv", "w") as file:
+        file.write(SEGMENTS_HEADER)
+        for place in range(CORNER):
+            file.write(f"{place},{place},{place + 1},elevator,e{place // 250},9,0,0,0,0,900,none,Piso {place}\n")
+
+
 @contextlib.contextmanager
 def serving(*options):
     subprocess.run("sha256sum places.csv segments.csv > SHA256SUMS", shell=True, cwd="map", check=True)
@@ -184,6 +192,23 @@ def guide_from_corner_to_corner():
     assert lengths == sorted(lengths) and lengths[0] < int(routed.split()[1]), lengths
 
 
+def name_closures_along_the_longest_way():
+    write_elevator_line()
+    write_places(random.Random(4), 0)
+    with serving("--gone", "lift"):
+        closed = range(0, 1000, 10)
+        for elevator in closed:
+            assert ask(signed(f"MARK e{elevator} closed 1")).startswith("MARKED ")
+        expected = "NO-ROUTE\n"
+        for line in (f"CLOSED e{elevator} Piso {250 * elevator}\n" for elevator in closed):
+            if len(f"t {expected}{line}") > 1200:
+                break
+            expected += line
+        for verb in ("ROUTE", "GUIDE"):
+            assert ask(f"{verb} 0 {CORNER} {CHAIR}") == expected
+            assert ask(f"{verb} 0 tower {CHAIR}") == "NO-ROUTE\n"
+
+
 if __name__ == "__main__":
     os.mkdir("map")
     rests, segments = write_map()
@@ -194,3 +219,4 @@ if __name__ == "__main__":
         close_elevator_during_flood()
     reach_center_with_few_rests()
     guide_from_corner_to_corner()
+    name_closures_along_the_longest_way()
