@@ -73,6 +73,21 @@ pub spec fn distance(town: Town, directions: [Direction]) -> Int {
   directions.sum(direction => length_of(town, direction))
 }
 
+pub spec fn is_shortest_route(town: Town, trip: Trip, route: [Direction]) -> Bool {
+  is_route(town, trip, route) and every other: Route {
+    if is_route(town, trip, other) { distance(town, route) <= distance(town, other) }
+  }
+}
+
+// The same places and limits, at a time when just these elevators are closed.
+pub spec fn with_closed(trip: Trip, closed_elevators: Set<Text>) -> Trip {
+  Trip { ..trip, access: Access { limits: trip.access.limits, closed_elevators } }
+}
+
+pub spec fn rides(town: Town, route: [Direction], elevator: Text) -> Bool {
+  any direction in route { town.segments.get(direction.segment)?.elevator == elevator }
+}
+
 pub spec fn is_rest(town: Town, place: Int) -> Bool {
   town.places.get(place)?.is_resting_place == true
 }

@@ -1,8 +1,8 @@
 // Answers a request for a route, whether by ROUTE or by GUIDE.
 import ./access { Access }
-import ./closures
+import ./closures { Closure }
 import ./planner { Leg, Plan }
-import ./promises { has_route }
+import ./promises { has_route, with_closed }
 import ./requests { RouteRequest }
 import ./search { Trip }
 import ./styles { Room, Style }
@@ -25,9 +25,20 @@ spec fn tells(town: Town, style: Style, plan: Plan, reply: [u8]) -> Bool {
       == "ARRIVE {wording.meters(leg.route_length)}\n" + styles.text_of(town, style, leg.directions)
     :rest(leg) => reply
       == "REST {wording.meters(leg.route_length)}\n" + styles.text_of(town, style, leg.directions)
-    :no_route => reply == "NO-ROUTE\n"
+    :no_route => reply.starts_with("NO-ROUTE\n")
     :no_rest => reply == "NO-REST\n"
   }
+}
+
+// After its first line, the reply lists the closures that are in the way, as far as they fit.
+spec fn tells_closures(town: Town, trip: Trip, room: Int, reply: [u8]) -> Bool {
+  reply.starts_with("NO-ROUTE\n") and any found: List<Closure> {
+    closures.are_in_the_way(town, trip, found) and closures.lists(reply[9..], found, room - 9)
+  }
+}
+
+spec fn is_hopeless(town: Town, trip: Trip) -> Bool {
+  every closed: Set<Text> { not has_route(town, with_closed(trip, closed)) }
 }
 
 // Returns the reply, without its tag.
@@ -50,7 +61,18 @@ pub fn answer(
         trip = Trip { from, to, access: Access { limits: request.limits, closed_elevators } }
         room = Room { style: request.style, bytes: packet_size - 48 }
         tells(town, request.style, planner.plan(town, trip, room), result)
-          and (result == "NO-ROUTE\n") == not has_route(town, trip)
+          and result.starts_with("NO-ROUTE\n") == not has_route(town, trip)
+      }
+    }
+  }
+
+  // Without a route, it names the elevators in the way, and names none just if waiting won't help.
+  claim every from, start in town.places {
+    every to, end in town.places {
+      trip = Trip { from, to, access: Access { limits: request.limits, closed_elevators } }
+      if start.id == request.from and end.id == request.to and not has_route(town, trip) {
+        tells_closures(town, trip, packet_size - tag_size - 1, result)
+          and (result == "NO-ROUTE\n") == is_hopeless(town, trip)
       }
     }
   }
@@ -77,11 +99,18 @@ pub fn answer(
 
 fn describe(town: Town, style: Style, ending: Str, leg: Leg) -> Text {
   proved require promises.are_on_map(town, leg.directions)
+  proved require ending == "ARRIVE" or ending == "REST"
+  claim not result.starts_with("NO-ROUTE\n")
 
   "{ending} {wording.meters(leg.route_length)}\n" + styles.lines(town, style, leg.directions)
 }
 
 fn describe_no_route(town: Town, trip: Trip, room: Size) -> Text {
+  proved require trip.from < town.places.size and trip.to < town.places.size
+  proved require not has_route(town, trip) and room >= 150
+  claim result.size <= room and tells_closures(town, trip, room, result)
+  claim (result == "NO-ROUTE\n") == is_hopeless(town, trip)
+
   first_line = "NO-ROUTE\n"
   first_line + closures.lines(closures.in_the_way(town, trip), room - first_line.size)
 }
