@@ -40,6 +40,7 @@ The demo map has real street names but **invented figures**, so don't travel by 
     MARKED santa-justa closed 1
     $ demo/client.py ROUTE rossio chiado $chair
     NO-ROUTE
+    CLOSED santa-justa Elevador de Santa Justa
     $ demo/client.py STATUS santa-justa
     ELEVATOR santa-justa closed 1 5f0c9e2ab7d14863
     $ demo/client.py MARK santa-justa open 2 5f0c9e2ab7d14863
@@ -55,7 +56,8 @@ A request is one datagram of text: `TAG VERB ARGUMENTS`. The tag is 1 to 16 prin
 |-|-|-|
 | `ROUTE FROM TO LIMITS` | `ARRIVE METERS`, then directions | They end at TO. |
 | | `REST METERS`, then directions | They end at a resting place. Ask again from there. METERS is the whole way to TO. |
-| | `NO-ROUTE` | There's none within these limits. |
+| | `NO-ROUTE`, then `CLOSED` lines | There's none within these limits now, but there would be with every elevator open. |
+| | `NO-ROUTE` alone | There's none within these limits, even with every elevator open. |
 | | `NO-REST` | There are routes, but their resting places are too far apart for this size of packet. |
 | `GUIDE FROM TO LIMITS` | As for `ROUTE` | A line gives a whole stretch of street, so more of the way fits, and fewer trips need a detour to a resting place. |
 | `STATUS ID` | `ELEVATOR ID open\|closed N STAMP` | N counts the elevator's marks so far. STAMP is 16 lowercase hex digits, drawn at random for each mark. |
@@ -82,6 +84,16 @@ Each of `ROUTE`'s directions is a line, `SEGMENT TO KIND HEADING METERS SLOPE NA
 
 Each of `GUIDE`'s lines is `SEGMENT TO HEADING PIECES NAME`. Take SEGMENT, and keep straight on until TO. PIECES has one piece for each segment, joined by commas: its kind (`s` sidewalk, `c` crossing, `r` ramp or `e` elevator), its meters, and its SLOPE unless that's 0. So `s80.5+2/-4,c12` is a sidewalk and then a level crossing. A line ends where the name or the heading changes, at a resting place, and at a fork, which is where any other segment leaves with the same heading, even one that you can't use. An elevator, or a segment whose heading is `-`, has a line to itself.
 
+**If `GUIDE` says `RETRY`, a phone can ask `ROUTE`,** whose search is shorter. A `GUIDE` that runs out of time doesn't fall back on `ROUTE`'s way by itself.
+
+After `NO-ROUTE`, there's a line `CLOSED ID NAME` for each closed elevator on the shortest way that you could use with every elevator open, in the order that you'd meet them. ID is what `STATUS` takes. NAME is that of the first of its segments that you'd ride, and is left out if it's empty.
+
+    NO-ROUTE
+    CLOSED santa-justa Elevador de Santa Justa
+    CLOSED castelo Elevador Castelo
+
+**Not all of those elevators need reopen before there's a route.** That reply is for carmo to madalena, where a longer way needs only castelo. The way takes no account of resting places, so the reply may be `NO-REST` once they're open. If the lines don't all fit in the packet, they end before the first that doesn't, and nothing marks the cut. At least one always fits, and at least eight in 1,200 bytes.
+
 ## The map
 
 A map is a folder with two CSV files and their sums, like those in demo/lisbon. Ids are 1 to 32 printable ASCII characters, with no spaces. The server won't start if any row is bad, or if the sums are missing, malformed or don't match.
@@ -94,7 +106,7 @@ A map is a folder with two CSV files and their sums, like those in demo/lisbon. 
 
 **A new map has to keep each elevator's id,** since one with a new id counts as open. The server refuses a map that lacks a closed elevator, and names each one. If one is really gone, `--gone ID` excuses it for that start, and may be repeated. That changes no mark, so the elevator is still closed if a later map brings it back. `--gone` is refused for an elevator that the map has, and ignored for any other id that isn't closed.
 
-A map of 250,000 places and 499,000 segments loads in about a second and takes about 225 MB, or 355 MB while it loads, and more if its names are long. A `ROUTE` from corner to corner takes about a second, or up to three where resting places are scarce.
+A map of 250,000 places and 499,000 segments loads in about a second and takes about 225 MB, or 355 MB while it loads, and more if its names are long. A `ROUTE` from corner to corner takes about a second, or up to three where resting places are scarce. While any elevator is closed, a `NO-ROUTE` takes a second search, and about 0.3 s in all.
 
 These are for a lone `GUIDE` from corner to corner, on hilly grids of that size with 10-digit ids. The ranges cover two chairs, packets of 256 to 1,200 bytes, and maps with named streets or with a jumble of names. A `NO-REST` took about 0.2 s.
 
@@ -110,12 +122,14 @@ At 1 in 500 and beyond, `ROUTE` said `NO-REST` for these trips. The times were u
 ## What's proved, and what's tested
 
 Proved of `ROUTE` and `GUIDE`, for every map and all limits:
-- Unless it's `RETRY` or a refusal of the request itself, the reply that's sent is worked out from the request's own verb, two places and six limits. Its lines are the planned directions, in order, and each begins with its first segment and the place that it leads to.
+- Unless it's `RETRY` or a refusal of the request itself, the reply that's sent is worked out from the request's own verb, two places and six limits. The lines after `ARRIVE` or `REST` are the planned directions, in order, and each begins with its first segment and the place that it leads to.
 - They have no stairs, no segment that breaks a limit in the direction of travel, and no elevator that was closed when the server last looked, which it does after the search.
 - The first direction starts at the traveler's place, and each other one where the previous one ended.
 - They follow the shortest route that can be split at resting places, by the true size of that verb's lines. They reach the destination if all of it fits, and otherwise end at the last resting place that does.
 - Asking again from there, with the same limits, packet size and closures, gives directions again, and the way that's left is shorter by just what was traveled. So the traveler arrives.
 - `NO-ROUTE` is said exactly when there's no route, and `NO-REST` exactly when there are routes but none can be split. Both go by the closures as they stood at one moment during the request.
+- The lines after `NO-ROUTE` go by those same closures. They name the closed elevators on a shortest way that's within all of the limits, once each and in order, as far as they fit in the packet. Each has the elevator's id, and the name of the first of its segments on that way.
+- `NO-ROUTE` comes alone exactly when there would be no route whichever elevators were open.
 
 Proved of `GUIDE`:
 - Segments share a line exactly when the rule for joining says so, and the line has their heading, a piece for each in order, and their name.
@@ -136,7 +150,7 @@ Proved of packets:
 - A datagram that has been read as a request, and is padded to 256 bytes, gets one reply, to its sender and under its tag.
 - Nothing that the server sends is larger than its request, or than 1,200 bytes.
 
-The proofs take the libraries' word for storage, signatures, sums and reading numbers. They don't show that a request's work ends without a panic, and they allow `RETRY` for any search or mark. A closure that's confirmed after the server's last look, such as while the reply is on its way, isn't in that reply.
+The proofs take the libraries' word for storage, signatures, sums and reading numbers. They don't show that a request's work ends without a panic, and they allow `RETRY` for any search or mark. A closure that's confirmed after the server's last look, such as while the reply is on its way, isn't in that reply. An elevator that reopens during the search may still get its `CLOSED` line.
 
 Only tested:
 - That valid requests are accepted, and that junk in a request doesn't stop its reply.
