@@ -122,18 +122,20 @@ At 1 in 500 and beyond, `ROUTE` said `NO-REST` for these trips. The times were u
 ## What's proved, and what's tested
 
 Proved of `ROUTE` and `GUIDE`, for every map and all limits:
-- Unless it's `RETRY` or a refusal of the request itself, the reply that's sent is worked out from the request's own verb, two places and six limits. The lines after `ARRIVE` or `REST` are the planned directions, in order, and each begins with its first segment and the place that it leads to.
-- They have no stairs, no segment that breaks a limit in the direction of travel, and no elevator that was closed when the server last looked, which it does after the search.
+- The reply is for the verb, the two places and the six limits that you sent, unless it's `RETRY` or refuses the request itself.
+- The lines after `ARRIVE` or `REST` are the directions, in order. Each begins with the segment to take and the place that the line leads to.
+- The directions have no stairs, no segment that breaks a limit in the direction of travel, and no elevator that was closed when the server last looked, which it does after the search.
 - The first direction starts at the traveler's place, and each other one where the previous one ended.
-- They follow the shortest route that can be split at resting places, by the true size of that verb's lines. They reach the destination if all of it fits, and otherwise end at the last resting place that does.
+- The directions follow the shortest route that can be split, at resting places, into parts that fit. A part fits if its lines leave 48 bytes of the packet for the first line, however short that is.
+- They reach the destination if the whole route fits, and otherwise end at the last resting place that does.
 - Asking again from there, with the same limits, packet size and closures, gives directions again, and the way that's left is shorter by just what was traveled. So the traveler arrives.
 - `NO-ROUTE` is said exactly when there's no route, and `NO-REST` exactly when there are routes but none can be split. Both go by the closures as they stood at one moment during the request.
-- The lines after `NO-ROUTE` go by those same closures. They name the closed elevators on a shortest way that's within all of the limits, once each and in order, as far as they fit in the packet. Each has the elevator's id, and the name of the first of its segments on that way.
+- The lines after `NO-ROUTE` go by those same closures. They name the closed elevators on a shortest way that you could use with every elevator open, once each and in order, as far as they fit in the packet. Each has the elevator's id, and the name of the first of its segments on that way.
 - `NO-ROUTE` comes alone exactly when there would be no route whichever elevators were open.
 
 Proved of `GUIDE`:
-- Segments share a line exactly when the rule for joining says so, and the line has their heading, a piece for each in order, and their name.
-- If you take a line's first segment and keep to its heading, the map has just one way on at each place until its TO, and that's the line's next piece.
+- A line ends just where "The protocol" says that it does. It has its segments' heading, a piece for each in order, and their name.
+- If you take a line's first segment and keep to its heading, the map has just one way on at each place until its TO, and that's the line's next piece. A heading is one of eight compass points, so a way that's only a few degrees off may count as another heading, and not as a fork.
 - For the same places, limits, packet size and closures, it finds directions wherever `ROUTE` does, by a way that's no longer, and finds no route exactly when `ROUTE` does. Its search is longer, though, so it can run out of time where `ROUTE`'s doesn't.
 
 Proved of marks:
@@ -150,17 +152,22 @@ Proved of packets:
 - A datagram that has been read as a request, and is padded to 256 bytes, gets one reply, to its sender and under its tag.
 - Nothing that the server sends is larger than its request, or than 1,200 bytes.
 
-The proofs take the libraries' word for storage, signatures, sums and reading numbers. They don't show that a request's work ends without a panic, and they allow `RETRY` for any search or mark. A closure that's confirmed after the server's last look, such as while the reply is on its way, isn't in that reply. An elevator that reopens during the search may still get its `CLOSED` line.
+Where the proofs stop:
+- They take the libraries' word for storage, signatures, sums and reading numbers.
+- They cover what the server does to marks, and not what happens to its files. A data folder that's cut short or replaced can lose a closure without a warning (see REVIEWS.md), so check `STATUS` after you copy or restore one.
+- They don't show that a request's work ends without a panic, and they allow `RETRY` for any search or mark.
+- A closure that's confirmed after the server's last look, such as while the reply is on its way, isn't in that reply. An elevator that reopens during the search may still be avoided, or get its `CLOSED` line.
 
 Only tested:
 - That valid requests are accepted, and that junk in a request doesn't stop its reply.
 - That a search ends within its 5 seconds, on maps of 250,000 places. slow/few_rests.py tries the hardest ones for `ROUTE`, and that `GUIDE` answers wherever `ROUTE` gives directions. On a much larger map, or for `GUIDE` with very few rests, a long trip could get `RETRY` every time.
 - That a whole map is accepted, and which file a refusal blames.
 - Reading the map's rows, receiving a datagram, splitting it into words, and reading a signature's hex and the words of `STATUS`.
-- Which compass point a segment has, how METERS, a piece and the rest of a `ROUTE` line are written, and the replies to `STATUS` and to a mark that's refused.
+- Which compass point a segment has, and how METERS, a `GUIDE` piece and a `ROUTE` line's words after TO are written.
+- The words after `MARKED`, and the replies to `STATUS` and to a mark that's refused.
 - That a confirmed mark survives crashes and power cuts, that a start on a lost data folder is refused, and that a second `--first-start` is too.
 - That stamps differ from mark to mark and from store to store, so that an earlier `open` never fits, that they survive restarts, and that a store from before stamps keeps its marks. That they can't be guessed rests on the system's random numbers.
 - What a refused start says and exits with, and that it doesn't listen or create a store.
-- That a flood of searches doesn't hold up marks, and that one from fewer than 1,024 addresses leaves other senders a turn. It can still slow their long trips until those get `RETRY`.
+- That a flood of searches doesn't hold up marks, and that one from fewer than 1,024 addresses leaves other senders a turn. It can still slow their long trips until those get `RETRY`. Their turn is only tested with stand-in searches that do no work. With real ones, a flood from 50 addresses has made even a one-segment trip get `RETRY` (see REVIEWS.md).
 
 Tests also compare both verbs with slow models, on random towns and limits, follow `GUIDE`'s lines by their headings, and close an elevator while the built server is searching through it.
