@@ -20,7 +20,7 @@ LIMITS are `slope_up=5 slope_down=8 curb_up=20 curb_down=50 width=800 cobbles=fl
 
 *Right answer:* a refused start, or else `NO-ROUTE` for the trip. By rule 6, only an operator's say-so undoes a closure, and only `--first-start` should begin a new store.
 
-*What it did:* it listened, `STATUS santa-justa` said `open 0`, and the trip was `ARRIVE 594`, by that elevator. The other cuts that lost a mark were refused, as was a cut among the marks when the server had been stopped by SIGTERM.
+*What it did:* it listened, `STATUS santa-justa` said `open 0`, and the trip was `ARRIVE 594`, by that elevator. Cuts from byte 1,322 up to the record did that too. Earlier ones were refused, apart from the cut to one byte, and so was a cut that lost a mark after the server that took it was stopped by SIGTERM.
 
 **2. A flood from far fewer than 1,024 addresses denies others even the shortest trip.** Serve the map of `write_map()` in test/city.py, on four cores. Send `ROUTE 0 249999 LIMITS` steadily for 27 s, from loopback addresses in rotation. After 3 s, ask `ROUTE 0 tower LIMITS` once a second, each time from an address that has sent nothing else.
 
