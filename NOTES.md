@@ -1,7 +1,7 @@
 # Notes
 
 ## Open questions
-- A line for each closed elevator can clash with rule 7, since two `CLOSED` lines can overfill a packet of 256 bytes, and nine one of 1,200. Rule 7 wins, so the list ends before the first line that doesn't fit. The first always fits. Should the reply say that it was cut short? For now it doesn't, since the ticket has no line for that.
+None.
 
 ## Rules that must always hold
 1. I'm never sent along stairs, or along a segment that breaks one of my limits in the direction that I travel it.
@@ -22,6 +22,7 @@
 - `GUIDE` puts a segment on the line before it exactly when they have the same name and the same heading, that isn't `-`, neither is an elevator, the place between them isn't a rest, and no other segment on the map leaves that place with that heading.
 - Each verb goes by the true size of its own lines. A `GUIDE` line names only its first segment and its last place, so a route may fit though a part of it wouldn't. If nothing shorter fits, `GUIDE` may even go back a segment, to begin a line with a shorter id.
 - `NO-ROUTE` is followed by a `CLOSED` line for each closed elevator on the shortest way that I could use with every elevator open, wherever its resting places are. They come in the order that I'd meet them, once each, with the name of the first segment that I'd ride.
+- Rule 7 outranks a line for each closed elevator, so the list ends before the first line that doesn't fit. The reply doesn't say that it was cut.
 - `CLOSED` lines go by the same closures as their `NO-ROUTE`, so one may name an elevator that reopened during the search. They may use all of the packet that the tag and `NO-ROUTE` leave.
 - A `GUIDE` that runs out of time says `RETRY`, and doesn't fall back on `ROUTE`'s way.
 - The map says which places are level resting places. The server doesn't guess that from the slopes nearby.
