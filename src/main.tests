@@ -614,6 +614,45 @@ test "a map that's cut short, or has no sum, is refused before a store is made" 
   })
 }
 
+// Adds a last column, which is empty but for these rows' notes.
+fn with_notes(file: [u8], notes: [(Str, Str)], line_end: Str = "\n") -> Text {
+  rows = file.utf8_lossy().lines().map(row => {
+    note = notes.first_where(((id, _)) => row.starts_with("{id},"))?.1 else ""
+    "{row},{if row.starts_with("id,") { "note" } else { note }}{line_end}"
+  })
+
+  rows.join("")
+}
+
+test "two ditto marks don't hide the row between them" {
+  with_machine(() => {
+    write_segments(with_notes(segments, [("7", `"`), ("8", `"`)]))
+    expect_refusal(restart("--first-start"), 1, "segments.csv: line 8")
+  })
+}
+
+test "a quoted note of two lines is refused in either file" {
+  with_machine(() => {
+    note = "\"wet\nstone\""
+    write_segments(with_notes(segments, [("3", note)]))
+    expect_refusal(restart("--first-start"), 1, "segments.csv: line 4")
+
+    noted = with_notes(places, [("comercio", note)])
+    write_file("map/places.csv", noted)
+    write_file("map/segments.csv", segments)
+    write_file("map/SHA256SUMS", sum_line("places.csv", noted) + sum_line("segments.csv", segments))
+    expect_refusal(restart("--first-start"), 1, "places.csv: line 2")
+  })
+}
+
+test "a quoted note on one line is ignored, whichever way the lines end" {
+  with_machine(() => {
+    write_segments(with_notes(segments, [("7", `"wet, ""slick"" stone"`)], each("\n", "\r\n")))
+    expect_start(restart("--first-start"))
+    expect trip_to_chiado() == "ARRIVE 594"
+  })
+}
+
 test "a closed elevator is avoided until it's opened again" {
   with_server(() => {
     by_elevator = """
