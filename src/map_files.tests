@@ -71,6 +71,34 @@ test "a bad place rejects the map" {
   }
 }
 
+// What might be typed in a column that the server ignores.
+const odd_notes: List<Text> = ["", "wet", `"`, `""`, `"wet`, `wet"`, `"a,b"`, `"a""b"`, `"a""`, "#"]
+
+test "whatever the ignored cells hold, a map is refused or has every one of its rows" {
+  is_segments = each(false, true)
+  (is_first_column, line_end) = (each(false, true), each("\n", "\r\n", "\r"))
+  rows: List<Text> = if is_segments {
+    [header.trim(), "s,a,b,ramp,,1,0,0,0,0,900,none,", "t,b,a,ramp,,1,0,0,0,0,900,none,"]
+  } else {
+    two_places.lines().map(row => "{row}")
+  }
+
+  for choice in 0..odd_notes.size.pow(rows.size) {
+    var file = ""
+    for at, row in rows {
+      note = odd_notes[choice / odd_notes.size.pow(at) % odd_notes.size]
+      file.add(if is_first_column { "{note},{row}" } else { "{row},{note}" })
+      file.add(if at == 1 { line_end } else { "\n" })
+    }
+
+    town = (if is_segments { parse(two_places, file) } else { parse(file, header) }) catch _ {
+      continue
+    }
+
+    expect town.places.size == 2 and town.segments.size == if is_segments { 2 } else { 0 }
+  }
+}
+
 const demo = embed "../demo/lisbon/"
 
 // Loads the demo map with one file changed, and returns the file that's blamed.
