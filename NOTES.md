@@ -16,6 +16,7 @@ None.
 10. `GUIDE` never sends me further than I need to go for its directions to fit, and unless it says `RETRY`, it gives directions wherever `ROUTE` would.
 11. An elevator that I'm told of is marked as closed, and lies on a way to my destination that's within all of my limits.
 12. If `NO-ROUTE` comes alone, waiting for an elevator won't help me.
+13. No row of the map is silently left out.
 
 ## Other rules
 - A route that's too long for one packet needs resting places that are close enough together. The server takes the shortest such route, even if that's a detour. If there's none, it says `NO-REST`, and not that there's no route.
@@ -34,7 +35,7 @@ None.
 - A trip from a place to itself is `ARRIVE 0`, with no directions.
 - Limits apply to elevators too, such as to the width of their doors. Closing an elevator closes all of its segments.
 - A slope with more than two decimals is refused and not rounded, in a request or in the map. So is a limit that's unknown or given twice.
-- A segment joins two different places, is over 0 and at most 100,000 meters long, and has slopes of at most 1,000%. Other columns in the map's files are ignored.
+- A segment joins two different places, is over 0 and at most 100,000 meters long, and has slopes of at most 1,000%. Other columns in the map's files are ignored, and so is a row whose cells are all empty. A lone carriage return in a cell counts as spanning lines.
 - SHA256SUMS has just two lines, each of 64 lowercase hex digits, two spaces, the file's name and a line feed. A bad map is reported before any fault of the data folder or of `--gone`.
 - The map is read only at startup. A mark is kept even while the map lacks its elevator. An elevator is known only by its id, so a map that gives a closed elevator's id to another one isn't noticed.
 - An id that begins with a dash is given as `--gone=ID`.

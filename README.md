@@ -96,7 +96,7 @@ After `NO-ROUTE`, there's a line `CLOSED ID NAME` for each closed elevator on th
 
 ## The map
 
-A map is a folder with two CSV files and their sums, like those in demo/lisbon. Ids are 1 to 32 printable ASCII characters, with no spaces. The server won't start if any row is bad, or if the sums are missing, malformed or don't match.
+A map is a folder with two CSV files and their sums, like those in demo/lisbon. Ids are 1 to 32 printable ASCII characters, with no spaces. The server won't start if any row is bad, or if the sums are missing, malformed or don't match. A cell can't span lines, in any column, since two stray quotes would then hide the rows between them. The refusal names the file, and the line where that row begins.
 
 - **places.csv** has `id`, `latitude`, `longitude` and `rest`, which is `yes` for a level resting place and otherwise `no`.
 - **segments.csv** has `id`, `from`, `to`, `kind` (sidewalk, crossing, ramp, stairs or elevator), `elevator` (its id, for that kind only), `length` (in meters), a column for each of the six limits, and `name` (up to 100 bytes, or empty). Up and down are as met going from `from` to `to`, and are swapped on the way back.
@@ -161,7 +161,7 @@ Where the proofs stop:
 Only tested:
 - That valid requests are accepted, and that junk in a request doesn't stop its reply.
 - That a search ends within its 5 seconds, on maps of 250,000 places. slow/few_rests.py tries the hardest ones for `ROUTE`, and that `GUIDE` answers wherever `ROUTE` gives directions. On a much larger map, or for `GUIDE` with very few rests, a long trip could get `RETRY` every time.
-- That a whole map is accepted, and which file a refusal blames.
+- That a whole map is accepted, that none of its rows is left out, and which file a refusal blames.
 - Reading the map's rows, receiving a datagram, splitting it into words, and reading a signature's hex and the words of `STATUS`.
 - Which compass point a segment has, and how METERS, a `GUIDE` piece and a `ROUTE` line's words after TO are written.
 - The words after `MARKED`, and the replies to `STATUS` and to a mark that's refused.

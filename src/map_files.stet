@@ -107,7 +107,24 @@ BadRow is Shown {
   fn text(self) -> LogLine { "{@id} {@problem}" }
 }
 
+data OpenQuote { line: Size }
+
+OpenQuote is Shown {
+  fn text(self) -> LogLine {
+    "line {@line} has an unpaired quote, and a cell can't span lines"
+  }
+}
+
+// CSV lets a quoted cell span lines, so two stray quotes would hide the rows between them. A cell
+// that ends on its own line has its quotes in pairs.
+fn check_one_row_per_line(text: Str) {
+  for index, line in text.lines() {
+    if line.split('\r').any(part => part.count(`"`) % 2 == 1) { fail OpenQuote { line: index + 1 } }
+  }
+}
+
 fn add_places(edit town: Town, text: Str) {
+  check_one_row_per_line(text)
   for row in csv.decode<PlaceRow>(text, ',') {
     PlaceRow { id, latitude, longitude, rest } = row
     if town.find_place(id) is not none { fail BadRow { id, problem: "is listed twice" } }
@@ -116,6 +133,7 @@ fn add_places(edit town: Town, text: Str) {
 }
 
 fn add_segments(edit town: Town, text: Str) {
+  check_one_row_per_line(text)
   var seen = Set<Text>()
   for row in csv.decode<SegmentRow>(text, ',') {
     if not seen.add(row.id) { fail BadRow { id: row.id, problem: "is listed twice" } }

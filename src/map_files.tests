@@ -50,7 +50,8 @@ test "a bad segment rejects the map" {
     ("s,a,b,ramp,,1,0,0,0,-90,900,none,", "curb_down"),
     ("s,a,b,ramp,,1,0,0,0,0,,none,", "width"),
     ("s,a,b,ramp,,1,0,0,0,0,900,,", "cobbles"),
-    ("s,a,b,ramp,,1,0,0,0,0,900,none,\"two\nlines\"", "name"),
+    ("s,a,b,ramp,,1,0,0,0,0,900,none,\"two\nlines\"", "line 2"),
+    ("s,a,b,ramp,,1,0,0,0,0,900,none,two\tcolumns", "name"),
     ("s,a,b,ramp,,1,0,0,0,0,900,none,\ns,b,a,ramp,,1,0,0,0,0,900,none,", "is listed twice"),
   ] {
     problem = problem_with(two_places, rows)
@@ -97,6 +98,11 @@ test "whatever the ignored cells hold, a map is refused or has every one of its 
 
     expect town.places.size == 2 and town.segments.size == if is_segments { 2 } else { 0 }
   }
+}
+
+test "a row that has only a note isn't skipped as blank" {
+  places = "id,latitude,longitude,rest,note\na,38.7,-9.1,yes,\n,,,,wet\n"
+  expect problem_with(places, "").starts_with("places.csv")
 }
 
 const demo = embed "../demo/lisbon/"
