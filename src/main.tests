@@ -240,11 +240,47 @@ test "whatever fails as an older store is stamped, its closure and a stamp that 
   })
 }
 
+data Backup { files: List<(Text, List<u8>)> }
+
+fn back_up() -> Backup {
+  Backup { files: io.list_names("data").map(name => (name, io.read("data/{name}"))) }
+}
+
+// Kills any server, and leaves just the backup's files in the data folder.
+fn Backup.restore(self) {
+  if scenarios.program_is_running() { kill() }
+  for name in io.list_names("data") { remove_file("data/{name}") }
+  for (name, bytes) in @files { write_file("data/{name}", bytes) }
+}
+
+test "after a restore, a copy of an old open doesn't reopen the elevator" {
+  with_server(() => {
+    _ = mark("santa-justa closed 1")
+    send_sigterm()
+    backup = back_up()
+    expect_start(restart())
+    earlier = opening("santa-justa", 2)
+    expect ask(earlier) == "m MARKED santa-justa open 2\n"
+    expect mark("santa-justa closed 3") == "m MARKED santa-justa closed 3\n"
+
+    backup.restore()
+    expect_start(restart())
+    expect status("santa-justa") == "closed 1"
+    expect ask(earlier) == "m CONFLICT santa-justa closed 1\n"
+    expect trip_to_chiado() == "NO-ROUTE"
+
+    fresh = opening("santa-justa", 2)
+    expect ask(fresh) == "m MARKED santa-justa open 2\n"
+    expect_start(restart())
+    expect ask(fresh) == "m MARKED santa-justa open 2\n"
+  })
+}
+
 type Interlude = nothing | crash | new_folder | restored_backup
 
 test "no open that was signed before a closure undoes it, whatever happens in between" {
   with_server(() => {
-    backup = io.list_names("data").map(name => (name, io.read("data/{name}")))
+    backup = back_up()
     var openings = List<Text>(), latest = each(0..=2)
     for made in 0..=latest {
       if made > 0 { _ = mark("castelo closed {made}") }
@@ -257,8 +293,7 @@ test "no open that was signed before a closure undoes it, whatever happens in be
       :crash => expect_start(restart())
       :new_folder => expect_start(restart("--first-start", folder: "new"))
       :restored_backup => {
-        kill()
-        for (name, bytes) in backup { write_file("data/{name}", bytes) }
+        backup.restore()
         expect_start(restart())
       }
     }
