@@ -306,6 +306,35 @@ test "no open that was signed before a closure undoes it, whatever happens in be
   })
 }
 
+type Episode = marked(elevators.Condition) | backed_up | restarted | restored(u8)
+type History = List<Episode> where it.size <= 8
+
+test "whatever came before a start, its stamps are new and no earlier open changes anything" (
+  history: History,
+) {
+  with_server(() => {
+    var backups: List<Backup> = [back_up()], stamps = Set<Text>(), openings = List<Text>()
+    for episode in history {
+      (latest, stamp) = full_status("castelo")
+      next = 1 + (latest.cut(' ').1?.to_int() else panic("a mark has a number"))
+      _ = stamps.add(stamp)
+      openings.push(opening("castelo", next))
+      match episode {
+        :marked(:open) => expect ask(opening("castelo", next)).starts_with("m MARKED")
+        :marked(:closed) => expect mark("castelo closed {next}").starts_with("m MARKED")
+        :backed_up => backups.push(back_up())
+        :restarted | :restored(_) => {
+          if episode is :restored(choice) { backups[Int(choice) % backups.size].restore() }
+          expect_start(restart())
+          at_start = full_status("castelo")
+          for packet in openings { _ = ask(packet) }
+          expect full_status("castelo") == at_start and not stamps.has(at_start.1)
+        }
+      }
+    }
+  })
+}
+
 test "a mark needs the operator's signature on all of its parts" {
   with_server(() => {
     _ = mark("castelo closed 1")
