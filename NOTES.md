@@ -9,7 +9,7 @@ None.
 3. The first direction starts where I am, and each of the others starts where the previous one ended.
 4. My directions fit in one packet. They end at my destination, or at a level resting place from which asking again gets me there.
 5. I'm told that there's no route exactly when there is none. No limit of mine is relaxed, rounded or filled in for me.
-6. An elevator that an operator closed is opened only by an `open` that was signed after that closure, despite crashes and forged, repeated, early or late packets. A lost data folder or a new map never opens it without an operator's say-so, which is `--first-start` or `--gone`.
+6. An elevator that an operator closed is opened only by an `open` that was signed after that closure and after the server's latest start, despite crashes and forged, repeated, early or late packets. A lost data folder or a new map never opens it without an operator's say-so, which is `--first-start` or `--gone`.
 7. Nobody can use the server to flood me: a reply is never larger than its request.
 8. I'm never given a route, or told there's none, from a map file that doesn't match its sum.
 9. If I take the first segment of a `GUIDE` line and keep to its heading, there's only one way on at each place until its TO. That way is just the line's pieces, and has no stairs, no closed elevator and nothing beyond my limits.
@@ -41,7 +41,6 @@ None.
 - An id that begins with a dash is given as `--gone=ID`.
 - Repeating an elevator's latest mark confirms it again. Until its first, that's `open 0`. To be sure that an `open` which got no reply can't take effect later, send `closed` with the same number.
 - A closure that carries a stamp is `BAD arguments`. One that's signed ahead of its turn can still take effect when that turn comes.
-- An elevator that has never been marked, or whose mark was saved before there were stamps, gets its stamp at the next start whose map has it. That start fails if it can't save the stamp.
 - OPERATOR_KEY needs at least 16 bytes. One that begins with `hex:` or `base64:` is decoded first, which the demo client doesn't do. If the data folder is lost, make a first start and mark the closed elevators again. Change the key too, since old closures could then be replayed.
 - `--first-start` is refused while `DATA_THERE=1` is set. A first start that fails because its port is taken has already made its store, so the next try leaves the option out.
 - A datagram gets no reply if it's over 2,048 bytes, lacks a tag and a known verb, or is smaller than its `PAD` reply would be.

@@ -14,7 +14,7 @@ A UDP server that finds the shortest wheelchair route within a traveler's own li
 
 A first start's log suggests setting `DATA_THERE=1`, which isn't needed. A refused start never listens, creates no store and changes no mark. It says what to do on standard error, and exits with 2, or with 1 for a bad map.
 
-A store that has stamps (see below) can't be opened by a build from before them, so going back takes a backup.
+The stores of earlier builds still open, with their marks. Those builds can't open them afterward, so going back takes a backup.
 
 The demo map has real street names but **invented figures**, so don't travel by it. The demo client tags, pads and signs requests:
 
@@ -60,16 +60,16 @@ A request is one datagram of text: `TAG VERB ARGUMENTS`. The tag is 1 to 16 prin
 | | `NO-ROUTE` alone | There's none within these limits, even with every elevator open. |
 | | `NO-REST` | There are routes, but their resting places are too far apart for this size of packet. |
 | `GUIDE FROM TO LIMITS` | As for `ROUTE` | A line gives a whole stretch of street, so more of the way fits, and fewer trips need a detour to a resting place. |
-| `STATUS ID` | `ELEVATOR ID open\|closed N STAMP` | N counts the elevator's marks so far. STAMP is 16 lowercase hex digits, drawn at random for each mark. |
+| `STATUS ID` | `ELEVATOR ID open\|closed N STAMP` | N counts the elevator's marks so far. STAMP is 16 lowercase hex digits, drawn at random at each mark and each start. |
 | `MARK ID closed N SIGNATURE` or `MARK ID open N STAMP SIGNATURE` | `MARKED ID open\|closed N` | The mark is on disk. |
-| | `CONFLICT ID open\|closed N` | Your N wasn't one more than that of the latest mark, which is shown, or your STAMP isn't that mark's. |
+| | `CONFLICT ID open\|closed N` | Your N wasn't one more than that of the latest mark, which is shown, or your STAMP isn't the current one. |
 | | `DENIED` | SIGNATURE isn't the HMAC-SHA-256, in hex, of the words before it from `MARK` on, under OPERATOR_KEY. |
 | Any | `UNKNOWN ID` | The map has no such place or elevator. |
 | | `BAD PART` | That part of the request is missing or malformed. |
 | | `PAD 256` | The request is too short. |
 | | `RETRY` | The server is too busy, the search took over 5 seconds, or the mark may not have been saved. |
 
-N has no leading zeros. To open an elevator, quote the stamp that `STATUS` gives. Nobody can know a closure's stamp beforehand, so an `open` that was signed earlier can't undo it. A rightly signed repeat of the latest mark is confirmed again, whatever its stamp, and changes nothing.
+N has no leading zeros. To open an elevator, quote the stamp that `STATUS` gives. Nobody can know a closure's stamp beforehand, so an `open` that was signed earlier can't undo it. Every start draws new stamps, so an `open` from before a restart or a restore changes nothing, and has to be signed again. A rightly signed repeat of the latest mark is confirmed again, whatever its stamp, and changes nothing.
 
 All six limits are required, in any order. A segment that exactly meets one is within it.
 
@@ -140,7 +140,7 @@ Proved of `GUIDE`:
 
 Proved of marks:
 - The saved closures are changed only by a mark whose signature, over its elevator, condition, number and any stamp as they were sent, has been checked against OPERATOR_KEY. It changes no other elevator.
-- A closed elevator is opened only by a mark that quotes its current stamp. Each new mark is saved with a newly drawn stamp, and nothing else replaces one.
+- A closed elevator is opened only by a mark that quotes its current stamp. Each new mark comes with a newly drawn stamp, and only a start replaces one otherwise.
 - No mark is ever removed, or replaced by any but the next in number. The store also checks this on every write.
 - `MARKED` is only said once the store has taken the mark.
 
@@ -166,7 +166,7 @@ Only tested:
 - Which compass point a segment has, and how METERS, a `GUIDE` piece and a `ROUTE` line's words after TO are written.
 - The words after `MARKED`, and the replies to `STATUS` and to a mark that's refused.
 - That a confirmed mark survives crashes and power cuts, that a start on a lost data folder is refused, and that a second `--first-start` is too.
-- That stamps differ from mark to mark and from store to store, so that an earlier `open` never fits, that they survive restarts, and that a store from before stamps keeps its marks. That they can't be guessed rests on the system's random numbers.
+- That stamps differ from mark to mark and from start to start, so that an earlier `open` never fits, and that an earlier build's store keeps its marks. That stamps can't be guessed rests on the system's random numbers.
 - What a refused start says and exits with, and that it doesn't listen or create a store.
 - That a flood of searches doesn't hold up marks, and that one from fewer than 1,024 addresses leaves other senders a turn. It can still slow their long trips until those get `RETRY`. Their turn is only tested with stand-in searches that do no work. With real ones, a flood from 50 addresses has made even a one-segment trip get `RETRY` (see REVIEWS.md).
 

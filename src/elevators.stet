@@ -10,17 +10,18 @@ pub type Condition = open | closed
 // An elevator's marks are numbered from 1, in the order that they were made.
 pub data Mark { condition: Condition, number: Size }
 
-// Each mark is saved with a random stamp, so whoever can quote that has seen the mark.
+// An elevator gets a random stamp at each mark and each start, so whoever can quote that has seen
+// its mark since then. Stamps aren't saved, or a restore would bring back one that's been used.
 pub type Stamp = Text where it.size == 16 and is_lowercase_hex(it)
 
 pub fn new_stamp() -> Stamp { codec.hex(Random.bytes(8)) }
 
 pub type State {
   marks: store.Table<Text, Mark> = store.Table(),
-  stamps: store.Table<Text, Stamp> = store.Table(),
+  stamps: store.Table<Text, Stamp, store.Unsaved> = store.Table(),
 }
 
-pub State is store.Tables
+pub State is store.Tables { removed = ["stamps"] }
 
 pub State is saved_state.Stored {
   // Whatever code changes the state, no mark is removed, and each gives way only to the next. So a
@@ -88,20 +89,12 @@ pub spec fn State.is_unchanged(self, before: State, elevator: Str) -> Bool {
     and @stamp(elevator) == before.stamp(elevator)
 }
 
-// Stamps those that have never been marked, or whose marks were saved before there were stamps.
-pub fn add_missing_stamps(elevators: [Text]) {
-  saved = database.state()
-  missing = elevators.filter(id => saved.stamp(id) is none).map(id => (id, new_stamp()))
-  if missing.is_empty() { return }
+pub fn draw_stamps(elevators: [Text]) {
+  drawn = elevators.map(id => (id, new_stamp()))
   database.change(rules.no_caller(), (state, _) => {
-    claim every id: Text {
-      state.latest_mark(id) == (old state).latest_mark(id)
-        and ((old state).stamp(id) is none or state.stamp(id) == (old state).stamp(id))
-    }
+    claim every id: Text { state.latest_mark(id) == (old state).latest_mark(id) }
 
-    for (id, stamp) in missing {
-      if not state.stamps.has(id) { state.stamps.put(id, stamp) }
-    }
+    for (id, stamp) in drawn { state.stamps.put(id, stamp) }
   })
 }
 

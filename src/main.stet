@@ -16,7 +16,7 @@ import ./startup
 claim never uses Udp except [net.listen_udp, Udp.receive, server.Server.answer]
 
 // A mark is saved only once it has been checked against the operators' key. Stamping saves none.
-claim never uses saved_state.Database.change except [operators.save, elevators.add_missing_stamps]
+claim never uses saved_state.Database.change except [operators.save, elevators.draw_stamps]
 claim never uses saved_state.Database.write
 claim never uses operators.save except [operators.submit]
 
@@ -65,7 +65,7 @@ fn main() {
   startup.check_data_folder(options.data.path(), options.first_start)
   with saved_state.Store = database.open_in(options.data.path()) {
     startup.check_closures(town, options.gone)
-    elevators.add_missing_stamps(town.elevators.keys())
+    elevators.draw_stamps(town.elevators.keys())
     _serving = serving.begin()
     socket = net.listen_udp(options.listen.host, options.listen.port)
     server = Server { socket, town, operator_key }

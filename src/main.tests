@@ -159,19 +159,16 @@ test "an early open doesn't undo a later closure, whether it's copied or held ba
   })
 }
 
-test "an elevator is opened by its closure's stamp, which only a new mark changes" {
+test "an elevator is opened by its closure's stamp, which only a new mark or a start changes" {
   with_server(() => {
     unmarked = stamp_of("santa-justa")
-    power_loss()
-    expect_start(restart())
-    expect stamp_of("santa-justa") == unmarked
-
     _ = mark("santa-justa closed 1")
-    closed = stamp_of("santa-justa")
+    first = stamp_of("santa-justa")
     expect mark("santa-justa closed 1") == "m MARKED santa-justa closed 1\n"
-    expect stamp_of("santa-justa") == closed and closed != unmarked
+    expect stamp_of("santa-justa") == first and first != unmarked
     expect_start(restart())
-    expect stamp_of("santa-justa") == closed
+    closed = stamp_of("santa-justa")
+    expect closed != first and closed != unmarked
 
     expect mark("santa-justa open 2 {closed}") == "m MARKED santa-justa open 2\n"
     opened = stamp_of("santa-justa")
@@ -202,32 +199,42 @@ test "an open needs a well-formed stamp, and a closure takes none" {
   })
 }
 
-// The journals of a build without stamps, after santa-justa closed 1 and castelo closed 1, open 2.
+// The journals of earlier builds, after santa-justa closed 1 and castelo closed 1, open 2.
 const store_before_stamps = embed "../test/store-before-stamps/"
+const store_with_stamps = embed "../test/store-with-stamps/"
+const saved_stamp = "b212a4fcc00a7b23"  // santa-justa's, in that store
 
-test "a store from before stamps keeps its marks, and each copy of it gets stamps of its own" {
+fn write_older_store(has_stamps: Bool, folder: Str = "data") {
+  if has_stamps {
+    for (name, bytes) in store_with_stamps { write_file("{folder}/{name}", bytes) }
+  } else {
+    for (name, bytes) in store_before_stamps { write_file("{folder}/{name}", bytes) }
+  }
+}
+
+test "an older store keeps its marks, and each copy of it gets stamps of its own" {
   with_machine(() => {
-    var stamps = Set<Text>()
+    has_stamps = each(false, true)
+    var stamps = Set<Text>.of([saved_stamp])
     for folder in ["data", "copy"] {
-      for (name, bytes) in store_before_stamps { write_file("{folder}/{name}", bytes) }
+      write_older_store(has_stamps, folder)
       expect_start(restart(folder: folder))
       expect status("santa-justa") == "closed 1" and status("castelo") == "open 2"
       expect trip_to_chiado() == "NO-ROUTE"
-      stamp = stamp_of("santa-justa")
-      expect stamps.add(stamp) and stamps.add(stamp_of("castelo"))
+      expect stamps.add(stamp_of("santa-justa")) and stamps.add(stamp_of("castelo"))
 
       power_loss()
       expect_start(restart(folder: folder))
-      expect stamp_of("santa-justa") == stamp
-      expect mark("santa-justa open 2 {stamp}") == "m MARKED santa-justa open 2\n"
+      expect stamps.add(stamp_of("santa-justa"))
+      expect ask(opening("santa-justa", 2)) == "m MARKED santa-justa open 2\n"
       expect trip_to_chiado() == "ARRIVE 594"
     }
   })
 }
 
-test "whatever fails as an older store is stamped, its closure and a stamp that was shown are kept" {
+test "whatever fails as an older store is first opened, its closure is kept" {
   with_machine(() => {
-    for (name, bytes) in store_before_stamps { write_file("data/{name}", bytes) }
+    write_older_store(has_stamps: each(false, true))
     shown = simulate(() => {
       _ = restart()
       ask("a STATUS santa-justa", client: "early")
@@ -236,7 +243,7 @@ test "whatever fails as an older store is stamped, its closure and a stamp that 
     if scenarios.program_is_running() { power_loss() }
     expect_start(restart())
     expect status("santa-justa") == "closed 1"
-    if shown != "" { expect ask("a STATUS santa-justa") == shown }
+    expect ask("a STATUS santa-justa") != shown
   })
 }
 
@@ -382,6 +389,17 @@ test "a mark that can't be saved isn't confirmed" {
   })
 }
 
+test "a restart on a full disk still answers travelers" {
+  with_server(() => {
+    _ = mark("santa-justa closed 1")
+    if each(true, false) { kill() } else { send_sigterm() }
+    set_disk_fault(:full)
+    expect_start(restart())
+    expect status("santa-justa") == "closed 1" and trip_to_chiado() == "NO-ROUTE"
+    expect mark("castelo closed 1") == "m RETRY\n"
+  })
+}
+
 // A repeat changes nothing, so it would have no write of its own to wait for.
 test "a repeat isn't confirmed while the first copy is still on its way to the disk" {
   with_server(() => {
@@ -408,11 +426,14 @@ test "a repeat isn't confirmed while the first copy is still on its way to the d
 
 test "whatever fails, a confirmed closure is kept" {
   with_server(() => {
+    early = opening("castelo", 2)
     confirmation = "m MARKED castelo closed 1\n"
     if simulate(() => mark("castelo closed 1")) != confirmation {
       expect mark("castelo closed 1", client: "retry") == confirmation
     }
 
+    expect ask(early, client: "early") == "m CONFLICT castelo closed 1\n"
+    expect status("castelo") == "closed 1"
     power_loss()
     expect_start(restart())
     expect status("castelo") == "closed 1"
