@@ -521,10 +521,12 @@ test "whichever of its files are lost, no server answers without the closure" {
 const manual_chair = "slope_up=5 slope_down=8 curb_up=20 curb_down=50 width=800 cobbles=flat"
 const power_chair = "slope_up=10 slope_down=10 curb_up=50 curb_down=50 width=900 cobbles=rough"
 
-// Returns the first line of the reply. This chair can only get there by santa-justa.
-fn trip_to_chiado() -> Text {
-  ask("a ROUTE rossio chiado {manual_chair}").trim_prefix("a ").cut('\n').0
+fn first_line(trip: Str) -> Text {
+  ask("a ROUTE {trip} {manual_chair}").trim_prefix("a ").cut('\n').0
 }
+
+// This chair can only get there by santa-justa.
+fn trip_to_chiado() -> Text { first_line("rossio chiado") }
 
 type Elevator = santa_justa | castelo
 
@@ -599,11 +601,17 @@ test "routes and statuses follow the operators' latest marks, whatever else arri
 
 fn sum_line(file: Str, contents: [u8]) -> Text { "{codec.hex(sha256.sha256(contents))}  {file}\n" }
 
-// Replaces segments.csv, and makes new sums.
-fn write_segments(contents: [u8]) {
-  write_file("map/segments.csv", contents)
-  write_file("map/SHA256SUMS", sum_line("places.csv", places) + sum_line("segments.csv", contents))
+// Replaces the map's files, and makes new sums.
+fn write_map(places_csv: [u8], segments_csv: [u8]) {
+  write_file("map/places.csv", places_csv)
+  write_file("map/segments.csv", segments_csv)
+  write_file(
+    "map/SHA256SUMS",
+    sum_line("places.csv", places_csv) + sum_line("segments.csv", segments_csv),
+  )
 }
+
+fn write_segments(contents: [u8]) { write_map(places, contents) }
 
 test "a start is refused just if its map lacks a closed elevator, or has one that's called gone" {
   with_server(() => {
@@ -661,6 +669,80 @@ test "a map that respells a closed elevator is refused" {
     since = restart()
     expect trip_to_chiado() == ""
     expect_refusal(since, 2, "santa-justa")
+  })
+}
+
+// Replaces the map with a straight street from p0 to p2. Its segments are s1 and s2, as far as
+// there are `elevators`, and one whose elevator is empty is a sidewalk.
+fn write_street(elevators: [Str]) {
+  street = "id,latitude,longitude,rest\np0,38.7,-9.1,no\np1,38.8,-9.1,no\np2,38.9,-9.1,no\n"
+  var rows = "{segments.cut('\n').0.utf8_lossy()}\n"
+  for at, elevator in elevators {
+    kind = if elevator.is_empty() { "sidewalk" } else { "elevator" }
+    rows.add("s{at + 1},p{at},p{at + 1},{kind},{elevator},50,0,0,0,0,1500,none,\n")
+  }
+
+  write_map(street, rows)
+}
+
+fn with_closed_lift(scenario: fn()) {
+  with_machine(() => {
+    write_street(["lift", "lift"])
+    expect_start(restart("--first-start"))
+    expect mark("lift closed 1") == "m MARKED lift closed 1\n"
+    scenario()
+  })
+}
+
+test "a map that takes one segment from a closed elevator is refused" {
+  with_closed_lift(() => {
+    for respelled in ["Lift", ""] {
+      write_street(["lift", respelled])
+      since = restart()
+      expect first_line("p1 p2") == ""
+      expect_refusal(since, 2, "elevator lift is closed, but its segment s2 ")
+      expect not since.was_logged("s1")
+    }
+
+    write_street(["lift", "lift"])
+    expect_start(restart())
+    expect first_line("p1 p2") == "NO-ROUTE"
+    write_street(["lift"])
+    expect_start(restart())
+  })
+}
+
+test "--gone excuses a reassigned segment for one start, and a new mark does for good" {
+  with_closed_lift(() => {
+    write_street(["lift", "Lift"])
+    expect_start(restart("--gone lift"))
+    expect first_line("p1 p2") == "ARRIVE 50" and first_line("p0 p1") == "NO-ROUTE"
+    expect mark("lift closed 1") == "m MARKED lift closed 1\n"  // A repeat isn't a new mark.
+    expect_refusal(restart(), 2, "s2")
+
+    expect_start(restart("--gone lift"))
+    expect ask(each(signed("lift closed 2"), opening("lift", 2))).starts_with("m MARKED")
+    expect_refusal(restart("--gone lift"), 2, "Leave out its --gone")
+    expect_start(restart())
+  })
+}
+
+const swapped = segments
+  .replace(",elevator,castelo,", ",elevator,?,")
+  .replace(",elevator,santa-justa,", ",elevator,castelo,")
+  .replace(",elevator,?,", ",elevator,santa-justa,")
+
+test "a map that swaps two elevators' ids is refused if one of them is closed" {
+  with_server(() => {
+    write_segments(swapped)
+    expect_start(restart())
+    write_segments(segments)
+    expect_start(restart())
+    _ = mark("santa-justa closed 1")
+    expect_refusal(restart("--gone santa-justa"), 2, "Leave out its --gone")
+
+    write_segments(swapped)
+    expect_refusal(restart(), 2, "elevator santa-justa is closed, but its segment 8 ")
   })
 }
 
@@ -722,10 +804,7 @@ test "a quoted note of two lines is refused in either file" {
     write_segments(with_notes(segments, [("3", note)]))
     expect_refusal(restart("--first-start"), 1, "segments.csv: line 4")
 
-    noted = with_notes(places, [("comercio", note)])
-    write_file("map/places.csv", noted)
-    write_file("map/segments.csv", segments)
-    write_file("map/SHA256SUMS", sum_line("places.csv", noted) + sum_line("segments.csv", segments))
+    write_map(with_notes(places, [("comercio", note)]), segments)
     expect_refusal(restart("--first-start"), 1, "places.csv: line 2")
   })
 }
