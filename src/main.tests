@@ -672,14 +672,16 @@ test "a map that respells a closed elevator is refused" {
   })
 }
 
-// Replaces the map with a straight street from p0 to p2. Its segments are s1 and s2, as far as
-// there are `elevators`, and one whose elevator is empty is a sidewalk.
-fn write_street(elevators: [Str]) {
+// Replaces the map with a straight street from p0 to p2. Each of its segments, s1 and s2, is
+// part of an elevator, or else is a "sidewalk" or "absent".
+fn write_street(s1: Str, s2: Str) {
   street = "id,latitude,longitude,rest\np0,38.7,-9.1,no\np1,38.8,-9.1,no\np2,38.9,-9.1,no\n"
   var rows = "{segments.cut('\n').0.utf8_lossy()}\n"
-  for at, elevator in elevators {
-    kind = if elevator.is_empty() { "sidewalk" } else { "elevator" }
-    rows.add("s{at + 1},p{at},p{at + 1},{kind},{elevator},50,0,0,0,0,1500,none,\n")
+  for at, owner in [s1, s2] {
+    kind = if owner == "sidewalk" { "sidewalk," } else { "elevator,{owner}" }
+    if owner != "absent" {
+      rows.add("s{at + 1},p{at},p{at + 1},{kind},50,0,0,0,0,1500,none,\n")
+    }
   }
 
   write_map(street, rows)
@@ -687,7 +689,7 @@ fn write_street(elevators: [Str]) {
 
 fn with_closed_lift(scenario: fn()) {
   with_machine(() => {
-    write_street(["lift", "lift"])
+    write_street("lift", "lift")
     expect_start(restart("--first-start"))
     expect mark("lift closed 1") == "m MARKED lift closed 1\n"
     scenario()
@@ -696,25 +698,25 @@ fn with_closed_lift(scenario: fn()) {
 
 test "a map that takes one segment from a closed elevator is refused" {
   with_closed_lift(() => {
-    for respelled in ["Lift", ""] {
-      write_street(["lift", respelled])
+    for respelled in ["Lift", "sidewalk"] {
+      write_street("lift", respelled)
       since = restart()
       expect first_line("p1 p2") == ""
       expect_refusal(since, 2, "elevator lift is closed, but its segment s2 ")
       expect not since.was_logged("s1")
     }
 
-    write_street(["lift", "lift"])
+    write_street("lift", "lift")
     expect_start(restart())
     expect first_line("p1 p2") == "NO-ROUTE"
-    write_street(["lift"])
+    write_street("lift", "absent")
     expect_start(restart())
   })
 }
 
 test "--gone excuses a reassigned segment for one start, and a new mark does for good" {
   with_closed_lift(() => {
-    write_street(["lift", "Lift"])
+    write_street("lift", "Lift")
     expect_start(restart("--gone lift"))
     expect first_line("p1 p2") == "ARRIVE 50" and first_line("p0 p1") == "NO-ROUTE"
     expect mark("lift closed 1") == "m MARKED lift closed 1\n"  // A repeat isn't a new mark.
@@ -743,6 +745,60 @@ test "a map that swaps two elevators' ids is refused if one of them is closed" {
 
     write_segments(swapped)
     expect_refusal(restart(), 2, "elevator santa-justa is closed, but its segment 8 ")
+  })
+}
+
+type Lift = east | west
+type Owner = east | west | sidewalk | absent
+type Revision = marked(Lift, elevators.Condition) | remapped(s1: Owner, s2: Owner, gone: Lift?)
+type Revisions = List<Revision> where it.size <= 10
+
+test "however the maps change, only --gone lets anyone ride a segment that was closed" (
+  revisions: Revisions,
+) {
+  with_machine(() => {
+    var owners = [Owner.east, Owner.east], numbers = [0, 0], is_serving = true
+    var closures = Map<Text, List<Int>>()  // the positions of each closed elevator's segments
+    write_street("east", "east")
+    expect_start(restart("--first-start"))
+    for revision in [Revision.marked(:east, :closed)] + revisions {
+      match revision {
+        :marked(lift, condition) => {
+          own = [0, 1].filter(at => owners[at].name == lift.name)
+          if not is_serving or own.is_empty() { continue }
+          numbers[Int(lift)] += 1
+          if condition is :closed {
+            expect mark("{lift.name} closed {numbers[Int(lift)]}").starts_with("m MARKED")
+            closures[lift.name] = own
+          } else {
+            expect ask(opening(lift.name, numbers[Int(lift)])).starts_with("m MARKED")
+            _ = closures.swap_remove(lift.name)
+          }
+        }
+        :remapped(s1, s2, gone) => {
+          owners = [s1, s2]
+          write_street(s1.name, s2.name)
+          since = restart(if gone is some(lift) { "--gone {lift.name}" } else { "" })
+
+          // An elevator needs --gone if the map has lost it, or given away a segment of its own.
+          is_serving = Lift.all.all(lift => {
+            is_on_map = owners.any(owner => owner.name == lift.name)
+            needs_gone = closures.get(lift.name) is some(own)
+              and (not is_on_map or own.any(at => not ["absent", lift.name].has(owners[at].name)))
+            if gone == lift { needs_gone or not is_on_map } else { not needs_gone }
+          })
+
+          for id, own in closures {
+            if gone?.name == id { continue }
+            for at in own {
+              expect not first_line("p{at} p{at + 1}").starts_with("ARRIVE")
+            }
+          }
+
+          expect since.exit_codes() == if is_serving { [] } else { [2] }
+        }
+      }
+    }
   })
 }
 
