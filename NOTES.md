@@ -9,7 +9,7 @@ None.
 3. The first direction starts where I am, and each of the others starts where the previous one ended.
 4. My directions fit in one packet. They end at my destination, or at a level resting place from which asking again gets me there.
 5. I'm told that there's no route exactly when there is none. No limit of mine is relaxed, rounded or filled in for me.
-6. An elevator that an operator closed is opened only by an `open` that was signed after that closure and after the server's latest start, despite crashes and forged, repeated, early or late packets. A lost data folder or a new map never opens it without an operator's say-so, which is `--first-start` or `--gone`.
+6. An elevator that an operator closed is opened only by an `open` that was signed after that closure and after the server's latest start, despite crashes and forged, repeated, early or late packets. A lost data folder, or a new map that lacks it or reassigns its segments, never opens it even in part without an operator's say-so, which is `--first-start` or `--gone`.
 7. Nobody can use the server to flood me: a reply is never larger than its request.
 8. I'm never given a route, or told there's none, from a map file that doesn't match its sum.
 9. If I take the first segment of a `GUIDE` line and keep to its heading, there's only one way on at each place until its TO. That way is just the line's pieces, and has no stairs, no closed elevator and nothing beyond my limits.
@@ -37,7 +37,7 @@ None.
 - A slope with more than two decimals is refused and not rounded, in a request or in the map. So is a limit that's unknown or given twice.
 - A segment joins two different places, is over 0 and at most 100,000 meters long, and has slopes of at most 1,000%. Other columns in the map's files are ignored, and so is a row whose cells are all empty. A lone carriage return in a cell counts as spanning lines.
 - SHA256SUMS has just two lines, each of 64 lowercase hex digits, two spaces, the file's name and a line feed. A bad map is reported before any fault of the data folder or of `--gone`.
-- The map is read only at startup. A mark is kept even while the map lacks its elevator. An elevator is known only by its id, so a map that gives a closed elevator's id to another one isn't noticed.
+- The map is read only at startup. A mark is kept even while the map lacks its elevator. A segment that a later map adds to a closed elevator is closed too, but the closure only stands for it from the next new mark.
 - An id that begins with a dash is given as `--gone=ID`.
 - Repeating an elevator's latest mark confirms it again. Until its first, that's `open 0`. To be sure that an `open` which got no reply can't take effect later, send `closed` with the same number.
 - A closure that carries a stamp is `BAD arguments`. One that's signed ahead of its turn can still take effect when that turn comes.

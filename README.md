@@ -104,7 +104,9 @@ A map is a folder with two CSV files and their sums, like those in demo/lisbon. 
 
 **A crossing only joins a street whose name it bears,** byte for byte. So give it the name of the street that it continues, and not of the road that it crosses, or `GUIDE` has to spend a line on it and another on the street after it.
 
-**A new map has to keep each elevator's id,** since one with a new id counts as open. The server refuses a map that lacks a closed elevator, and names each one. If one is really gone, `--gone ID` excuses it for that start, and may be repeated. That changes no mark, so the elevator is still closed if a later map brings it back. `--gone` is refused for an elevator that the map has, and ignored for any other id that isn't closed.
+**A new map has to keep each elevator's id,** since one with a new id counts as open. A closure stands for the segments, by id, that the elevator had when its latest mark was taken. The server refuses a map that lacks a closed elevator, or that has one of those segments but no longer as that elevator's, and names each such elevator and segment. **A segment whose own id changes can't be recognized,** so don't renumber an elevator's segments in the same map that reassigns them. A closure that an earlier build saved takes its segments from the next map that's served with that elevator.
+
+If the change is real, `--gone ID` excuses that elevator for that start, and may be repeated. That changes no mark, so the elevator is still closed if a later map brings it back. A new mark, whether `open` or `closed`, takes the segments that it has now. `--gone` is refused for an elevator that the map has, unless it excuses a reassigned segment, and is ignored for any other id that isn't closed.
 
 A map of 250,000 places and 499,000 segments loads in about a second and takes about 225 MB, or 355 MB while it loads, and more if its names are long. A `ROUTE` from corner to corner takes about a second, or up to three where resting places are scarce. While any elevator is closed, a `NO-ROUTE` takes a second search, and about 0.3 s in all.
 
@@ -142,11 +144,12 @@ Proved of marks:
 - The saved closures are changed only by a mark whose signature, over its elevator, condition, number and any stamp as they were sent, has been checked against OPERATOR_KEY. It changes no other elevator.
 - A closed elevator is opened only by a mark that quotes its current stamp. Each new mark comes with a newly drawn stamp, and only a start replaces one otherwise.
 - No mark is ever removed, or replaced by any but the next in number. The store also checks this on every write.
+- Each new mark is saved with the segments that the map gives its elevator, and nothing else replaces those.
 - `MARKED` is only said once the store has taken the mark.
 
 Proved of a start:
 - The map that's served is made from the very bytes whose SHA-256 sums were found in a file. That this file is the map's SHA256SUMS is only tested.
-- No request is served unless each closed elevator's id is on the map, or was given with `--gone`.
+- No request is served unless each closed elevator was given with `--gone`, or else is on the map and still has each of its closure's segments that the map has.
 
 Proved of packets:
 - A datagram that has been read as a request, and is padded to 256 bytes, gets one reply, to its sender and under its tag.

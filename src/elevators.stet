@@ -3,7 +3,7 @@ import codec
 import server/rules
 import server/saved_state
 import server/store
-import ./ids { is_lowercase_hex }
+import ./ids { Id, is_lowercase_hex }
 
 pub type Condition = open | closed
 
@@ -19,6 +19,9 @@ pub fn new_stamp() -> Stamp { codec.hex(Random.bytes(8)) }
 pub type State {
   marks: store.Table<Text, Mark> = store.Table(),
   stamps: store.Table<Text, Stamp, store.Unsaved> = store.Table(),
+
+  // The segments that each elevator had at its latest mark. Earlier builds didn't save these.
+  pub readonly segments: store.Table<Text, List<Id>> = store.Table(),
 }
 
 pub State is store.Tables { removed = ["stamps"] }
@@ -58,17 +61,34 @@ pub fn State.closed_elevators(self) -> Set<Text> {
   Set.of(@marks.all().keys().filter(elevator => @latest_mark(elevator).condition is :closed))
 }
 
-// Records a mark with the stamp `fresh`, if it's the elevator's next one. To open it, `seen` has to
-// be its current stamp too. So an early, late or replayed packet can't undo a closure.
+// Whether the elevator is closed, and that closure stands for the segment.
+pub spec fn State.closes(self, elevator: Str, segment: Str) -> Bool {
+  @latest_mark(elevator).condition is :closed
+    and @segments.row(elevator) is some(ids)
+    and ids.has(segment)
+}
+
+// Records a mark with its `segments` and the stamp `fresh`, if it's the elevator's next one. To
+// open it, `seen` has to be its current stamp too. So an early, late or replayed packet can't undo
+// a closure.
 // Returns whether the mark now stands, which is also true of a repeat of the latest.
-pub fn State.record(edit self, elevator: Str, mark: Mark, seen: Stamp?, fresh: Stamp) -> Bool {
+pub fn State.record(
+  edit self,
+  elevator: Str,
+  segments: [Id],
+  mark: Mark,
+  seen: Stamp?,
+  fresh: Stamp,
+) -> Bool {
   spec before = (old self).latest_mark(elevator)
   spec stamp_before = (old self).stamp(elevator)
   spec has_seen_it = seen is some(quoted) and stamp_before == quoted
   claim if mark.number == before.number + 1 and (mark.condition is :closed or has_seen_it) {
-    @latest_mark(elevator) == mark and @stamp(elevator) == fresh
+    @latest_mark(elevator) == mark
+      and @stamp(elevator) == fresh
+      and @segments.row(elevator) == segments
   } else {
-    @latest_mark(elevator) == before and @stamp(elevator) == stamp_before
+    @is_unchanged(old self, elevator)
   }
 
   claim result == (@latest_mark(elevator) == mark)
@@ -81,20 +101,31 @@ pub fn State.record(edit self, elevator: Str, mark: Mark, seen: Stamp?, fresh: S
   if mark.condition is :open and (seen is none or seen != @stamp(elevator)) { return false }
   @marks.put(elevator, mark)
   @stamps.put(elevator, fresh)
+  @segments.put(elevator, segments)
   true
 }
 
 pub spec fn State.is_unchanged(self, before: State, elevator: Str) -> Bool {
   @latest_mark(elevator) == before.latest_mark(elevator)
     and @stamp(elevator) == before.stamp(elevator)
+    and @segments.row(elevator) == before.segments.row(elevator)
 }
 
-pub fn draw_stamps(elevators: [Text]) {
-  drawn = elevators.map(id => (id, new_stamp()))
+// Gives each of the map's elevators a new stamp, and its segments if it was closed without them.
+pub fn take_up(elevators: Map<Text, List<Id>>) {
+  drawn = elevators.map((id, _) => (id, new_stamp()))
   database.change(rules.no_caller(), (state, _) => {
-    claim every id: Text { state.latest_mark(id) == (old state).latest_mark(id) }
+    claim every id: Text {
+      state.latest_mark(id) == (old state).latest_mark(id)
+        and if (old state).segments.row(id) is some(saved) { state.segments.row(id) == saved }
+    }
 
     for (id, stamp) in drawn { state.stamps.put(id, stamp) }
+    for id, segments in elevators {
+      if state.latest_mark(id).condition is :closed and not state.segments.has(id) {
+        state.segments.put(id, segments)
+      }
+    }
   })
 }
 

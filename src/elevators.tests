@@ -9,7 +9,7 @@ test "an elevator that's closed during a search is avoided too" {
       fresh = new_stamp()
       expect database.change(
         rules.no_caller(),
-        (state, _) => state.record("bica", mark, none, fresh),
+        (state, _) => state.record("bica", ["s1"], mark, none, fresh),
       ) catch _ {
         false
       }

@@ -15,12 +15,12 @@ import ./startup
 // Every datagram is sent by Server.answer, so its claims cover all that the server sends.
 claim never uses Udp except [net.listen_udp, Udp.receive, server.Server.answer]
 
-// A mark is saved only once it has been checked against the operators' key. Stamping saves none.
-claim never uses saved_state.Database.change except [operators.save, elevators.draw_stamps]
+// A mark is saved only once it has been checked against the operators' key. A start saves none.
+claim never uses saved_state.Database.change except [operators.save, elevators.take_up]
 claim never uses saved_state.Database.write
 claim never uses operators.save except [operators.submit]
 
-claim before operators.submit(key, _, _, _, _) {
+claim before operators.submit(key, _, _, _, _, _) {
   any operators.read_key returned operator_key { identical(key, operator_key) }
 }
 
@@ -42,7 +42,7 @@ data Options is cli.Cli {
   map: cli.File,        // the folder that holds places.csv, segments.csv and SHA256SUMS
   data: cli.File,       // the folder in which to save which elevators are closed
   first_start: Bool,    // begin a new store there, in which every elevator is open
-  gone: List<Text>,     // the id of a closed elevator that the map may lack, for this start
+  gone: List<Text>,     // a closed elevator that the map may lack or reassign, for this start
 }
 
 fn serve_until_stopped(server: Server) {
@@ -61,13 +61,13 @@ fn main() {
   options = cli.read<Options>("step-free")
   operator_key = operators.read_key()
   town = map_files.load(options.map.path())
-  startup.check_gone(town, options.gone)
+  if options.first_start { startup.check_gone(town, options.gone, strays: []) }
   startup.check_data_folder(options.data.path(), options.first_start)
   with saved_state.Store = database.open_in(options.data.path()) {
     startup.check_closures(town, options.gone)
-    elevators.draw_stamps(town.elevators.keys())
     _serving = serving.begin()
     socket = net.listen_udp(options.listen.host, options.listen.port)
+    elevators.take_up(town.elevators)  // It's only now sure that this map will be served.
     server = Server { socket, town, operator_key }
     Console.line("listening on {options.listen}")
     database.upkeep().run(() => serve_until_stopped(server))

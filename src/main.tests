@@ -748,6 +748,22 @@ test "a map that swaps two elevators' ids is refused if one of them is closed" {
   })
 }
 
+test "an older closure takes its segments from the next map that's served with its elevator" {
+  with_machine(() => {
+    write_older_store(has_stamps: each(false, true))
+    write_street("lift", "lift")
+    expect_start(restart("--gone santa-justa"))
+    write_segments(swapped)
+    expect_refusal(restart("--gone castelo"), 2, "castelo")
+
+    write_segments(segments)
+    expect_start(restart())
+    power_loss()
+    write_segments(swapped)
+    expect_refusal(restart(), 2, "elevator santa-justa is closed, but its segment 8 ")
+  })
+}
+
 type Lift = east | west
 type Owner = east | west | sidewalk | absent
 type Revision = marked(Lift, elevators.Condition) | remapped(s1: Owner, s2: Owner, gone: Lift?)

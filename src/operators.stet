@@ -4,6 +4,7 @@ import server/config
 import server/rules
 import server/saved_state
 import ./elevators { database, Mark, Stamp }
+import ./ids { Id }
 
 const min_key_size = 16
 
@@ -32,12 +33,20 @@ spec fn is_signed(key: keys.Key, elevator: Str, mark: Mark, seen: Stamp?, signat
   }
 }
 
-pub fn submit(key: keys.Key, elevator: Str, mark: Mark, seen: Stamp?, signature: [u8]) -> Outcome {
+pub fn submit(
+  key: keys.Key,
+  elevator: Str,
+  segments: [Id],
+  mark: Mark,
+  seen: Stamp?,
+  signature: [u8],
+) -> Outcome {
   proved require (seen is none) == (mark.condition is :closed)
 
   // Only this mark is saved, and only if the signature is that of all of it, under this key.
-  claim before save(saved_elevator, saved_mark, saved_seen) {
+  claim before save(saved_elevator, saved_segments, saved_mark, saved_seen) {
     saved_elevator == elevator
+      and saved_segments == segments
       and saved_mark == mark
       and saved_seen == seen
       and is_signed(key, elevator, mark, seen, signature)
@@ -51,26 +60,29 @@ pub fn submit(key: keys.Key, elevator: Str, mark: Mark, seen: Stamp?, signature:
   if seen is some(stamp) { message.add(" {stamp}") }
   {
     if keys.verify(key, message, signature) is none { return :denied }
-    if save(elevator, mark, seen) { Outcome.recorded } else { Outcome.out_of_turn }
+    if save(elevator, segments, mark, seen) { Outcome.recorded } else { Outcome.out_of_turn }
   } catch e {
     Log.line("couldn't mark {elevator}: {e}")
     :unconfirmed
   }
 }
 
-fn save(elevator: Str, mark: Mark, seen: Stamp?) -> Bool {
+fn save(elevator: Str, segments: [Id], mark: Mark, seen: Stamp?) -> Bool {
   claim if succeeds and result {
     saved_state.Database.change returned _ and any elevators.new_stamp returned drawn {
-      elevators.State.record(_, elevator, mark, seen, drawn) returned true
+      elevators.State.record(_, elevator, segments, mark, seen, drawn) returned true
     }
   }
 
   fresh = elevators.new_stamp()
   database.change(rules.no_caller(), (state, _) => {
-    // The change is this mark and its new stamp, or else nothing.
+    // The change is this mark with its new stamp and its segments, or else nothing.
     claim every id: Text {
       state.is_unchanged(old state, id)
-        or (id == elevator and state.latest_mark(id) == mark and state.stamp(id) == fresh)
+        or (id == elevator
+          and state.latest_mark(id) == mark
+          and state.stamp(id) == fresh
+          and state.segments.row(id) == segments)
     }
 
     // A closure is undone only by someone who has quoted its stamp.
@@ -81,6 +93,6 @@ fn save(elevator: Str, mark: Mark, seen: Stamp?) -> Bool {
       }
     }
 
-    state.record(elevator, mark, seen, fresh)
+    state.record(elevator, segments, mark, seen, fresh)
   })
 }

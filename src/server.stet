@@ -78,13 +78,15 @@ fn Server.respond(self, envelope: Envelope, datagram: Datagram) -> Text {
       and result == (found else "RETRY\n")
   }
 
-  // A mark is submitted as it was sent, and is only confirmed once it has been recorded.
-  claim before operators.submit(_, elevator, mark, seen, signature) {
+  // A mark is submitted as it was sent, with the elevator's segments on this map, and is only
+  // confirmed once it has been recorded.
+  claim before operators.submit(_, elevator, segments, mark, seen, signature) {
     requests.parse(envelope) returns :mark(named, sent, quoted, signed)
       and named == elevator
       and sent == mark
       and quoted == seen
       and signed == signature
+      and @town.elevators.get(elevator) == segments
   }
 
   claim if requests.parse(envelope) returns :mark(_, _, _, _) and result.starts_with("MARKED") {
@@ -103,7 +105,12 @@ fn Server.respond(self, envelope: Envelope, datagram: Datagram) -> Text {
       "ELEVATOR {describe(elevator, state.latest_mark(elevator))} {stamp}\n"
     }
     :mark(elevator, mark, seen, signature) => match operators.submit(
-      @operator_key, elevator, mark, seen, signature,
+      @operator_key,
+      elevator,
+      @town.elevators[elevator],
+      mark,
+      seen,
+      signature,
     ) {
       :recorded => "MARKED {describe(elevator, mark)}\n"
       :out_of_turn => "CONFLICT {describe(elevator, database.state().latest_mark(elevator))}\n"

@@ -2,7 +2,8 @@
 import io
 import server/config
 import server/saved_state
-import ./elevators { database }
+import ./elevators { database, State }
+import ./ids { Id }
 import ./town { Town }
 
 const refused_code = 2
@@ -33,36 +34,94 @@ spec fn is_on_map(town: Town, elevator: Str) -> Bool {
   town.segments.any(segment => segment.elevator == elevator)
 }
 
-pub fn check_gone(town: Town, gone: [Text]) {
-  claim fails == gone.any(elevator => is_on_map(town, elevator))
+// A segment that an elevator's closure stands for, but that the map no longer gives to it.
+pub data Stray { elevator: Text, segment: Id }
+
+spec fn has_stray(town: Town, state: State, elevator: Str) -> Bool {
+  any segment in town.segments {
+    state.closes(elevator, segment.id) and segment.elevator != elevator
+  }
+}
+
+fn find_strays(town: Town, state: State) -> List<Stray> {
+  claim every elevator: Text {
+    result.any(stray => stray.elevator == elevator) == has_stray(town, state, elevator)
+  }
+
+  closures = closures_by_segment(state)
+  var strays = List<Stray>()
+  for segment in town.segments {
+    for elevator in closures.get(segment.id) else continue {
+      if segment.elevator != elevator { strays.push(Stray { elevator, segment: segment.id }) }
+    }
+  }
+
+  strays
+}
+
+// After a start with `--gone`, several closures may stand for one segment.
+fn closures_by_segment(state: State) -> Map<Text, List<Text>> {
+  claim every segment: Text {
+    every elevator: Text {
+      (result.get(segment) is some(closed) and closed.has(elevator))
+        == state.closes(elevator, segment)
+    }
+  }
+
+  var closures = Map<Text, List<Text>>()
+  for elevator in state.closed_elevators() {
+    for segment in state.segments.get(elevator) else continue {
+      closures.get_or_insert(segment, []).push(elevator)
+    }
+  }
+
+  closures
+}
+
+// `--gone` can't be left in a script, where it would excuse some later map.
+pub fn check_gone(town: Town, gone: [Text], strays: [Stray]) {
+  claim fails == gone.any(elevator => {
+    is_on_map(town, elevator) and not strays.any(stray => stray.elevator == elevator)
+  })
 
   for elevator in gone {
-    if town.has_elevator(elevator) {
+    if town.has_elevator(elevator) and not strays.any(stray => stray.elevator == elevator) {
       fail config.exit_error(refused_code, "the map has elevator {elevator}. Leave out its --gone")
     }
   }
 }
 
-// A closure can only keep travelers from an elevator that the map knows by the same id.
+// A closure can only keep travelers from the segments that the map gives to the same id.
 pub fn check_closures(town: Town, gone: [Text]) {
-  claim last saved_state.Database<elevators.State>.state returned state
+  claim last saved_state.Database<State>.state returned state
     and succeeds == every elevator: Text {
-      if state.latest_mark(elevator).condition is :closed {
-        is_on_map(town, elevator) or gone.has(elevator)
+      if gone.has(elevator) {
+        not is_on_map(town, elevator) or has_stray(town, state, elevator)
+      } else if state.latest_mark(elevator).condition is :closed {
+        is_on_map(town, elevator) and not has_stray(town, state, elevator)
       }
     }
 
-  closed = database.state().closed_elevators().keys()
+  saved = database.state()
+  strays = find_strays(town, saved)
+  check_gone(town, gone, strays)
+
+  closed = saved.closed_elevators().keys()
   missing = closed.filter(elevator => not town.has_elevator(elevator) and not gone.has(elevator))
-  if missing.is_empty() { return }
+  unexcused = strays.filter(stray => not gone.has(stray.elevator))
+  if missing.is_empty() and unexcused.is_empty() { return }
 
   // Each has its own line, since the log would cut a long list short.
   for elevator in missing {
     Log.line("elevator {elevator} is closed, but isn't on the map")
   }
 
+  for stray in unexcused {
+    Log.line("elevator {stray.elevator} is closed, but its segment {stray.segment} is reassigned")
+  }
+
   fail config.exit_error(
     refused_code,
-    "the map lacks a closed elevator. Restore each one's id, or give --gone ID if it's really gone",
+    "the map would undo a closure. Restore those ids, or give --gone ID if the change is real",
   )
 }

@@ -99,18 +99,22 @@ pub type Town {
   street_lines: List<StreetLines> = [],                // for each segment
   exits: List<[Exits; 9]> = [],                        // for each place and heading
   place_indexes: Map<Text, Size> = Map(),
-  pub readonly elevators: Set<Text> = Set(),
+  pub readonly elevators: Map<Text, List<Id>> = Map(),  // the ids of each one's segments
 }
   claim @ways_into.size == @places.size
   claim every id, index in @place_indexes { index < @places.size and @places[index].id == id }
   claim every index, place in @places { @place_indexes.get(place.id) == index }
 
-  // Every elevator that a route could use is one that an operator can close, and there are no
-  // others.
+  // Every elevator that a route could use is one that an operator can close, with all of its
+  // segments, and there are no others.
   claim every segment in @segments {
-    if segment.elevator is some(elevator) { @elevators.has(elevator) }
+    if segment.elevator is some(elevator) {
+      @elevators.get(elevator) is some(ids) and ids.has(segment.id)
+    }
   }
-  claim every elevator in @elevators { @segments.any(segment => segment.elevator == elevator) }
+  claim every elevator, ids in @elevators {
+    not ids.is_empty() and every id in ids { has_segment(@segments, elevator, id) }
+  }
 
   // `ways_into` has both directions of each segment, and nothing else.
   claim every index, segment in @segments {
@@ -158,6 +162,10 @@ pub type Town {
     }
   }
 
+pub spec fn has_segment(segments: [Segment], elevator: Str, id: Str) -> Bool {
+  any segment in segments { segment.id == id and segment.elevator == elevator }
+}
+
 pub fn Town.new() -> Town { Town {} }
 
 pub fn Town.find_place(self, id: Str) -> Size? {
@@ -190,7 +198,7 @@ pub fn Town.add_segment(edit self, take segment: Segment) {
   (from, to) = (segment.from, segment.to)
   @ways_into[to].push(Direction { segment: @segments.size, from, to })
   @ways_into[from].push(Direction { segment: @segments.size, from: to, to: from })
-  if segment.elevator is some(elevator) { _ = @elevators.add(elevator) }
+  if segment.elevator is some(elevator) { @elevators.get_or_insert(elevator, []).push(segment.id) }
   @line_sizes.push(LineSizes {
     going: wording.line_between(segment, from, @places[from], @places[to]).size,
     returning: wording.line_between(segment, to, @places[to], @places[from]).size,
