@@ -518,6 +518,34 @@ test "whichever of its files are lost, no server answers without the closure" {
   })
 }
 
+test "a journal that's cut just before a confirmed closure, or inside it, is refused" {
+  with_server(() => {
+    expect mark("santa-justa closed 1") == "m MARKED santa-justa closed 1\n"
+    kill()
+    for name in ["state.0", "state.1"] {
+      journal = io.read("data/{name}")
+      inside = journal.find_bytes("santa-justa") else continue
+      before = 1 + (journal[..inside].find_last('\n') else panic("there are earlier records"))
+      write_file("data/{name}", journal[..each(before, inside)])
+    }
+
+    since = restart()
+    expect trip_to_chiado() == ""
+    expect_refusal(since, 4, "--first-start")
+  })
+}
+
+test "one byte of a journal isn't taken for a store" {
+  with_machine(() => {
+    write_older_store(has_stamps: true)
+    write_file("data/state.1", io.read("data/state.1")[..1])
+    if each(true, false) { remove_file("data/state.0") } else { write_file("data/state.0", "") }
+    since = restart()
+    expect trip_to_chiado() == ""
+    expect_refusal(since, 2, "--first-start")
+  })
+}
+
 const manual_chair = "slope_up=5 slope_down=8 curb_up=20 curb_down=50 width=800 cobbles=flat"
 const power_chair = "slope_up=10 slope_down=10 curb_up=50 curb_down=50 width=900 cobbles=rough"
 
