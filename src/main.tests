@@ -546,6 +546,57 @@ test "one byte of a journal isn't taken for a store" {
   })
 }
 
+// The sizes to cut a file to: next to nothing, and either side of the end of each line.
+fn cuts_of(bytes: [u8]) -> List<Int> {
+  var cuts: List<Int> = [0, 1, 2]
+  for at in 1..bytes.size {
+    if bytes[at] == '\n' and bytes[at - 1] != '\n' { cuts.extend([at - 1, at + 1]) }
+  }
+
+  cuts.filter(size => size < bytes.size)
+}
+
+test "whichever file is cut or lost, a store keeps its confirmed marks or is refused" {
+  set_time_limit(120s)
+  with_machine(() => {
+    is_older = each(false, true)
+    if is_older { write_older_store(has_stamps: true) }
+    expect_start(restart(if is_older { "" } else { "--first-start" }))
+    _ = mark("santa-justa closed 1")
+    if each(false, true) { expect_start(restart()) }
+    _ = ask(opening("santa-justa", 2))
+    expect mark("santa-justa closed 3") == "m MARKED santa-justa closed 3\n"
+    if each(false, true) { send_sigterm() } else { kill() }
+
+    whole = back_up()
+    is_alone = each(false, true)  // An unfinished copy may lack the other files too.
+    for (name, bytes) in whole.files {
+      for size in cuts_of(bytes).map(size => some(size)) + [none] {
+        Backup {
+          files: whole.files.filter(((other, _)) => other != name and not is_alone),
+        }.restore()
+
+        if size is some(end) { write_file("data/{name}", bytes[..end]) }
+        expect_marks_or_refusal("closed 3")
+      }
+    }
+  })
+}
+
+// It tries twice, since a refusal mustn't leave anything that passes for a whole store.
+fn expect_marks_or_refusal(latest: Str) {
+  for _ in 0..2 {
+    since = restart()
+    expect not since.was_logged("a new empty one was created")
+    if since.exit_codes().is_empty() {
+      expect status("santa-justa") == latest
+      return
+    }
+
+    expect since.was_logged("--first-start") or since.was_logged("restore a backup")
+  }
+}
+
 const manual_chair = "slope_up=5 slope_down=8 curb_up=20 curb_down=50 width=800 cobbles=flat"
 const power_chair = "slope_up=10 slope_down=10 curb_up=50 curb_down=50 width=900 cobbles=rough"
 
