@@ -9,14 +9,15 @@ None.
 3. The first direction starts where I am, and each of the others starts where the previous one ended.
 4. My directions fit in one packet. They end at my destination, or at a level resting place from which asking again gets me there.
 5. I'm told that there's no route exactly when there is none. No limit of mine is relaxed, rounded or filled in for me.
-6. An elevator that an operator closed is opened only by an `open` that was signed after that closure and after the server's latest start, despite crashes and forged, repeated, early or late packets. A lost data folder, or a new map that lacks it or reassigns its segments, never opens it even in part without an operator's say-so, which is `--first-start` or `--gone`.
+6. An elevator that an operator closed is opened only by an `open` that was signed after that closure and after the server's latest start, despite crashes and forged, repeated, early or late packets. A damaged file, a lost data folder, or a new map that lacks it or reassigns its segments, never opens it even in part without an operator's say-so, which is `--first-start` or `--gone`.
 7. Nobody can use the server to flood me: a reply is never larger than its request.
 8. I'm never given a route, or told there's none, from a map file that doesn't match its sum.
 9. If I take the first segment of a `GUIDE` line and keep to its heading, there's only one way on at each place until its TO. That way is just the line's pieces, and has no stairs, no closed elevator and nothing beyond my limits.
 10. `GUIDE` never sends me further than I need to go for its directions to fit, and unless it says `RETRY`, it gives directions wherever `ROUTE` would.
 11. An elevator that I'm told of is marked as closed, and lies on a way to my destination that's within all of my limits.
 12. If `NO-ROUTE` comes alone, waiting for an elevator won't help me.
-13. No row of the map is silently left out.
+13. Only `--first-start` begins a new store, and a crash or a power cut alone never gets a start refused.
+14. No row of the map is silently left out.
 
 ## Other rules
 - A route that's too long for one packet needs resting places that are close enough together. The server takes the shortest such route, even if that's a detour. If there's none, it says `NO-REST`, and not that there's no route.
@@ -42,7 +43,9 @@ None.
 - Repeating an elevator's latest mark confirms it again. Until its first, that's `open 0`. To be sure that an `open` which got no reply can't take effect later, send `closed` with the same number.
 - A closure that carries a stamp is `BAD arguments`. One that's signed ahead of its turn can still take effect when that turn comes.
 - OPERATOR_KEY needs at least 16 bytes. One that begins with `hex:` or `base64:` is decoded first, which the demo client doesn't do. If the data folder is lost, make a first start and mark the closed elevators again. Change the key too, since old closures could then be replayed.
-- `--first-start` is refused while `DATA_THERE=1` is set. A first start that fails because its port is taken has already made its store, so the next try leaves the option out.
+- `--first-start` is refused while `DATA_THERE=1` is set. It's accepted in a folder whose journals are gone, even if its receipt is left. If a first start is interrupted before it has made its store, it has to be given again.
+- A store that has lost any confirmed mark is refused, even if that was an `open`. So is one whose receipt is cut or missing, even if its journals are whole.
+- A mark whose receipt can't be saved gets `RETRY`, though it has taken effect. A start needs room on the disk only if it's a store's first with this build, if an older closure takes its segments, or if the receipt is behind.
 - A datagram gets no reply if it's over 2,048 bytes, lacks a tag and a known verb, or is smaller than its `PAD` reply would be.
 - `ROUTE` and `GUIDE` share one allowance of searches. A search gets `RETRY` if it isn't done in 5 seconds, if its address (for IPv6, its /64) already has 128 under way, or if the server is full. The server shares 1,024 searches among all addresses, and beyond those it has one each for 1,024 addresses.
 - At SIGTERM the server stops at once, and a request in progress may get no reply.

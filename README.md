@@ -12,7 +12,20 @@ A UDP server that finds the shortest wheelchair route within a traveler's own li
 
     tmp/main --listen 127.0.0.1:7070 --map demo/lisbon --data data &
 
-A first start's log suggests setting `DATA_THERE=1`, which isn't needed. A refused start never listens, creates no store and changes no mark. It says what to do on standard error, and exits with 2, or with 1 for a bad map.
+A first start's log suggests setting `DATA_THERE=1`, which isn't needed. A refused start answers no request and changes no mark. It says why on standard error, and exits with:
+
+| Code | For |
+|-|-|
+| 1 | A bad map, a `--listen` address that can't be used, or a file that can't be read or saved |
+| 2 | A wrong option or key, a folder that has no store or can't be listed, a second `--first-start`, or a map that would undo a closure |
+| 3 | A data folder that another server is using |
+| 4 | A damaged store |
+
+A first start that's refused for its map, its key or its options creates no store. One that can't listen has already made its store, so the next try leaves `--first-start` out.
+
+**If a file in the data folder is cut, emptied or removed,** the start keeps every confirmed mark or is refused. Beside its journals, the folder has a file called `receipt`, which shows how far they should go. After a refusal, restore the whole folder. If there's no copy, move it away, make a first start, and mark the closed elevators again.
+
+**A whole older copy can't be told from the real folder,** so after a restore, mark again what was closed since the copy was made. **Stop the server before you replace the folder,** or copy it. Copy every file, since a backup without `receipt` is refused, and Stet's backup tool leaves it out. An earlier build's store has no receipt until this build has served it, so a cut before then goes unnoticed.
 
 The stores of earlier builds still open, with their marks. Those builds can't open them afterward, so going back takes a backup.
 
@@ -145,10 +158,11 @@ Proved of marks:
 - A closed elevator is opened only by a mark that quotes its current stamp. Each new mark comes with a newly drawn stamp, and only a start replaces one otherwise.
 - No mark is ever removed, or replaced by any but the next in number. The store also checks this on every write.
 - Each new mark is saved with the segments that the map gives its elevator, and nothing else replaces those.
-- `MARKED` is only said once the store has taken the mark.
+- `MARKED` is only said once the store has taken the mark, and the receipt has then been updated. Each change to the marks raises the store's revision, which the store also checks on every write.
 
 Proved of a start:
 - The map that's served is made from the very bytes whose SHA-256 sums were found in a file. That this file is the map's SHA256SUMS is only tested.
+- No request is served from a store whose revision is behind the receipt that was read, or that has a revision and no whole receipt.
 - No request is served unless each closed elevator was given with `--gone`, or else is on the map and still has each of its closure's segments that the map has.
 
 Proved of packets:
@@ -157,7 +171,7 @@ Proved of packets:
 
 Where the proofs stop:
 - They take the libraries' word for storage, signatures, sums and reading numbers.
-- They cover what the server does to marks, and not what happens to its files. A data folder that's cut short or replaced can lose a closure without a warning (see REVIEWS.md), so check `STATUS` after you copy or restore one.
+- They cover what the server does to marks, and not what happens to its files. Reading and writing the receipt are only tested.
 - They don't show that a request's work ends without a panic, and they allow `RETRY` for any search or mark.
 - A closure that's confirmed after the server's last look, such as while the reply is on its way, isn't in that reply. An elevator that reopens during the search may still be avoided, or get its `CLOSED` line.
 
@@ -168,9 +182,9 @@ Only tested:
 - Reading the map's rows, receiving a datagram, splitting it into words, and reading a signature's hex and the words of `STATUS`.
 - Which compass point a segment has, and how METERS, a `GUIDE` piece and a `ROUTE` line's words after TO are written.
 - The words after `MARKED`, and the replies to `STATUS` and to a mark that's refused.
-- That a confirmed mark survives crashes and power cuts, that a start on a lost data folder is refused, and that a second `--first-start` is too.
+- That a confirmed mark survives crashes and power cuts, that those alone get no start refused, that a cut or lost file loses no confirmed mark unnoticed, that a start on a lost data folder is refused, and that a second `--first-start` is too.
 - That stamps differ from mark to mark and from start to start, so that an earlier `open` never fits, and that an earlier build's store keeps its marks. That stamps can't be guessed rests on the system's random numbers.
-- What a refused start says and exits with, and that it doesn't listen or create a store.
+- What a refused start says and exits with, and when it creates no store.
 - That a flood of searches doesn't hold up marks, and that one from fewer than 1,024 addresses leaves other senders a turn. It can still slow their long trips until those get `RETRY`. Their turn is only tested with stand-in searches that do no work. With real ones, a flood from 50 addresses has made even a one-segment trip get `RETRY` (see REVIEWS.md).
 
 Tests also compare both verbs with slow models, on random towns and limits, follow `GUIDE`'s lines by their headings, and close an elevator while the built server is searching through it.

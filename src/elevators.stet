@@ -22,6 +22,9 @@ pub type State {
 
   // The segments that each elevator had at its latest mark. Earlier builds didn't save these.
   pub readonly segments: store.Table<Text, List<Id>> = store.Table(),
+
+  // This rises with each change that's saved, so that a receipt can show that one was lost.
+  pub readonly revision: Size = 0,
 }
 
 pub State is store.Tables { removed = ["stamps"] }
@@ -36,6 +39,13 @@ pub State is saved_state.Stored {
 
     kept_turns = tx.keeps_rule("a mark is only replaced by the elevator's next one", are_in_turn)
     proved require kept_turns
+
+    is_revised = after.revision > before.revision
+    is_counted = after.revision >= before.revision
+      and after.marks.all_changes(before.marks, (_, _, _) => is_revised)
+      and after.segments.all_changes(before.segments, (_, _, _) => is_revised)
+    kept_count = tx.keeps_rule("each change raises the revision", is_counted)
+    proved require kept_count
   }
 }
 
@@ -50,6 +60,8 @@ pub fn State.latest_mark(self, elevator: Str) -> Mark {
 
   @marks.get(elevator) else Mark { condition: :open, number: 0 }
 }
+
+pub fn State.revise(edit self) { @revision += 1 }
 
 pub fn State.stamp(self, elevator: Str) -> Stamp? { @stamps.get(elevator) }
 
@@ -102,6 +114,7 @@ pub fn State.record(
   @marks.put(elevator, mark)
   @stamps.put(elevator, fresh)
   @segments.put(elevator, segments)
+  @revise()
   true
 }
 
@@ -124,6 +137,7 @@ pub fn take_up(elevators: Map<Text, List<Id>>) {
     for id, segments in elevators {
       if state.latest_mark(id).condition is :closed and not state.segments.has(id) {
         state.segments.put(id, segments)
+        state.revise()
       }
     }
   })

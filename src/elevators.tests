@@ -22,11 +22,12 @@ test "an elevator that's closed during a search is avoided too" {
 }
 
 // Whether the store takes this change, after bica's second mark has closed it.
-fn is_saved(change: pure fn(edit State)) -> Bool {
+fn is_saved(is_revised: Bool = true, change: pure fn(edit State)) -> Bool {
   var before = State {}
   before.marks.put("bica", Mark { condition: :closed, number: 2 })
   var after = copy before, tx = saved_state.fake_tx("", Moment.epoch())
   change(edit after)
+  if is_revised { after.revise() }
   saved_state.run_rules(before, after, edit tx)
   tx.broken_rule is none
 }
@@ -40,4 +41,10 @@ test "the store takes only an elevator's next mark, even from code that skips `r
 
 test "the store never lets a mark be removed" {
   expect not is_saved(state => { _ = state.marks.remove("bica") })
+}
+
+test "the store takes no change that a receipt would miss" {
+  next = Mark { condition: :open, number: 3 }
+  expect not is_saved(is_revised: false, state => state.marks.put("bica", next))
+  expect not is_saved(is_revised: false, state => state.segments.put("bica", ["s1"]))
 }

@@ -9,6 +9,7 @@ import server/saved_state
 import ./elevators { database }
 import ./map_files
 import ./operators
+import ./receipts
 import ./server { Server }
 import ./startup
 
@@ -16,7 +17,12 @@ import ./startup
 claim never uses Udp except [net.listen_udp, Udp.receive, server.Server.answer]
 
 // A mark is saved only once it has been checked against the operators' key. A start saves none.
-claim never uses saved_state.Database.change except [operators.save, elevators.take_up]
+claim never uses saved_state.Database.change except [
+  operators.save,
+  elevators.take_up,
+  receipts.require_from_now_on,
+]
+
 claim never uses saved_state.Database.write
 claim never uses operators.save except [operators.submit]
 
@@ -36,6 +42,9 @@ claim before Server.serve(server) {
       and any cli.read<Options>(_, _, _, _, _) returned options { gone == options.gone }
   }
 }
+
+// The store that's served has been checked against its receipt.
+claim before Server.serve(server) { receipts.check(server.data_folder) returned _ }
 
 data Options is cli.Cli {
   listen: net.Address,  // where phones and operators send their requests
@@ -62,13 +71,19 @@ fn main() {
   operator_key = operators.read_key()
   town = map_files.load(options.map.path())
   if options.first_start { startup.check_gone(town, options.gone, strays: []) }
-  startup.check_data_folder(options.data.path(), options.first_start)
-  with saved_state.Store = database.open_in(options.data.path()) {
+  data_folder = options.data.path()
+  startup.check_data_folder(data_folder, options.first_start)
+  with saved_state.Store = database.open_in(data_folder) {
+    receipts.check(data_folder)
     startup.check_closures(town, options.gone)
     _serving = serving.begin()
     socket = net.listen_udp(options.listen.host, options.listen.port)
-    elevators.take_up(town.elevators)  // It's only now sure that this map will be served.
-    server = Server { socket, town, operator_key }
+
+    // It's only now sure that this map will be served.
+    receipts.require_from_now_on(data_folder)
+    elevators.take_up(town.elevators)
+    receipts.update(data_folder)
+    server = Server { socket, town, operator_key, data_folder }
     Console.line("listening on {options.listen}")
     database.upkeep().run(() => serve_until_stopped(server))
   }

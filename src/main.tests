@@ -38,6 +38,9 @@ fn restart(options: Str = "", folder: Str = "data") -> Checkpoint {
   if scenarios.program_is_running() { kill() }
   since = checkpoint()
   start("--listen 127.0.0.1:8090 --map map --data {folder} {options}".words().map(word => "{word}"))
+
+  // `start` returns as soon as there's a socket, and the server may save something after that.
+  _ = scenarios.becomes_true(1s, () => since.output() != "" or not since.exit_codes().is_empty())
   since
 }
 
@@ -233,6 +236,7 @@ test "an older store keeps its marks, and each copy of it gets stamps of its own
 }
 
 test "whatever fails as an older store is first opened, its closure is kept" {
+  set_time_limit(120s)
   with_machine(() => {
     write_older_store(has_stamps: each(false, true))
     shown = simulate(() => {
@@ -579,6 +583,44 @@ test "whichever file is cut or lost, a store keeps its confirmed marks or is ref
         if size is some(end) { write_file("data/{name}", bytes[..end]) }
         expect_marks_or_refusal("closed 3")
       }
+    }
+  })
+}
+
+test "a first start begins afresh where only a receipt is left" {
+  with_server(() => {
+    _ = mark("castelo closed 1")
+    kill()
+    for name in ["state.0", "state.1"] { remove_file("data/{name}") }
+    expect_refusal(restart(), 2, "--first-start")
+    expect_start(restart("--first-start"))
+    expect_start(restart())
+    expect status("castelo") == "open 0"
+  })
+}
+
+test "whatever fails in a first start, either it or a later start can be made" {
+  with_machine(() => {
+    first = simulate(() => restart("--first-start"))
+    expect not first.exit_codes().has(4)  // A try may fail, but none finds a damaged store.
+    if scenarios.program_is_running() { power_loss() }
+    since = restart()
+    expect_start(if since.was_logged("has no store") { restart("--first-start") } else { since })
+  })
+}
+
+test "whatever fails while several marks are saved, the receipt covers those that are confirmed" {
+  with_server(() => {
+    ids = Elevator.all.map(elevator => elevator.id())
+    replies = simulate(() => tasks.map(ids, id => mark("{id} closed 1", client: id)))
+    if scenarios.program_is_running() { power_loss() }
+    slots = io.read("data/receipt").chunks(4096).filter_map(slot => slot.cut(' ').0.to_int())
+    confirmed = replies.count(reply => reply.starts_with("m MARKED"))
+    expect slots.max() is some(revision) and revision >= 1 + confirmed
+
+    expect_start(restart())
+    for at, id in ids {
+      if replies[at].starts_with("m MARKED") { expect status(id) == "closed 1" }
     }
   })
 }

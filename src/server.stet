@@ -6,6 +6,7 @@ import tasks
 import server/saved_state
 import ./elevators { database, Mark }
 import ./operators
+import ./receipts
 import ./requests { Envelope, RouteRequest, Tag }
 import ./routes
 import ./town { Town }
@@ -17,7 +18,7 @@ const max_request_size = 2048
 // With its headers, this fits in the 1,280 bytes that any IPv6 network carries in one piece.
 const max_reply_size = 1200
 
-pub data Server { socket: net.Socket, town: Town, operator_key: keys.Key }
+pub data Server { socket: net.Socket, town: Town, operator_key: keys.Key, data_folder: Path }
 
 data Datagram { sender: net.Peer, bytes: List<u8> }
 
@@ -79,7 +80,7 @@ fn Server.respond(self, envelope: Envelope, datagram: Datagram) -> Text {
   }
 
   // A mark is submitted as it was sent, with the elevator's segments on this map, and is only
-  // confirmed once it has been recorded.
+  // confirmed once it has been recorded and the receipt has then been brought up to date.
   claim before operators.submit(_, elevator, segments, mark, seen, signature) {
     requests.parse(envelope) returns :mark(named, sent, quoted, signed)
       and named == elevator
@@ -91,6 +92,7 @@ fn Server.respond(self, envelope: Envelope, datagram: Datagram) -> Text {
 
   claim if requests.parse(envelope) returns :mark(_, _, _, _) and result.starts_with("MARKED") {
     operators.submit returned :recorded
+      and after operators.submit returned _ { receipts.update(@data_folder) returned _ }
   }
 
   if datagram.bytes.size < min_request_size { return "PAD {min_request_size}\n" }
@@ -112,12 +114,21 @@ fn Server.respond(self, envelope: Envelope, datagram: Datagram) -> Text {
       seen,
       signature,
     ) {
-      :recorded => "MARKED {describe(elevator, mark)}\n"
+      :recorded => @confirm(elevator, mark)
       :out_of_turn => "CONFLICT {describe(elevator, database.state().latest_mark(elevator))}\n"
       :denied => "DENIED\n"
       :unconfirmed => "RETRY\n"
     }
   }
+}
+
+fn Server.confirm(self, elevator: Str, mark: Mark) -> Text {
+  receipts.update(@data_folder) catch e {
+    Log.line("couldn't confirm the mark of {elevator}: {e}")
+    return "RETRY\n"
+  }
+
+  "MARKED {describe(elevator, mark)}\n"
 }
 
 // Returns none if the server is too busy.

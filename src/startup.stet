@@ -4,6 +4,7 @@ import server/config
 import server/saved_state
 import ./elevators { database, State }
 import ./ids { Id }
+import ./receipts
 import ./town { Town }
 
 const refused_code = 2
@@ -17,14 +18,15 @@ pub fn check_data_folder(folder: Path, is_first_start: Bool) {
     )
     (true, true) =>
       fail config.exit_error(refused_code, "{folder} already has a store. Leave out --first-start")
-    else => {}
+    (false, true) => receipts.discard(folder)
+    (true, false) => {}
   }
 }
 
-// The library can't be asked this. It begins a new store if neither of its journals holds anything.
+// The library can't be asked this. It begins a new store if neither journal has over one byte.
 fn has_store(folder: Path) -> Bool {
   for journal in ["state.0", "state.1"] {
-    if io.stat("{folder}/{journal}") is some(file) and file.size > 0 { return true }
+    if io.stat("{folder}/{journal}") is some(file) and file.size > 1 { return true }
   }
 
   false
