@@ -6,6 +6,7 @@ import os
 import random
 import socket
 import subprocess
+import threading
 import time
 
 SIDE = 500
@@ -94,15 +95,16 @@ def serving(*options):
         server.kill()
 
 
-def connect():
+def connect(source="127.0.0.1"):
     client = socket.socket(type=socket.SOCK_DGRAM)
+    client.bind((source, 0))
     client.connect(("127.0.0.1", PORT))
     client.settimeout(20)
     return client
 
 
-def ask(request, size=2048):
-    with connect() as client:
+def ask(request, size=2048, source="127.0.0.1"):
+    with connect(source) as client:
         client.send(f"t {request}".encode().ljust(size))
         reply = client.recv(65536)
     assert len(reply) <= min(size, 1200), len(reply)
@@ -151,6 +153,40 @@ def close_elevator_during_search(verb):
             assert ask(route).startswith("REST ")
             return
     raise AssertionError("no mark was saved before its search had ended")
+
+
+def flood(request, addresses, per_second, is_over):
+    """Sends the request steadily, from loopback addresses in rotation."""
+    start, sent = time.monotonic(), 0
+    while not is_over.wait(start + sent / per_second - time.monotonic()):
+        high, low = divmod(sent % addresses, 250)
+        with connect(f"127.1.{high}.{low + 1}") as client:
+            client.send(f"f {request}".encode().ljust(1200))
+        sent += 1
+
+
+def take_short_trips_during_flood(addresses, per_second, seconds, long_trip=f"ROUTE 0 {CORNER} {CHAIR}"):
+    """Each short trip comes from an address of its own, and gets the reply that it does alone."""
+    trips = [f"ROUTE 0 tower {CHAIR}", f"GUIDE 125250 135270 {CHAIR}"]
+    alone = {trip: ask(trip) for trip in trips}
+    assert all(reply.startswith(("ARRIVE ", "REST ")) for reply in alone.values()), alone
+    is_over, longest = threading.Event(), 0
+    flooder = threading.Thread(target=flood, args=(long_trip, addresses, per_second, is_over))
+    flooder.start()
+    try:
+        time.sleep(3)
+        for second in range(seconds):
+            for index, trip in enumerate(trips):
+                start = time.monotonic()
+                reply = ask(trip, source=f"127.2.{second}.{index + 1}")
+                assert reply == alone[trip], (addresses, per_second, trip, reply)
+                longest = max(longest, time.monotonic() - start)
+                time.sleep(max(0, start + 0.5 - time.monotonic()))
+    finally:
+        is_over.set()
+        flooder.join()
+    print(f"a short trip took up to {longest:.3f} s, with {addresses} addresses at {per_second} a second")
+    time.sleep(5)  # By now, every search in the flood has had its time.
 
 
 def close_elevator_during_flood():
@@ -216,6 +252,7 @@ if __name__ == "__main__":
         cross_town(rests, segments)
         close_elevator_during_search("ROUTE")
         close_elevator_during_search("GUIDE")
+        take_short_trips_during_flood(addresses=500, per_second=100, seconds=6)  # slow/floods.py has more.
         close_elevator_during_flood()
     reach_center_with_few_rests()
     guide_from_corner_to_corner()

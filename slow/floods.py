@@ -1,0 +1,19 @@
+#!/usr/bin/env python3
+"""Takes short trips under the load that README.md gives. Run it on four idle cores, as in
+
+    stet build && PROGRAM=$PWD/tmp/main PORT=7070 slow/floods.py
+"""
+import os
+import sys
+import tempfile
+
+sys.path.append(os.path.join(os.path.dirname(os.path.abspath(__file__)), "..", "test"))
+from city import serving, take_short_trips_during_flood, write_map
+
+with tempfile.TemporaryDirectory() as folder:
+    os.chdir(folder)
+    os.mkdir("map")
+    write_map()
+    with serving():
+        for addresses, per_second in [(50, 20), (500, 100), (1000, 200)]:
+            take_short_trips_during_flood(addresses, per_second, seconds=20)
