@@ -1,3 +1,5 @@
+import sim
+
 fn search_for(sender: Addr, duration: Duration) -> Text? {
   run(sender, () => if tasks.sleep(duration) is :woke { "found" } else { none })
 }
@@ -54,4 +56,36 @@ test "a search that gives up isn't run again as a spare" {
   })
 
   expect reply is none and runs == 1
+}
+
+// A stand-in for a search that needs this much of a processor's time, in slices that it queues for.
+fn work_for(duration: Duration) -> Text? {
+  var left = duration
+  while left > 0s {
+    slice = min(left, 100ms)
+    woke = slots.run_when_free("processors", () => cores.count(), forever, () => tasks.sleep(slice))
+    if woke != :woke { return none }
+    left -= slice
+  }
+
+  "found"
+}
+
+fn trip_for(sender: Addr, duration: Duration) -> Text? { run(sender, () => work_for(duration)) }
+
+test "within the load that's withstood, a short trip is answered whatever the others ask for" {
+  set_time_limit(120s)
+  sim.set_max_delay(0ms)
+  (addresses, per_second) = each((1, 200), (50, 20), (50, 200), (500, 100), (1000, 200))
+  (their_trip, burst) = (each(50ms, 1s, 1m), each(1, per_second))
+  _ = tasks.all(
+    () => tasks.map_index(8 * per_second, i => {
+      _ = tasks.sleep(1s * (i / burst * burst) / per_second)
+      trip_for(:v4(u32(1 + i % addresses)), their_trip)
+    }),
+    () => tasks.map_index(16, i => {
+      _ = tasks.sleep(500ms * i)
+      expect trip_for(:v4(0), 5ms) == "found"
+    }),
+  )
 }
