@@ -18,6 +18,7 @@ None.
 12. If `NO-ROUTE` comes alone, waiting for an elevator won't help me.
 13. Only `--first-start` begins a new store, and a crash or a power cut alone never gets a start refused.
 14. No row of the map is silently left out.
+15. Within the load that README.md gives, other people's long trips don't deny me a short one.
 
 ## Other rules
 - A route that's too long for one packet needs resting places that are close enough together. The server takes the shortest such route, even if that's a detour. If there's none, it says `NO-REST`, and not that there's no route.
@@ -48,4 +49,5 @@ None.
 - A mark whose receipt can't be saved gets `RETRY`, though it has taken effect. A start needs room on the disk only if it's a store's first with this build, if an older closure takes its segments, or if the receipt is behind.
 - A datagram gets no reply if it's over 2,048 bytes, lacks a tag and a known verb, or is smaller than its `PAD` reply would be.
 - `ROUTE` and `GUIDE` share one allowance of searches. A search gets `RETRY` if it isn't done in 5 seconds, if its address (for IPv6, its /64) already has 128 under way, or if the server is full. The server shares 1,024 searches among all addresses, and beyond those it has one each for 1,024 addresses.
+- A trip is short if its search looks at no more than 60,000 ways into places, and its `CLOSED` lines take no more than that again. Every search is first tried as a short one. A longer one then waits for one of two turns per core, and is stopped with `RETRY` if a short try has had to wait for half a second.
 - At SIGTERM the server stops at once, and a request in progress may get no reply.

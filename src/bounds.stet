@@ -2,6 +2,7 @@
 // search works back from the destination, and these bounds tell it which trails are worth its time.
 part proofs/bounds
 
+import ./budgets { Budget }
 import ./promises { is_passable, is_rest, length_of }
 import ./search { Trip }
 import ./styles { Room }
@@ -50,9 +51,9 @@ data Visit { place: Size, cost: Size }
 fn is_cheaper(a: Visit, b: Visit) -> Bool { a.cost < b.cost }
 
 // Lengths are only measured as far out as the destination, so that a short trip stays cheap.
-pub fn survey(town: Town, trip: Trip, measure: Measure) -> Bounds {
+pub fn survey(town: Town, trip: Trip, measure: Measure, edit budget: Budget) -> Bounds {
   require trip.from < town.places.size
-  claim are_bounds(town, trip, measure, result)
+  claim if succeeds { are_bounds(town, trip, measure, result) }
 
   var costs = List<Size?>.filled(town.places.size, none), queue = Heap<Visit>()
   costs[trip.from] = 0
@@ -67,6 +68,7 @@ pub fn survey(town: Town, trip: Trip, measure: Measure) -> Bounds {
     if costs[place] != cost { continue }
 
     ways = town.ways_into[place]
+    budget.spend(ways.size)
     for at, way_in in ways {
       invariant are_passed_on(town, trip, measure, costs, queue.items() + [visit])
       invariant every done in ways[..at] {

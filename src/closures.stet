@@ -1,5 +1,6 @@
 // Finds the closed elevators that are in a traveler's way, and writes each as `CLOSED ID NAME`.
 import ./access { Access }
+import ./budgets { Budget }
 import ./ids { Id }
 import ./promises { has_route, is_route, is_shortest_route, rides, with_closed }
 import ./search { Trip }
@@ -56,20 +57,20 @@ pub spec fn lists(text: [u8], closures: [Closure], room: Int) -> Bool {
 }
 
 // The closures on the shortest route that there would be if every elevator were open.
-pub fn in_the_way(town: Town, trip: Trip) -> List<Closure> {
+pub fn in_the_way(town: Town, trip: Trip, budget: Budget) -> List<Closure> {
   require trip.from < town.places.size, trip.to < town.places.size
   proved require not has_route(town, trip)
-  claim are_in_the_way(town, trip, result)
+  claim if succeeds { are_in_the_way(town, trip, result) }
 
   // Each is closed, and is on a way to the destination that's within all of the limits.
-  claim every closure in result {
+  claim fails or every closure in result {
     trip.access.closed_elevators.has(closure.elevator) and any route: promises.Route {
       is_route(town, with_closed(trip, Set()), route) and rides(town, route, closure.elevator)
     }
   }
 
   // If there are none, it makes no difference which elevators reopen.
-  claim if result.is_empty() {
+  claim if succeeds and result.is_empty() {
     every later: Set<Text> { not has_route(town, with_closed(trip, later)) }
   }
 
@@ -77,7 +78,8 @@ pub fn in_the_way(town: Town, trip: Trip) -> List<Closure> {
   if closed.is_empty() { return [] }  // This saves a search.
 
   all_open = Access { limits: trip.access.limits, closed_elevators: Set() }
-  route = search.shortest_route(town, Trip { ..trip, access: all_open }) else return []
+  var left = copy budget
+  route = search.shortest_route(town, Trip { ..trip, access: all_open }, edit left) else return []
   along(town, closed, route)
 }
 

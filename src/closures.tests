@@ -3,7 +3,8 @@ import ./town { Segment }
 
 fn found(town: Town, from: Size, to: Size, closed: [Text]) -> List<Text> {
   access = Access { ..traveler(), closed_elevators: Set.of(closed) }
-  in_the_way(town, Trip { from, to, access }).map(closure => "{closure.elevator}: {closure.name}")
+  in_the_way(town, Trip { from, to, access }, budgets.unlimited)
+    .map(closure => "{closure.elevator}: {closure.name}")
 }
 
 test "each closed elevator is found once, in the order and by the name that it's first met" {

@@ -161,7 +161,7 @@ pub spec fn has_latest_closures(elevators: Set<Text>) -> Bool {
 
 // Passes the closed elevators to `answer`. If another one is closed while that waits, its result
 // might lead there, so it's called again.
-pub fn avoiding_closures(answer: fn(Set<Text>) -> Text?) -> Text? {
+pub fn avoiding_closures<E>(answer: fn(Set<Text>) -> Text? fails E) -> Text? fails E {
   loop {
     avoided = database.state().closed_elevators()
     reply = try answer(avoided)

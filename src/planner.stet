@@ -1,6 +1,7 @@
 // Chooses what to tell a traveler, given the room that the directions have to fit in.
 part proofs/planner
 
+import ./budgets { Budget }
 import ./promises {
   are_on_map, bytes_to_rest, can_follow, can_send, can_stop_after, distance, fits_after_rests,
   has_route, has_route_to_send, is_best_route, is_first_leg, is_rest, is_route, place_after,
@@ -28,9 +29,9 @@ pub spec fn leads_to_rest(town: Town, trip: Trip, room: Room, leg: Leg) -> Bool 
   }
 }
 
-pub fn plan(town: Town, trip: Trip, room: Room) -> Plan {
+pub fn plan(town: Town, trip: Trip, room: Room, budget: Budget) -> Plan {
   require trip.from < town.places.size, trip.to < town.places.size
-  claim match result {
+  claim fails or match result {
     :arrive(leg) => is_best_route(town, trip, room, leg.directions)
       and leg.route_length.units == distance(town, leg.directions)
     :rest(leg) => leads_to_rest(town, trip, room, leg)
@@ -39,16 +40,17 @@ pub fn plan(town: Town, trip: Trip, room: Room) -> Plan {
   }
 
   // Whatever route they're taken from, the directions can be followed, and they fit.
-  claim if result is :arrive(leg) | :rest(leg) {
+  claim if succeeds and result is :arrive(leg) | :rest(leg) {
     can_follow(town, trip.access, trip.from, leg.directions)
       and size_of(town, room.style, leg.directions) <= room.bytes
   }
 
-  var route = search.shortest_route(town, trip) else return :no_route
+  var left = copy budget
+  var route = search.shortest_route(town, trip, edit left) else return :no_route
 
   // Later legs count too, or we'd send the traveler off only to strand them halfway.
   if not can_split(town, route, room) {
-    route = search.shortest_route(town, trip, room) else return :no_rest
+    route = search.shortest_route(town, trip, edit left, room) else return :no_rest
   }
 
   prove is_best_route(town, trip, room, route)
@@ -65,25 +67,37 @@ pub fn plan(town: Town, trip: Trip, room: Room) -> Plan {
 
 // With the same limits, closures and room, a traveler who asks again at a rest is given directions
 // again. What's left is shorter by just what they've traveled, so they arrive in the end.
-pub proof fn asking_again_leads_on(town: Town, trip: Trip, room: Room) {
+pub proof fn asking_again_leads_on(
+  town: Town,
+  trip: Trip,
+  room: Room,
+  first: Budget,
+  second: Budget,
+) {
   require trip.from < town.places.size, trip.to < town.places.size
-  claim if plan(town, trip, room) returns :rest(leg)
+  claim if plan(town, trip, room, first) returns :rest(leg)
       and leg.directions.last() is some(last)
-      and plan(town, Trip { ..trip, from: last.to }, room) returns again {
+      and plan(town, Trip { ..trip, from: last.to }, room, second) returns again {
     again is :arrive(next) | :rest(next)
       and next.route_length.units == leg.route_length.units - distance(town, leg.directions)
       and 0 <= next.route_length < leg.route_length
   }
 
-  if plan(town, trip, room) returns :rest(leg) { leads_on(town, trip, room, leg) }
+  if plan(town, trip, room, first) returns :rest(leg) { leads_on(town, trip, room, leg) }
 }
 
 // GUIDE gives directions wherever ROUTE would, by a way that's no longer, and they agree on whether
 // there's a route at all.
-pub proof fn guide_is_never_worse(town: Town, trip: Trip, bytes: Size) {
+pub proof fn guide_is_never_worse(
+  town: Town,
+  trip: Trip,
+  bytes: Size,
+  first: Budget,
+  second: Budget,
+) {
   require trip.from < town.places.size, trip.to < town.places.size
-  claim if plan(town, trip, Room { style: :by_segment, bytes }) returns routed
-      and plan(town, trip, Room { style: :by_street, bytes }) returns guided {
+  claim if plan(town, trip, Room { style: :by_segment, bytes }, first) returns routed
+      and plan(town, trip, Room { style: :by_street, bytes }, second) returns guided {
     (routed is :no_route) == (guided is :no_route)
       and if routed is :arrive(leg) | :rest(leg) {
         guided is :arrive(better) | :rest(better) and better.route_length <= leg.route_length

@@ -15,7 +15,12 @@ fn Leg.summary(self) -> Text {
 }
 
 fn summary(town: Town, from: Size, to: Size, room: Size, style: Style = :by_segment) -> Text {
-  match plan(town, Trip { from, to, access: traveler() }, Room { style, bytes: room }) {
+  match plan(
+    town,
+    Trip { from, to, access: traveler() },
+    Room { style, bytes: room },
+    budgets.unlimited,
+  ) {
     :arrive(leg) => "arrive {leg.summary()}"
     :rest(leg) => "rest {leg.summary()}"
     :no_route => "no route"

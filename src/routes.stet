@@ -1,5 +1,6 @@
 // Answers a request for a route, whether by ROUTE or by GUIDE.
 import ./access { Access }
+import ./budgets { Budget }
 import ./closures { Closure }
 import ./planner { Leg, Plan }
 import ./promises { has_route, with_closed }
@@ -41,33 +42,34 @@ spec fn is_hopeless(town: Town, trip: Trip) -> Bool {
   every closed: Set<Text> { not has_route(town, with_closed(trip, closed)) }
 }
 
-// Returns the reply, without its tag.
+// Returns the reply, without its tag. The plan may use the budget, and so may the `CLOSED` lines.
 pub fn answer(
   town: Town,
   request: RouteRequest,
   closed_elevators: Set<Text>,
   packet_size: Size,
   tag_size: Size,
+  budget: Budget,
 ) -> Text {
   require packet_size >= min_packet_size, tag_size <= requests.max_tag_size
 
   // The reply fits in its packet, along with its tag and a space.
-  claim tag_size + 1 + result.size <= packet_size
+  claim if succeeds { tag_size + 1 + result.size <= packet_size }
 
   // It tells the plan for the request's own places and limits, and for these closures.
-  claim every from, start in town.places {
+  claim fails or every from, start in town.places {
     every to, end in town.places {
       if start.id == request.from and end.id == request.to {
         trip = Trip { from, to, access: Access { limits: request.limits, closed_elevators } }
         room = Room { style: request.style, bytes: packet_size - 48 }
-        tells(town, request.style, planner.plan(town, trip, room), result)
+        tells(town, request.style, planner.plan(town, trip, room, budget), result)
           and result.starts_with("NO-ROUTE\n") == not has_route(town, trip)
       }
     }
   }
 
   // Without a route, it names the elevators in the way, and names none just if waiting won't help.
-  claim every from, start in town.places {
+  claim fails or every from, start in town.places {
     every to, end in town.places {
       trip = Trip { from, to, access: Access { limits: request.limits, closed_elevators } }
       if start.id == request.from and end.id == request.to and not has_route(town, trip) {
@@ -78,21 +80,19 @@ pub fn answer(
   }
 
   claim if not has_place(town, request.from) {
-    result == "UNKNOWN {request.from}\n"
+    succeeds and result == "UNKNOWN {request.from}\n"
   } else if not has_place(town, request.to) {
-    result == "UNKNOWN {request.to}\n"
+    succeeds and result == "UNKNOWN {request.to}\n"
   }
 
   from = town.find_place(request.from) else return "UNKNOWN {request.from}\n"
   to = town.find_place(request.to) else return "UNKNOWN {request.to}\n"
   trip = Trip { from, to, access: Access { limits: request.limits, closed_elevators } }
-  match planner.plan(town, trip, Room {
-    style: request.style,
-    bytes: packet_size - first_line_room,
-  }) {
+  room = Room { style: request.style, bytes: packet_size - first_line_room }
+  match planner.plan(town, trip, room, budget) {
     :arrive(leg) => describe(town, request.style, "ARRIVE", leg)
     :rest(leg) => describe(town, request.style, "REST", leg)
-    :no_route => describe_no_route(town, trip, packet_size - tag_size - 1)
+    :no_route => describe_no_route(town, trip, packet_size - tag_size - 1, budget)
     :no_rest => "NO-REST\n"
   }
 }
@@ -105,12 +105,15 @@ fn describe(town: Town, style: Style, ending: Str, leg: Leg) -> Text {
   "{ending} {wording.meters(leg.route_length)}\n" + styles.lines(town, style, leg.directions)
 }
 
-fn describe_no_route(town: Town, trip: Trip, room: Size) -> Text {
+fn describe_no_route(town: Town, trip: Trip, room: Size, budget: Budget) -> Text {
   proved require trip.from < town.places.size and trip.to < town.places.size
   proved require not has_route(town, trip) and room >= 150
-  claim result.size <= room and tells_closures(town, trip, room, result)
-  claim (result == "NO-ROUTE\n") == is_hopeless(town, trip)
+  claim if succeeds {
+    result.size <= room and tells_closures(town, trip, room, result)
+  }
+
+  claim if succeeds { (result == "NO-ROUTE\n") == is_hopeless(town, trip) }
 
   first_line = "NO-ROUTE\n"
-  first_line + closures.lines(closures.in_the_way(town, trip), room - first_line.size)
+  first_line + closures.lines(closures.in_the_way(town, trip, budget), room - first_line.size)
 }

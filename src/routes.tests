@@ -157,7 +157,14 @@ fn ask(
     limits: access.limits,
   }
 
-  reply = answer(town, request, access.closed_elevators, room + 48, "the-longest-tags".size)
+  reply = answer(
+    town,
+    request,
+    access.closed_elevators,
+    room + 48,
+    "the-longest-tags".size,
+    budgets.unlimited,
+  )
   expect "the-longest-tags {reply}".size <= room + 48
   reply
 }
@@ -277,7 +284,8 @@ test "the longest direction fits in the smallest packet" {
     limits: Limits { ..traveler().limits, up: cliff, down: cliff },
   }
 
-  expect answer(town, request, Set(), min_packet_size, 16).starts_with("ARRIVE 99999.99\n")
+  expect answer(town, request, Set(), min_packet_size, 16, budgets.unlimited)
+    .starts_with("ARRIVE 99999.99\n")
 }
 
 test "an elevator is named once, by the first of its segments that's ridden" {
@@ -519,4 +527,25 @@ test "the random streets give every kind of guidance" {
   who = each(Who.all)
   outcomes = List.filled_by(1200, seed => guidance_for(who, u64(seed)))
   for kind in Guidance.all { expect outcomes.count(outcome => outcome == kind) >= 10 }
+}
+
+test "a budget that's too small gives no reply, and never a different one" {
+  var segments = samples.blocks(12)
+  segments[0] = samples.as_elevator(segments[0], "lift", "")
+  town = samples.street_of(segments, each([4, 8], []))
+  request = RouteRequest {
+    style: each(Style.all),
+    from: "p0",
+    to: "p12",
+    limits: traveler().limits,
+  }
+
+  closed = Set<Text>.of(each(["lift"], []))
+  whole = answer(town, request, closed, min_packet_size, 1, budgets.unlimited)
+  replies = List.filled_by(100, steps => {
+    some(answer(town, request, closed, min_packet_size, 1, Budget { steps })) catch _ { none }
+  })
+
+  expect replies[..23].all(reply => reply is none) and replies[99] == whole
+  expect replies.all(reply => reply is none or reply == whole)
 }

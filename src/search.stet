@@ -4,6 +4,7 @@ part proofs/search
 
 import ./access { Access }
 import ./bounds { are_bounds, Bounds }
+import ./budgets { Budget }
 import ./promises {
   bytes_to_rest, can_follow, can_send, distance, fits_after_rests, is_on_map, is_passable, is_rest,
   is_route, length_of, place_after,
@@ -47,18 +48,30 @@ pub spec fn fits(town: Town, route: [Direction], room: Room?) -> Bool {
 // With a `room`, this only considers routes whose directions take at most that many bytes between
 // resting places. A place can then be settled again, by a longer trail that takes fewer bytes.
 // That can happen dozens of times, so bounds on the way before each place keep the trails few.
-pub fn shortest_route(town: Town, trip: Trip, room: Room? = none) -> List<Direction>? {
+pub fn shortest_route(
+  town: Town,
+  trip: Trip,
+  edit budget: Budget,
+  room: Room? = none,
+) -> List<Direction>? {
   require trip.from < town.places.size, trip.to < town.places.size
-  claim if result is some(route) { is_route(town, trip, route) and fits(town, route, room) }
+  claim if succeeds and result is some(route) {
+    is_route(town, trip, route) and fits(town, route, room)
+  }
 
   // It misses no route, and none is shorter.
   claim every other: promises.Route {
-    if is_route(town, trip, other) and fits(town, other, room) {
+    if succeeds and is_route(town, trip, other) and fits(town, other, room) {
       result is some(route) and distance(town, route) <= distance(town, other)
     }
   }
 
-  length_before = if room is none { Bounds.zero() } else { bounds.survey(town, trip, :length) }
+  length_before = if room is none {
+    Bounds.zero()
+  } else {
+    bounds.survey(town, trip, :length, edit budget)
+  }
+
   var bytes_before = Bounds.zero()
   var fewest = FewestBytes.new(town, room)
   var settled = List<Trail>(), queue = Heap<Candidate>()
@@ -119,10 +132,11 @@ pub fn shortest_route(town: Town, trip: Trip, room: Room? = none) -> List<Direct
 
     // This survey may cover the whole map, so it waits until the search has done as much work.
     if room is some(limit) and settled.size == town.places.size {
-      bytes_before = bounds.survey(town, trip, :bytes(limit))
+      bytes_before = bounds.survey(town, trip, :bytes(limit), edit budget)
     }
 
     ways = town.ways_into[trail.place]
+    budget.spend(ways.size)
     for at, direction in ways {
       invariant is_queue_sound(town, trip, room, queue.items(), settled)
       invariant are_in_order(length_before, settled, reached, queue.items())

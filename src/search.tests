@@ -3,7 +3,8 @@ import ./town { Incline, Segment }
 
 // Returns the indexes of the route's segments.
 fn route(town: Town, from: Size, to: Size) -> List<Size>? {
-  directions = try shortest_route(town, Trip { from, to, access: traveler() })
+  var budget = budgets.unlimited
+  directions = try shortest_route(town, Trip { from, to, access: traveler() }, edit budget)
   directions.map(direction => direction.segment)
 }
 

@@ -4,6 +4,7 @@ import keys
 import net
 import tasks
 import server/saved_state
+import ./budgets { Budget }
 import ./elevators { database, Mark }
 import ./operators
 import ./receipts
@@ -142,7 +143,7 @@ fn Server.find_route(self, request: RouteRequest, tag: Tag, datagram: Datagram) 
   }
 
   claim if result is some(reply) {
-    any routes.answer(town, asked, avoided, size, tag_size) returned text {
+    any routes.answer(town, asked, avoided, size, tag_size, _) returned text {
       text == reply
         and identical(town, @town)
         and asked == request
@@ -154,9 +155,9 @@ fn Server.find_route(self, request: RouteRequest, tag: Tag, datagram: Datagram) 
   }
 
   sender = datagram.sender.endpoint() else panic("a UDP sender has an address")
-  turns.run(sender.address, () => {
+  turns.run(sender.address, budget => {
     elevators.avoiding_closures(
-      closed => search(@town, request, closed, datagram.reply_room(), tag)
+      closed => search(@town, request, closed, datagram.reply_room(), tag, budget)
     )
   })
 }
@@ -168,8 +169,9 @@ fn search(
   closed: Set<Text>,
   packet_size: Size,
   tag: Tag,
+  budget: Budget,
 ) -> Text? {
-  cores.compute(() => routes.answer(town, request, closed, packet_size, tag.size))
+  cores.compute(() => routes.answer(town, request, closed, packet_size, tag.size, budget))
 }
 
 fn describe(elevator: Str, mark: Mark) -> Text { "{elevator} {mark.condition.name} {mark.number}" }

@@ -1,7 +1,12 @@
 import sim
 
+const quick_time = 10ms  // what a quick try's budget is worth
+
 fn search_for(sender: Addr, duration: Duration) -> Text? {
-  run(sender, () => if tasks.sleep(duration) is :woke { "found" } else { none })
+  run(sender, budget => {
+    if budget.steps is not none and duration > quick_time { fail OverBudget {} }
+    if tasks.sleep(duration) is :woke { "found" } else { none }
+  })
 }
 
 test "a burst from one address is all answered" {
@@ -50,7 +55,7 @@ test "1,023 senders leave room for one more" { expect is_served_during_flood(102
 
 test "a search that gives up isn't run again as a spare" {
   var runs = 0
-  reply = run(:v4(1), () => {
+  reply = run(:v4(1), _ => {
     runs += 1
     none
   })
@@ -71,7 +76,13 @@ fn work_for(duration: Duration) -> Text? {
   "found"
 }
 
-fn trip_for(sender: Addr, duration: Duration) -> Text? { run(sender, () => work_for(duration)) }
+fn trip_for(sender: Addr, duration: Duration) -> Text? {
+  run(sender, budget => {
+    if budget.steps is none or duration <= quick_time { return work_for(duration) }
+    _ = try work_for(quick_time)
+    fail OverBudget {}
+  })
+}
 
 test "within the load that's withstood, a short trip is answered whatever the others ask for" {
   set_time_limit(120s)
@@ -85,7 +96,18 @@ test "within the load that's withstood, a short trip is answered whatever the ot
     }),
     () => tasks.map_index(16, i => {
       _ = tasks.sleep(500ms * i)
-      expect trip_for(:v4(0), 5ms) == "found"
+      start = Clock.monotonic()
+      expect trip_for(:v4(0), 5ms) == "found" and Clock.monotonic() - start < 2s
     }),
+  )
+}
+
+test "one sender's long trips leave room for another's" {
+  _ = tasks.all(
+    () => tasks.map_index(128, _ => search_for(:v4(1), 1m)),
+    () => {
+      _ = tasks.sleep(100ms)
+      expect search_for(:v4(2), 4s) == "found"
+    },
   )
 }
