@@ -157,7 +157,7 @@ Proved of `GUIDE`:
 
 Proved of marks:
 - The saved closures are changed only by a mark whose signature, over its elevator, condition, number and any stamp as they were sent, has been checked against OPERATOR_KEY. It changes no other elevator.
-- A closed elevator is opened only by a mark that quotes its current stamp. Each new mark comes with a newly drawn stamp, and only a start replaces one otherwise.
+- A closed elevator is opened only by a mark that quotes its current stamp. Each new mark comes with a newly drawn stamp, and a mark that's refused or repeated changes none.
 - No mark is ever removed, or replaced by any but the next in number. The store also checks this on every write.
 - Each new mark is saved with the segments that the map gives its elevator, and nothing else replaces those.
 - `MARKED` is only said once the store has taken the mark, and the receipt has then been updated. Each change to the marks raises the store's revision, which the store also checks on every write.
@@ -185,7 +185,7 @@ Only tested:
 - Which compass point a segment has, and how METERS, a `GUIDE` piece and a `ROUTE` line's words after TO are written.
 - The words after `MARKED`, and the replies to `STATUS` and to a mark that's refused.
 - That a confirmed mark survives crashes and power cuts, that those alone get no start refused, that a cut or lost file loses no confirmed mark unnoticed, that a start on a lost data folder is refused, and that a second `--first-start` is too.
-- That stamps differ from mark to mark and from start to start, so that an earlier `open` never fits, and that an earlier build's store keeps its marks. That stamps can't be guessed rests on the system's random numbers.
+- That stamps differ from mark to mark and from start to start, so that an earlier `open` never fits, and that an earlier build's store keeps its marks, and its closures get their segments. That stamps can't be guessed rests on the system's random numbers.
 - What a refused start says and exits with, and when it creates no store.
 - That a flood of searches doesn't hold up marks, and that short trips are answered under the load above. slow/floods.py tries that load on the built server. That a heavier flood from fewer than 1,024 addresses leaves other senders a turn is only tested with stand-in searches that do no work.
 

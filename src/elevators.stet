@@ -77,7 +77,7 @@ pub fn State.closed_elevators(self) -> Set<Text> {
 pub spec fn State.closes(self, elevator: Str, segment: Str) -> Bool {
   @latest_mark(elevator).condition is :closed
     and @segments.row(elevator) is some(ids)
-    and ids.has(segment)
+    and any id in ids { id == segment }
 }
 
 // Records a mark with its `segments` and the stamp `fresh`, if it's the elevator's next one. To

@@ -5,7 +5,7 @@ import server/saved_state
 import ./elevators { database, State }
 import ./ids { Id }
 import ./receipts
-import ./town { Town }
+import ./town { Segment, Town }
 
 const refused_code = 2
 
@@ -39,21 +39,36 @@ spec fn is_on_map(town: Town, elevator: Str) -> Bool {
 // A segment that an elevator's closure stands for, but that the map no longer gives to it.
 pub data Stray { elevator: Text, segment: Id }
 
-spec fn has_stray(town: Town, state: State, elevator: Str) -> Bool {
-  any segment in town.segments {
+fn has_one_of(strays: [Stray], elevator: Str) -> Bool {
+  strays.any(stray => stray.elevator == elevator)
+}
+
+spec fn has_stray(segments: [Segment], state: State, elevator: Str) -> Bool {
+  any segment in segments {
     state.closes(elevator, segment.id) and segment.elevator != elevator
   }
 }
 
 fn find_strays(town: Town, state: State) -> List<Stray> {
   claim every elevator: Text {
-    result.any(stray => stray.elevator == elevator) == has_stray(town, state, elevator)
+    has_one_of(result, elevator) == has_stray(town.segments, state, elevator)
   }
 
   closures = closures_by_segment(state)
   var strays = List<Stray>()
-  for segment in town.segments {
-    for elevator in closures.get(segment.id) else continue {
+  for at, segment in town.segments {
+    invariant every id: Text {
+      has_one_of(strays, id) == has_stray(town.segments[..at], state, id)
+    }
+
+    closed = closures.get(segment.id) else continue
+    for done, elevator in closed {
+      invariant every id: Text {
+        has_one_of(strays, id)
+          == (has_stray(town.segments[..at], state, id)
+            or (closed[..done].has(id) and segment.elevator != id))
+      }
+
       if segment.elevator != elevator { strays.push(Stray { elevator, segment: segment.id }) }
     }
   }
@@ -61,18 +76,37 @@ fn find_strays(town: Town, state: State) -> List<Stray> {
   strays
 }
 
+spec fn is_listed(closures: Map<Text, List<Text>>, segment: Text, elevator: Text) -> Bool {
+  closures.get(segment) is some(closed) and closed.has(elevator)
+}
+
 // After a start with `--gone`, several closures may stand for one segment.
 fn closures_by_segment(state: State) -> Map<Text, List<Text>> {
   claim every segment: Text {
     every elevator: Text {
-      (result.get(segment) is some(closed) and closed.has(elevator))
-        == state.closes(elevator, segment)
+      is_listed(result, segment, elevator) == state.closes(elevator, segment)
     }
   }
 
   var closures = Map<Text, List<Text>>()
-  for elevator in state.closed_elevators() {
-    for segment in state.segments.get(elevator) else continue {
+  closed = state.closed_elevators().keys()
+  for at, elevator in closed {
+    invariant every s: Text {
+      every e: Text {
+        is_listed(closures, s, e) == (closed[..at].has(e) and state.closes(e, s))
+      }
+    }
+
+    segments = state.segments.get(elevator) else continue
+    for done, segment in segments {
+      invariant every s: Text {
+        every e: Text {
+          is_listed(closures, s, e)
+            == ((closed[..at].has(e) and state.closes(e, s))
+              or (e == elevator and any id in segments[..done] { id == s }))
+        }
+      }
+
       closures.get_or_insert(segment, []).push(elevator)
     }
   }
@@ -83,11 +117,11 @@ fn closures_by_segment(state: State) -> Map<Text, List<Text>> {
 // `--gone` can't be left in a script, where it would excuse some later map.
 pub fn check_gone(town: Town, gone: [Text], strays: [Stray]) {
   claim fails == gone.any(elevator => {
-    is_on_map(town, elevator) and not strays.any(stray => stray.elevator == elevator)
+    is_on_map(town, elevator) and not has_one_of(strays, elevator)
   })
 
   for elevator in gone {
-    if town.has_elevator(elevator) and not strays.any(stray => stray.elevator == elevator) {
+    if town.has_elevator(elevator) and not has_one_of(strays, elevator) {
       fail config.exit_error(refused_code, "the map has elevator {elevator}. Leave out its --gone")
     }
   }
@@ -98,9 +132,9 @@ pub fn check_closures(town: Town, gone: [Text]) {
   claim last saved_state.Database<State>.state returned state
     and succeeds == every elevator: Text {
       if gone.has(elevator) {
-        not is_on_map(town, elevator) or has_stray(town, state, elevator)
+        not is_on_map(town, elevator) or has_stray(town.segments, state, elevator)
       } else if state.latest_mark(elevator).condition is :closed {
-        is_on_map(town, elevator) and not has_stray(town, state, elevator)
+        is_on_map(town, elevator) and not has_stray(town.segments, state, elevator)
       }
     }
 
