@@ -215,9 +215,6 @@ pub fn Town.add_segment(edit self, take segment: Segment) {
       is_count(@places, @segments + [segment], place, heading, exits[Int(heading)])
     }
   } by {
-    prove leaves(@places, segment, place, heading)
-      == ((place == low and heading == ascending.heading)
-        or (place == high and heading == descending.heading))
     counts_another(@places, @segments, segment, place, heading, (old @exits)[place][Int(heading)])
   }
 

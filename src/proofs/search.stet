@@ -358,7 +358,6 @@ proof fn keeps_room_ahead(town: Town, trip: Trip, room: Room?, from: Size, route
 
   if room is some(limit) {
     prove is_passable(town, trip.access, route[0]) and route[0].from == from
-    prove if route.size > 1 { route[1].from == route[0].to }
     styles.bounds_bytes_ahead(town, limit.style, trip.from, route)
     styles.bounds_bytes_ahead(town, limit.style, trip.from, route[1..])
     styles.spends_least_size(town, limit.style, trip.from, route)
