@@ -1,7 +1,7 @@
 # Notes
 
 ## Open questions
-None.
+- A store whose journals are whole, but whose `receipt` is cut or missing, is refused, since an unfinished copy could look just the same. So a backup that has only the journals, as one by Stet's backup tool does, can't be restored. Should an option let an operator vouch for one? For now there's none, since the ticket names only `--first-start` and `--gone`.
 
 ## Rules that must always hold
 1. I'm never sent along stairs, or along a segment that breaks one of my limits in the direction that I travel it.
@@ -9,7 +9,7 @@ None.
 3. The first direction starts where I am, and each of the others starts where the previous one ended.
 4. My directions fit in one packet. They end at my destination, or at a level resting place from which asking again gets me there.
 5. I'm told that there's no route exactly when there is none. No limit of mine is relaxed, rounded or filled in for me.
-6. An elevator that an operator closed is opened only by an `open` that was signed after that closure and after the server's latest start, despite crashes and forged, repeated, early or late packets. A damaged file, a lost data folder, or a new map that lacks it or reassigns its segments, never opens it even in part without an operator's say-so, which is `--first-start` or `--gone`.
+6. An elevator that an operator closed is opened only by an `open` that was signed after that closure and after the server's latest start, despite crashes and forged, repeated, early or late packets. A damaged file, a lost data folder, or a new map that lacks it or reassigns its segments, never opens it even in part without an operator's say-so, which is `--first-start` or `--gone`. README.md gives the limits: a whole older copy of the folder, and a segment whose own id changes.
 7. Nobody can use the server to flood me: a reply is never larger than its request.
 8. I'm never given a route, or told there's none, from a map file that doesn't match its sum.
 9. If I take the first segment of a `GUIDE` line and keep to its heading, there's only one way on at each place until its TO. That way is just the line's pieces, and has no stairs, no closed elevator and nothing beyond my limits.
@@ -45,7 +45,7 @@ None.
 - A closure that carries a stamp is `BAD arguments`. One that's signed ahead of its turn can still take effect when that turn comes.
 - OPERATOR_KEY needs at least 16 bytes. One that begins with `hex:` or `base64:` is decoded first, which the demo client doesn't do. If the data folder is lost, make a first start and mark the closed elevators again. Change the key too, since old closures could then be replayed.
 - `--first-start` is refused while `DATA_THERE=1` is set. It's accepted in a folder whose journals are gone, even if its receipt is left. If a first start is interrupted before it has made its store, it has to be given again.
-- A store that has lost any confirmed mark is refused, even if that was an `open`. So is one whose receipt is cut or missing, even if its journals are whole.
+- A store that has lost any confirmed mark is refused, even if that was an `open`.
 - A mark whose receipt can't be saved gets `RETRY`, though it has taken effect. A start needs room on the disk only if it's a store's first with this build, if an older closure takes its segments, or if the receipt is behind.
 - A datagram gets no reply if it's over 2,048 bytes, lacks a tag and a known verb, or is smaller than its `PAD` reply would be.
 - `ROUTE` and `GUIDE` share one allowance of searches. A search gets `RETRY` if it isn't done in 5 seconds, if its address (for IPv6, its /64) already has 128 under way, or if the server is full. The server shares 1,024 searches among all addresses, and beyond those it has one each for 1,024 addresses.

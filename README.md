@@ -25,7 +25,7 @@ A first start that's refused for its map, its key or its options creates no stor
 
 **If a file in the data folder is cut, emptied or removed,** the start keeps every confirmed mark or is refused. Beside its journals, the folder has a file called `receipt`, which shows how far they should go. After a refusal, restore the whole folder. If there's no copy, move it away, make a first start, and mark the closed elevators again.
 
-**A whole older copy can't be told from the real folder,** so after a restore, mark again what was closed since the copy was made. **Stop the server before you replace the folder,** or copy it. Copy every file, since a backup without `receipt` is refused, and Stet's backup tool leaves it out. An earlier build's store has no receipt until this build has served it, so a cut before then goes unnoticed.
+**A whole older copy can't be told from the real folder,** so after a restore, mark again what was closed since the copy was made. **Stop the server before you copy or replace the folder.** Copy every file, since a backup without `receipt` is refused, and Stet's backup tool leaves it out. Restore into an empty folder, so that no newer `receipt` is left. An earlier build's store has no receipt until this build has served it, so a cut before then goes unnoticed.
 
 The stores of earlier builds still open, with their marks. Those builds can't open them afterward, so going back takes a backup.
 
@@ -185,7 +185,8 @@ Only tested:
 - Which compass point a segment has, and how METERS, a `GUIDE` piece and a `ROUTE` line's words after TO are written.
 - The words after `MARKED`, and the replies to `STATUS` and to a mark that's refused.
 - That a confirmed mark survives crashes and power cuts, that those alone get no start refused, that a cut or lost file loses no confirmed mark unnoticed, that a start on a lost data folder is refused, and that a second `--first-start` is too.
-- That stamps differ from mark to mark and from start to start, so that an earlier `open` never fits, and that an earlier build's store keeps its marks, and its closures get their segments. That stamps can't be guessed rests on the system's random numbers.
+- That stamps differ from mark to mark and from start to start, so that an earlier `open` never fits. That they can't be guessed rests on the system's random numbers.
+- That an earlier build's store keeps its marks, and that its closures get their segments.
 - What a refused start says and exits with, and when it creates no store.
 - That a flood of searches doesn't hold up marks, and that short trips are answered under the load above. slow/floods.py tries that load on the built server. That a heavier flood from fewer than 1,024 addresses leaves other senders a turn is only tested with stand-in searches that do no work.
 
