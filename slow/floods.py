@@ -6,6 +6,7 @@
 import os
 import sys
 import tempfile
+import time
 
 sys.path.append(os.path.join(os.path.dirname(os.path.abspath(__file__)), "..", "test"))
 from city import serving, take_short_trips_during_flood, write_map
@@ -17,3 +18,4 @@ with tempfile.TemporaryDirectory() as folder:
     with serving():
         for addresses, per_second in [(50, 20), (500, 100), (1000, 200)]:
             take_short_trips_during_flood(addresses, per_second, seconds=20)
+            time.sleep(5)  # By now, every search in the flood has had its time.

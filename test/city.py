@@ -186,7 +186,6 @@ def take_short_trips_during_flood(addresses, per_second, seconds, long_trip=f"RO
         is_over.set()
         flooder.join()
     print(f"a short trip took up to {longest:.3f} s, with {addresses} addresses at {per_second} a second")
-    time.sleep(5)  # By now, every search in the flood has had its time.
 
 
 def close_elevator_during_flood():
@@ -252,7 +251,7 @@ if __name__ == "__main__":
         cross_town(rests, segments)
         close_elevator_during_search("ROUTE")
         close_elevator_during_search("GUIDE")
-        take_short_trips_during_flood(addresses=500, per_second=100, seconds=6)  # slow/floods.py has more.
+        take_short_trips_during_flood(addresses=500, per_second=100, seconds=2)  # slow/floods.py has more.
         close_elevator_during_flood()
     reach_center_with_few_rests()
     guide_from_corner_to_corner()
