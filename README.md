@@ -134,7 +134,7 @@ These are for a lone `GUIDE` from corner to corner, on hilly grids of that size 
 
 At 1 in 500 and beyond, `ROUTE` said `NO-REST` for these trips. The times were up to twice as long while the machine was busy. Each core can run a search, and on four cores eight of the hardest at once took 1.8 GB.
 
-**On four cores, a short trip gets its answer while up to 1,000 addresses send 200 requests a second in all,** however long their trips are. A short trip is one that takes up to about 7 ms alone, and under that load it took up to a second. Long trips may get `RETRY` then. Every search begins with a try of at most some 10 ms, which goes ahead of longer searches, so a long trip takes that much longer.
+**On four cores, a short trip gets its answer while up to 1,000 addresses send 200 requests a second in all,** however long their trips are. A short trip is one that takes up to about 7 ms alone, and under that load the slowest took 1.2 s. Long trips may get `RETRY` then. Every search begins with a try of at most some 10 ms, which goes ahead of longer searches, so a long trip takes that much longer.
 
 ## What's proved, and what's tested
 
