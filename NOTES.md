@@ -1,8 +1,5 @@
 # Notes
 
-## Open questions
-- A store whose journals are whole, but whose `receipt` is cut or missing, is refused, since an unfinished copy could look just the same. So a backup that has only the journals, as one by Stet's backup tool does, can't be restored. Should an option let an operator vouch for one? For now there's none, since the ticket names only `--first-start` and `--gone`.
-
 ## Rules that must always hold
 1. I'm never sent along stairs, or along a segment that breaks one of my limits in the direction that I travel it.
 2. I'm never sent to an elevator that's marked as closed.

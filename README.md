@@ -25,7 +25,7 @@ A first start that's refused for its map, its key or its options creates no stor
 
 **If a file in the data folder is cut, emptied or removed,** the start keeps every confirmed mark or is refused. Beside its journals, the folder has a file called `receipt`, which shows how far they should go. After a refusal, restore the whole folder. If there's no copy, move it away, make a first start, and mark the closed elevators again.
 
-**A whole older copy can't be told from the real folder,** so after a restore, mark again what was closed since the copy was made. **Stop the server before you copy or replace the folder.** Copy every file, since a backup without `receipt` is refused, and Stet's backup tool leaves it out. Restore into an empty folder, so that no newer `receipt` is left. An earlier build's store has no receipt until this build has served it, so a cut before then goes unnoticed.
+**A whole older copy can't be told from the real folder,** so after a restore, mark again what was closed since the copy was made. **To make a backup, stop the server and copy the whole folder.** The backup tool that the log suggests doesn't suit this server, since it leaves `receipt` out. A backup without its receipt is refused, and there's no option to vouch for one. Stop the server before you replace the folder too. Restore into an empty folder, so that no newer `receipt` is left. An earlier build's store has no receipt until this build has served it, so a cut before then goes unnoticed.
 
 The stores of earlier builds still open, with their marks. Those builds can't open them afterward, so going back takes a backup.
 
