@@ -1,93 +1,20 @@
 // These tests run the real main on a simulated network, disk and clock.
-import codec
 import io
-import sha256
+import tasks
 import server/scenarios {
-  Checkpoint, checkpoint, kill, power_loss, remove_file, set_disk_fault, start, send_sigterm,
-  udp_connect_to, write_bytes, write_file,
+  checkpoint, kill, power_loss, remove_file, set_disk_fault, send_sigterm, udp_connect_to,
+  write_bytes, write_file,
+}
+import ./scenes/clients {
+  ask, ask_both, castelo_line, Elevator, first_line, full_status, manual_chair, mark, opening,
+  power_chair, santa_justa_line, send, signature, signed, stamp_of, status, trip_to_chiado,
+}
+import ./scenes/machine {
+  back_up, Backup, expect_refusal, expect_start, places, restart, saved_stamp, segments, sum_line,
+  with_machine, with_server, write_map, write_older_store, write_segments, write_street,
 }
 
 with scenarios
-
-const operator_key = "a key that is only for tests"
-const places: [u8] = embed "../demo/lisbon/places.csv"
-const segments: [u8] = embed "../demo/lisbon/segments.csv"
-const sums: [u8] = embed "../demo/lisbon/SHA256SUMS"
-
-// A machine with the demo map and an empty data folder, on which the server has never run.
-fn with_machine(scenario: fn()) {
-  scenarios.run(
-    main,
-    autostart: false,
-    settings: ["OPERATOR_KEY={operator_key}"],
-    files: [("map/places.csv", places), ("map/segments.csv", segments), ("map/SHA256SUMS", sums)],
-    scenario,
-  )
-}
-
-fn with_server(scenario: fn()) {
-  with_machine(() => {
-    expect_start(restart("--first-start"))
-    expect_start(restart())  // After a simulated crash, the latest command is run again.
-    scenario()
-  })
-}
-
-// Kills any server, and starts one with these extra options. Returns the moment in between.
-fn restart(options: Str = "", folder: Str = "data") -> Checkpoint {
-  if scenarios.program_is_running() { kill() }
-  since = checkpoint()
-  start("--listen 127.0.0.1:8090 --map map --data {folder} {options}".words().map(word => "{word}"))
-
-  // `start` returns as soon as there's a socket, and the server may save something after that.
-  _ = scenarios.becomes_true(1s, () => since.output() != "" or not since.exit_codes().is_empty())
-  since
-}
-
-fn expect_start(since: Checkpoint) {
-  expect since.exit_codes() == [] and since.output().contains("listening")
-}
-
-fn expect_refusal(since: Checkpoint, exit_code: Int, named: Str) {
-  expect since.exit_codes() == [exit_code]
-  expect since.was_logged(named)
-  expect not since.output().contains("listening")
-}
-
-// Sends one datagram, and returns the reply, which is empty if there wasn't one.
-fn send(client: Str, datagram: [u8]) -> Text {
-  udp_connect_to(client, 8090)
-  write_bytes(client, datagram, 10s).bytes().utf8_lossy()
-}
-
-fn ask(request: Str, size: Size = 1200, client: Str = "phone") -> Text {
-  send(client, request.pad_end(size))
-}
-
-fn signature(message: Str, key: Str = operator_key) -> Text {
-  codec.hex(sha256.hmac(key, message).to_send())
-}
-
-fn signed(arguments: Str) -> Text { "m MARK {arguments} {signature("MARK {arguments}")}" }
-
-fn mark(arguments: Str, client: Str = "operator") -> Text { ask(signed(arguments), client: client) }
-
-// Returns the latest mark, as in "closed 1", and its stamp.
-fn full_status(elevator: Str) -> (Text, Text) {
-  reply = ask("a STATUS {elevator}")
-  [_, _, _, condition, number, stamp] = reply.words().list() else panic("a status has six words")
-  expect reply == "a ELEVATOR {elevator} {condition} {number} {stamp}\n"
-  expect stamp.size == 16 and stamp.bytes.all(digit => "0123456789abcdef".has(digit))
-  ("{condition} {number}", stamp)
-}
-
-fn status(elevator: Str) -> Text { full_status(elevator).0 }
-fn stamp_of(elevator: Str) -> Text { full_status(elevator).1 }
-
-// The best request to open an elevator that an operator can sign now.
-fn opening(elevator: Str, number: Int) -> Text {
-  signed("{elevator} open {number} {stamp_of(elevator)}")
-}
 
 test "an elevator is open until it's marked" {
   with_server(() => {
@@ -202,19 +129,6 @@ test "an open needs a well-formed stamp, and a closure takes none" {
   })
 }
 
-// The journals of earlier builds, after santa-justa closed 1 and castelo closed 1, open 2.
-const store_before_stamps = embed "../test/store-before-stamps/"
-const store_with_stamps = embed "../test/store-with-stamps/"
-const saved_stamp = "b212a4fcc00a7b23"  // santa-justa's, in that store
-
-fn write_older_store(has_stamps: Bool, folder: Str = "data") {
-  if has_stamps {
-    for (name, bytes) in store_with_stamps { write_file("{folder}/{name}", bytes) }
-  } else {
-    for (name, bytes) in store_before_stamps { write_file("{folder}/{name}", bytes) }
-  }
-}
-
 test "an older store keeps its marks, and each copy of it gets stamps of its own" {
   with_machine(() => {
     has_stamps = each(false, true)
@@ -249,19 +163,6 @@ test "whatever fails as an older store is first opened, its closure is kept" {
     expect status("santa-justa") == "closed 1"
     expect ask("a STATUS santa-justa") != shown
   })
-}
-
-data Backup { files: List<(Text, List<u8>)> }
-
-fn back_up() -> Backup {
-  Backup { files: io.list_names("data").map(name => (name, io.read("data/{name}"))) }
-}
-
-// Kills any server, and leaves just the backup's files in the data folder.
-fn Backup.restore(self) {
-  if scenarios.program_is_running() { kill() }
-  for name in io.list_names("data") { remove_file("data/{name}") }
-  for (name, bytes) in @files { write_file("data/{name}", bytes) }
 }
 
 test "after a restore, a copy of an old open doesn't reopen the elevator" {
@@ -639,23 +540,6 @@ fn expect_marks_or_refusal(latest: Str) {
   }
 }
 
-const manual_chair = "slope_up=5 slope_down=8 curb_up=20 curb_down=50 width=800 cobbles=flat"
-const power_chair = "slope_up=10 slope_down=10 curb_up=50 curb_down=50 width=900 cobbles=rough"
-
-fn first_line(trip: Str) -> Text {
-  ask("a ROUTE {trip} {manual_chair}").trim_prefix("a ").cut('\n').0
-}
-
-// This chair can only get there by santa-justa.
-fn trip_to_chiado() -> Text { first_line("rossio chiado") }
-
-type Elevator = santa_justa | castelo
-
-fn Elevator.id(self) -> Text { @name.replace("_", "-") }
-
-const santa_justa_line = "CLOSED santa-justa Elevador de Santa Justa\n"
-const castelo_line = "CLOSED castelo Elevador Castelo\n"
-
 type Event =
   | next_mark(Elevator, elevators.Condition)
   | forged_opening(Elevator)
@@ -720,20 +604,6 @@ test "routes and statuses follow the operators' latest marks, whatever else arri
   })
 }
 
-fn sum_line(file: Str, contents: [u8]) -> Text { "{codec.hex(sha256.sha256(contents))}  {file}\n" }
-
-// Replaces the map's files, and makes new sums.
-fn write_map(places_csv: [u8], segments_csv: [u8]) {
-  write_file("map/places.csv", places_csv)
-  write_file("map/segments.csv", segments_csv)
-  write_file(
-    "map/SHA256SUMS",
-    sum_line("places.csv", places_csv) + sum_line("segments.csv", segments_csv),
-  )
-}
-
-fn write_segments(contents: [u8]) { write_map(places, contents) }
-
 test "a start is refused just if its map lacks a closed elevator, or has one that's called gone" {
   with_server(() => {
     (marked, renamed) = (each(Elevator.all).id(), each(Elevator.all).id())
@@ -791,21 +661,6 @@ test "a map that respells a closed elevator is refused" {
     expect trip_to_chiado() == ""
     expect_refusal(since, 2, "santa-justa")
   })
-}
-
-// Replaces the map with a straight street from p0 to p2. Each of its segments, s1 and s2, is
-// part of an elevator, or else is a "sidewalk" or "absent".
-fn write_street(s1: Str, s2: Str) {
-  street = "id,latitude,longitude,rest\np0,38.7,-9.1,no\np1,38.8,-9.1,no\np2,38.9,-9.1,no\n"
-  var rows = "{segments.cut('\n').0.utf8_lossy()}\n"
-  for at, owner in [s1, s2] {
-    kind = if owner == "sidewalk" { "sidewalk," } else { "elevator,{owner}" }
-    if owner != "absent" {
-      rows.add("s{at + 1},p{at},p{at + 1},{kind},50,0,0,0,0,1500,none,\n")
-    }
-  }
-
-  write_map(street, rows)
 }
 
 fn with_closed_lift(scenario: fn()) {
@@ -1121,13 +976,6 @@ test "a guide is refused as a route is" {
     expect ask("a GUIDE rossio rossio {manual_chair}", size: 255) == "a PAD 256\n"
     expect ask("a GUIDE rossio") == "a BAD arguments\n"
   })
-}
-
-// Returns the reply that both verbs give, without its tag.
-fn ask_both(trip: Str, chair: Str = manual_chair) -> Text {
-  reply = ask("a ROUTE {trip} {chair}")
-  expect ask("a GUIDE {trip} {chair}") == reply
-  reply.trim_prefix("a ")
 }
 
 test "a closed elevator is named while it's why there's no route, and others aren't" {
