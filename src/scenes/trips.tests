@@ -1,12 +1,14 @@
-// These tests run the real main on a simulated network, disk and clock.
+// What ROUTE and GUIDE reply. src/routes.tests compares them with slow models, on random towns.
 import tasks
 import server/scenarios
-import ./scenes/clients {
+import ./clients {
   ask, ask_both, castelo_line, Elevator, manual_chair, mark, opening, power_chair, santa_justa_line,
 }
-import ./scenes/machine { expect_start, restart, with_server, write_segments }
+import ./machine { expect_start, restart, with_server, write_segments }
 
 with scenarios
+
+// ROUTE
 
 test "a closed elevator is avoided until it's opened again" {
   with_server(() => {
@@ -67,6 +69,8 @@ test "a place that isn't on the map is named, and isn't taken for a lack of rout
   })
 }
 
+// GUIDE
+
 const guide_to_carmo = """
   1 arco N c77 Praça do Comércio
   2 justa N s142+1,s158+1,s171+1 Rua Augusta
@@ -120,6 +124,8 @@ test "a guide is refused as a route is" {
     expect ask("a GUIDE rossio") == "a BAD arguments\n"
   })
 }
+
+// The CLOSED lines after NO-ROUTE
 
 test "a closed elevator is named while it's why there's no route, and others aren't" {
   with_server(() => {
