@@ -24,7 +24,10 @@ pub fn signature(message: Str, key: Str = operator_key) -> Text {
   codec.hex(sha256.hmac(key, message).to_send())
 }
 
-pub fn signed(arguments: Str) -> Text { "m MARK {arguments} {signature("MARK {arguments}")}" }
+// The request for a mark such as "castelo closed 1", under the tag "m".
+pub fn signed(arguments: Str, key: Str = operator_key) -> Text {
+  "m MARK {arguments} {signature("MARK {arguments}", key)}"
+}
 
 pub fn mark(arguments: Str, client: Str = "operator") -> Text {
   ask(signed(arguments), client: client)

@@ -102,6 +102,12 @@ pub fn write_older_store(has_stamps: Bool, folder: Str = "data") {
   }
 }
 
+// Kills any server, and removes these files from the data folder.
+pub fn lose_files(names: [Text]) {
+  if scenarios.program_is_running() { kill() }
+  for name in names { remove_file("data/{name}") }
+}
+
 pub data Backup { files: List<(Text, List<u8>)> }
 
 pub fn back_up() -> Backup {
@@ -110,7 +116,6 @@ pub fn back_up() -> Backup {
 
 // Kills any server, and leaves just the backup's files in the data folder.
 pub fn Backup.restore(self) {
-  if scenarios.program_is_running() { kill() }
-  for name in io.list_names("data") { remove_file("data/{name}") }
+  lose_files(io.list_names("data"))
   for (name, bytes) in @files { write_file("data/{name}", bytes) }
 }

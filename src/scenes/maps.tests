@@ -89,16 +89,17 @@ test "a start is refused just if its map lacks a closed elevator, or has one tha
   with_server(() => {
     (marked, renamed) = (each(Elevator.all).id(), each(Elevator.all).id())
     is_reopened = each(false, true)
-    gone = each("santa-justa", "castelo", "glória")
+    gone = each("", "santa-justa", "castelo", "glória")
     _ = mark("{marked} closed 1")
     if is_reopened { _ = ask(opening(marked, 2)) }
     write_segments(segments.replace(",elevator,{renamed},", ",elevator,new,"))
 
-    since = restart("--gone {gone}")
-    if gone != renamed and gone != "glória" {
+    since = restart(if gone == "" { "" } else { "--gone {gone}" })
+    if gone is "santa-justa" | "castelo" and gone != renamed {
       expect_refusal(since, 2, "the map has elevator {gone}")
     } else if marked == renamed and not is_reopened and gone != marked {
       expect_refusal(since, 2, "elevator {marked} is closed, but isn't on the map")
+      expect trip_to_chiado() == ""
     } else {
       expect status("new") == "open 0"
     }
@@ -124,16 +125,6 @@ test "each missing elevator needs its own --gone at each start, and is still clo
     expect_start(restart())
     expect status("santa-justa") == "closed 1"
     expect trip_to_chiado() == "NO-ROUTE"
-  })
-}
-
-test "a map that respells a closed elevator is refused" {
-  with_server(() => {
-    _ = mark("santa-justa closed 1")
-    write_segments(segments.replace("santa-justa", "sta-justa"))
-    since = restart()
-    expect trip_to_chiado() == ""
-    expect_refusal(since, 2, "santa-justa")
   })
 }
 

@@ -258,8 +258,8 @@ test "routes and statuses follow the operators' latest marks, whatever else arri
         }
         :forged_opening(elevator) => {
           number = marks[Int(elevator)].number + 1
-          message = "MARK {elevator.id()} open {number} {stamp_of(elevator.id())}"
-          forgery = "m {message} {signature(message, key: "some other long secret")}"
+          arguments = "{elevator.id()} open {number} {stamp_of(elevator.id())}"
+          forgery = signed(arguments, key: "some other long secret")
           packets.push(forgery)
           expect ask(forgery) == "m DENIED\n"
         }

@@ -1,6 +1,6 @@
 // Which datagrams get a reply, and how large it may be.
 import server/scenarios
-import ./clients { ask, manual_chair, opening, send, signature }
+import ./clients { ask, manual_chair, opening, send, signed }
 import ./machine { with_server }
 
 with scenarios
@@ -32,12 +32,11 @@ test "a request is answered within its size, whatever one of its words is" (
   padding: u8,
 ) {
   with_server(() => {
-    closure = "MARK castelo closed 1"
     for request in [
       "ROUTE rossio chiado {manual_chair}",
       "GUIDE rossio chiado {manual_chair}",
       "STATUS castelo",
-      "{closure} {signature(closure)}",
+      signed("castelo closed 1").trim_prefix("m "),
       opening("castelo", 1).trim_prefix("m "),
     ] {
       var words: List<List<u8>> = request.words().map(word => copy word.bytes)

@@ -5,10 +5,10 @@ import server/scenarios {
   checkpoint, kill, power_loss, remove_file, set_disk_fault, send_sigterm, udp_connect_to,
   write_bytes, write_file,
 }
-import ./clients { ask, Elevator, mark, opening, send, signature, stamp_of, status, trip_to_chiado }
+import ./clients { ask, Elevator, mark, opening, send, signed, stamp_of, status, trip_to_chiado }
 import ./machine {
-  back_up, Backup, expect_refusal, expect_start, restart, saved_stamp, with_machine, with_server,
-  write_older_store,
+  back_up, Backup, expect_refusal, expect_start, lose_files, restart, saved_stamp, with_machine,
+  with_server, write_older_store,
 }
 
 with scenarios
@@ -29,8 +29,7 @@ test "a repeat isn't confirmed while the first copy is still on its way to the d
   with_server(() => {
     fault = each(scenarios.DiskFault.slow(1s), :full, :error)
     set_disk_fault(fault)
-    closure = "MARK castelo closed 1"
-    datagram = "m {closure} {signature(closure)}".pad_end(256)
+    datagram = signed("castelo closed 1").pad_end(256)
     udp_connect_to("first", 8090)
     first = write_bytes("first", datagram, 10ms).bytes().utf8_lossy()
     repeat = send("second", datagram)
@@ -150,37 +149,26 @@ test "a mistyped data folder is refused, and the right one still has its closure
 
 // Lost files
 
-test "with DATA_THERE=1, closures are kept, and a lost data folder stops the server" {
-  with_server(() => {
-    _ = mark("castelo closed 1")
-    expect_start(restart("DATA_THERE=1"))
-    expect status("castelo") == "closed 1"
+const journals: List<Text> = ["state.0", "state.1"]
 
-    kill()
-    for name in io.list_names("data") { remove_file("data/{name}") }
-    expect_refusal(restart("DATA_THERE=1"), 2, "has no store")
-  })
-}
-
-test "a restart on a lost data folder is refused, even without DATA_THERE" {
+test "a folder that has lost its store takes a first start, even if its receipt is left" {
   with_server(() => {
+    setting = each("", "DATA_THERE=1")  // The log suggests this, but it isn't needed.
     expect mark("santa-justa closed 1") == "m MARKED santa-justa closed 1\n"
-    kill()
-    for name in io.list_names("data") { remove_file("data/{name}") }
-    expect_refusal(restart(), 2, "--first-start")
-    expect ask("a STATUS santa-justa") == ""
-  })
-}
+    if each(false, true) {
+      expect_start(restart(setting))
+      expect status("santa-justa") == "closed 1"
+    }
 
-test "a first start begins afresh where only a receipt is left" {
-  with_server(() => {
-    _ = mark("castelo closed 1")
-    kill()
-    for name in ["state.0", "state.1"] { remove_file("data/{name}") }
-    expect_refusal(restart(), 2, "--first-start")
+    lose_files(each(io.list_names("data"), journals))
+    since = restart(setting)
+    for named in ["has no store", "--first-start"] { expect_refusal(since, 2, named) }
+    expect ask("a STATUS santa-justa") == ""
+
+    if setting != "" { return }  // It would refuse a first start too.
     expect_start(restart("--first-start"))
     expect_start(restart())
-    expect status("castelo") == "open 0"
+    expect status("santa-justa") == "open 0"
   })
 }
 
@@ -218,7 +206,7 @@ test "a journal that's cut just before a confirmed closure, or inside it, is ref
   with_server(() => {
     expect mark("santa-justa closed 1") == "m MARKED santa-justa closed 1\n"
     kill()
-    for name in ["state.0", "state.1"] {
+    for name in journals {
       journal = io.read("data/{name}")
       inside = journal.find_bytes("santa-justa") else continue
       before = 1 + (journal[..inside].find_last('\n') else panic("there are earlier records"))
