@@ -211,19 +211,21 @@ test "an older closure takes its segments from the next map that's served with i
 
 type Lift = east | west
 type Owner = east | west | sidewalk | absent
-type Revision = marked(Lift, elevators.Condition) | remapped(s1: Owner, s2: Owner, gone: Lift?)
-type Revisions = List<Revision> where it.size <= 10
+
+// A mark, or a restart on a map that gives the street's two segments to these owners.
+type MapStep = marked(Lift, elevators.Condition) | remapped(s1: Owner, s2: Owner, gone: Lift?)
+type MapSteps = List<MapStep> where it.size <= 10
 
 test "however the maps change, only --gone lets anyone ride a segment that was closed" (
-  revisions: Revisions,
+  steps: MapSteps,
 ) {
   with_machine(() => {
     var owners = [Owner.east, Owner.east], numbers = [0, 0], is_serving = true
     var closures = Map<Text, List<Int>>()  // the positions of each closed elevator's segments
     write_street("east", "east")
     expect_start(restart("--first-start"))
-    for revision in [Revision.marked(:east, :closed)] + revisions {
-      match revision {
+    for step in [MapStep.marked(:east, :closed)] + steps {
+      match step {
         :marked(lift, condition) => {
           own = [0, 1].filter(at => owners[at].name == lift.name)
           if not is_serving or own.is_empty() { continue }

@@ -165,7 +165,8 @@ test "after a restore, a copy of an old open doesn't reopen the elevator" {
   })
 }
 
-type Interlude = nothing | crash | new_folder | restored_backup
+// The one thing that happens between the signing of some opens and the next closure.
+type Disruption = nothing | crash | new_folder | restored_backup
 
 test "no open that was signed before a closure undoes it, whatever happens in between" {
   with_server(() => {
@@ -176,8 +177,8 @@ test "no open that was signed before a closure undoes it, whatever happens in be
       for number in 0..=5 { openings.push(opening("castelo", number)) }
     }
 
-    interlude = each(Interlude.all)
-    match interlude {
+    disruption = each(Disruption.all)
+    match disruption {
       :nothing => {}
       :crash => expect_start(restart())
       :new_folder => expect_start(restart("--first-start", folder: "new"))
@@ -187,7 +188,7 @@ test "no open that was signed before a closure undoes it, whatever happens in be
       }
     }
 
-    if interlude is :new_folder | :restored_backup { latest = 0 }
+    if disruption is :new_folder | :restored_backup { latest = 0 }
     for number in latest + 1..=latest + 2 {
       expect mark("castelo closed {number}") == "m MARKED castelo closed {number}\n"
       for packet in openings { expect ask(packet) == "m CONFLICT castelo closed {number}\n" }
@@ -195,25 +196,26 @@ test "no open that was signed before a closure undoes it, whatever happens in be
   })
 }
 
-type Episode = marked(elevators.Condition) | backed_up | restarted | restored(u8)
-type History = List<Episode> where it.size <= 8
+// A step in the life of one elevator, whose folder may go back to any earlier backup.
+type BackupStep = marked(elevators.Condition) | backed_up | restarted | restored(u8)
+type BackupSteps = List<BackupStep> where it.size <= 8
 
 test "whatever came before a start, its stamps are new and no earlier open changes anything" (
-  history: History,
+  steps: BackupSteps,
 ) {
   with_server(() => {
     var backups: List<Backup> = [back_up()], stamps = Set<Text>(), openings = List<Text>()
-    for episode in history {
+    for step in steps {
       (latest, stamp) = full_status("castelo")
       next = 1 + (latest.cut(' ').1?.to_int() else panic("a mark has a number"))
       _ = stamps.add(stamp)
       openings.push(opening("castelo", next))
-      match episode {
+      match step {
         :marked(:open) => expect ask(opening("castelo", next)).starts_with("m MARKED")
         :marked(:closed) => expect mark("castelo closed {next}").starts_with("m MARKED")
         :backed_up => backups.push(back_up())
         :restarted | :restored(_) => {
-          if episode is :restored(choice) { backups[Int(choice) % backups.size].restore() }
+          if step is :restored(choice) { backups[Int(choice) % backups.size].restore() }
           expect_start(restart())
           at_start = full_status("castelo")
           for packet in openings { _ = ask(packet) }
@@ -226,23 +228,24 @@ test "whatever came before a start, its stamps are new and no earlier open chang
 
 // All of those rules at once, against a model.
 
-type Event =
+// A packet, honest or not, or a crash. The folder and the map stay as they are.
+type TrafficStep =
   | next_mark(Elevator, elevators.Condition)
   | forged_opening(Elevator)
   | replay(u8)  // of any packet that was sent before
   | crash
   | power_cut
 
-type Events = List<Event> where it.size <= 12
+type TrafficSteps = List<TrafficStep> where it.size <= 12
 
 test "routes and statuses follow the operators' latest marks, whatever else arrives" (
-  events: Events,
+  steps: TrafficSteps,
 ) {
   with_server(() => {
     var marks = Elevator.all.map(_ => elevators.Mark { condition: :open, number: 0 })
     var packets = List<Text>()
-    for event in events {
-      match event {
+    for step in steps {
+      match step {
         :next_mark(elevator, condition) => {
           number = marks[Int(elevator)].number + 1
           arguments = "{elevator.id()} {condition.name} {number}"
@@ -267,7 +270,7 @@ test "routes and statuses follow the operators' latest marks, whatever else arri
           _ = ask(packets[Int(choice) % packets.size])
         }
         :crash | :power_cut => {
-          if event is :crash { kill() } else { power_loss() }
+          if step is :crash { kill() } else { power_loss() }
           expect_start(restart())
         }
       }
