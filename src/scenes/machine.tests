@@ -72,11 +72,20 @@ pub fn write_map(places_csv: [u8], segments_csv: [u8]) {
 
 pub fn write_segments(contents: [u8]) { write_map(places, contents) }
 
+// Replaces the map with these rows of segments, between places that run north from p0 to p`last`.
+// None of them is a rest.
+pub fn write_northward_map(last: Size, segment_rows: Str) {
+  place_rows = List.filled_by(last + 1, at => "p{at},38.{7000 + 5 * at},-9.1,no\n")
+  write_map(
+    "id,latitude,longitude,rest\n{place_rows.join("")}",
+    "{segments.cut('\n').0.utf8_lossy()}\n{segment_rows}",
+  )
+}
+
 // Replaces the map with a straight street from p0 to p2. Each of its segments, s1 and s2, is
 // part of an elevator, or else is a "sidewalk" or "absent".
 pub fn write_street(s1: Str, s2: Str) {
-  street = "id,latitude,longitude,rest\np0,38.7,-9.1,no\np1,38.8,-9.1,no\np2,38.9,-9.1,no\n"
-  var rows = "{segments.cut('\n').0.utf8_lossy()}\n"
+  var rows = ""
   for at, owner in [s1, s2] {
     kind = if owner == "sidewalk" { "sidewalk," } else { "elevator,{owner}" }
     if owner != "absent" {
@@ -84,7 +93,7 @@ pub fn write_street(s1: Str, s2: Str) {
     }
   }
 
-  write_map(street, rows)
+  write_northward_map(2, rows)
 }
 
 // The data folder

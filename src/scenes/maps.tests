@@ -2,7 +2,9 @@
 import io
 import server/scenarios { power_loss, remove_file, write_file }
 import ../elevators
-import ./clients { ask, Elevator, first_line, mark, opening, signed, status, trip_to_chiado }
+import ./clients {
+  ask, ask_both, Elevator, first_line, manual_chair, mark, opening, signed, status, trip_to_chiado,
+}
 import ./machine {
   expect_refusal, expect_start, places, restart, segments, sum_line, with_machine, with_server,
   write_map, write_older_store, write_segments, write_street,
@@ -83,6 +85,16 @@ test "a quoted note on one line is ignored, whichever way the lines end" {
   })
 }
 
+test "a rest may be true or false, and a row of empty cells is ignored" {
+  with_machine(() => {
+    write_map(places.replace(",yes\n", ",true\n").replace(",no\n", ",false\n") + ",,,\n", segments)
+    expect_start(restart("--first-start"))
+    reply = ask("a ROUTE rossio chiado {manual_chair}", size: 256)
+    expect reply.starts_with("a REST 594\n")
+    expect reply.ends_with("\n9 carmo ramp W 114 -3 Passadiço do Carmo\n")
+  })
+}
+
 // A map that lacks a closed elevator needs --gone.
 
 test "a start is refused just if its map lacks a closed elevator, or has one that's called gone" {
@@ -128,6 +140,18 @@ test "each missing elevator needs its own --gone at each start, and is still clo
   })
 }
 
+test "an id that begins with a dash is given as --gone=ID" {
+  with_machine(() => {
+    write_street("-lift", "sidewalk")
+    expect_start(restart("--first-start"))
+    expect mark("-lift closed 1") == "m MARKED -lift closed 1\n"
+    write_street("sidewalk", "sidewalk")
+    expect_refusal(restart(), 2, "elevator -lift is closed")
+    expect_start(restart("--gone=-lift"))
+    expect first_line("p0 p2") == "ARRIVE 100"
+  })
+}
+
 // So does one that reassigns a closed elevator's segment.
 
 fn with_closed_lift(scenario: fn()) {
@@ -169,6 +193,26 @@ test "--gone excuses a reassigned segment for one start, and a new mark does for
     expect ask(each(signed("lift closed 2"), opening("lift", 2))).starts_with("m MARKED")
     expect_refusal(restart("--gone lift"), 2, "Leave out its --gone")
     expect_start(restart())
+  })
+}
+
+test "a segment that's added to a closed elevator is closed, but only kept so after a new mark" {
+  with_machine(() => {
+    write_street("lift", "sidewalk")
+    expect_start(restart("--first-start"))
+    expect mark("lift closed 1") == "m MARKED lift closed 1\n"
+    write_street("lift", "lift")
+    expect_start(restart())
+    expect ask_both("p1 p2") == "NO-ROUTE\nCLOSED lift\n"
+    write_street("lift", "sidewalk")
+    expect_start(restart())
+    expect first_line("p1 p2") == "ARRIVE 50"
+
+    write_street("lift", "lift")
+    expect_start(restart())
+    expect mark("lift closed 2") == "m MARKED lift closed 2\n"
+    write_street("lift", "sidewalk")
+    expect_refusal(restart(), 2, "its segment s2 ")
   })
 }
 

@@ -1,4 +1,5 @@
 // Which marks take effect. stores.tests covers whether they're kept.
+import codec
 import io
 import tasks
 import server/scenarios { kill, power_loss, send_sigterm }
@@ -43,6 +44,21 @@ test "a repeated mark is confirmed again, and a late or early one changes nothin
   })
 }
 
+test "an early closure can be replayed in its turn, but a closure cancels an open of its number" {
+  with_server(() => {
+    expect mark("castelo open 0 0123456789abcdef") == "m MARKED castelo open 0\n"
+    early = signed("castelo closed 3")
+    expect ask(early) == "m CONFLICT castelo open 0\n"
+    expect mark("castelo closed 1") == "m MARKED castelo closed 1\n"
+    expect ask(opening("castelo", 2)) == "m MARKED castelo open 2\n"
+    expect ask(early) == "m MARKED castelo closed 3\n"
+
+    held = opening("castelo", 4)
+    expect mark("castelo closed 4") == "m MARKED castelo closed 4\n"
+    expect ask(held) == "m CONFLICT castelo closed 4\n"
+  })
+}
+
 test "a number with a leading zero is called malformed, and isn't blamed on the key" {
   with_server(() => {
     expect mark("castelo closed 01") == "m BAD mark\n"
@@ -66,6 +82,17 @@ test "the server doesn't start without a long enough key" {
   with_machine(() => {
     expect_refusal(restart("--first-start OPERATOR_KEY={each("", "short")}"), 2, "OPERATOR_KEY")
     expect io.list_names("data") == []
+  })
+}
+
+test "a key that begins with hex: is decoded before it's measured or used" {
+  with_machine(() => {
+    key = "sixteen byte key"
+    text = "hex:{codec.hex(key)}"
+    expect_refusal(restart("--first-start OPERATOR_KEY={text.first_bytes(34)}"), 2, "OPERATOR_KEY")
+    expect_start(restart("--first-start OPERATOR_KEY={text}"))
+    expect ask(signed("santa-justa closed 1", key: text)) == "m DENIED\n"
+    expect ask(signed("santa-justa closed 1", key)) == "m MARKED santa-justa closed 1\n"
   })
 }
 

@@ -172,6 +172,21 @@ test "a folder that has lost its store takes a first start, even if its receipt 
   })
 }
 
+test "a store is refused until its receipt is put back" {
+  with_server(() => {
+    expect mark("santa-justa closed 1") == "m MARKED santa-justa closed 1\n"
+    send_sigterm()
+    receipt = io.read("data/receipt")
+    lose_files(["receipt"])
+    expect_refusal(restart(), 4, "has lost its receipt")
+    expect_refusal(restart("--first-start"), 2, "already has a store")
+
+    write_file("data/receipt", receipt)
+    expect_start(restart())
+    expect trip_to_chiado() == "NO-ROUTE"
+  })
+}
+
 type Loss = kept | emptied | removed
 
 test "whichever of its files are lost, no server answers without the closure" {

@@ -4,7 +4,9 @@ import server/scenarios
 import ./clients {
   ask, ask_both, castelo_line, Elevator, manual_chair, mark, opening, power_chair, santa_justa_line,
 }
-import ./machine { expect_start, restart, with_server, write_segments }
+import ./machine {
+  expect_start, restart, with_machine, with_server, write_northward_map, write_segments,
+}
 
 with scenarios
 
@@ -148,6 +150,23 @@ test "NO-ROUTE comes alone if no elevator would help" {
     for elevator in Elevator.all { _ = mark("{elevator.id()} closed 1") }
     expect ask_both("rossio chiado", manual_chair.replace("width=800", "width=851")) == "NO-ROUTE\n"
     expect ask_both("rossio castelo") == "NO-ROUTE\n"
+  })
+}
+
+test "NO-REST comes alone, even if a closure is its cause" {
+  with_machine(() => {
+    street = List.filled_by(300, at => {
+      "s{at + 1},p{at},p{at + 1},sidewalk,,50,0,0,0,0,1500,none,Rua Direita\n"
+    })
+
+    write_northward_map(300, street.join("") + "lift,p0,p300,elevator,lift,50,0,0,0,0,1500,none,\n")
+    expect_start(restart("--first-start"))
+    for verb in ["ROUTE", "GUIDE"] {
+      expect ask("a {verb} p0 p300 {manual_chair}").starts_with("a ARRIVE 50\n")
+    }
+
+    expect mark("lift closed 1") == "m MARKED lift closed 1\n"
+    expect ask_both("p0 p300") == "NO-REST\n"
   })
 }
 
