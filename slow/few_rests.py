@@ -9,7 +9,8 @@ import sys
 import tempfile
 
 sys.path.append(os.path.join(os.path.dirname(os.path.abspath(__file__)), "..", "test"))
-from city import CENTER, CHAIR, CORNER, POWER_CHAIR, ask, serving, write_places, write_uneven_segments
+from grids import CENTER, CORNER, MAP, draw_rests, uneven_rows, write_map
+from harness import CHAIR, POWER_CHAIR, ask, serving_afresh
 
 
 def answer_however_few_the_rests():
@@ -18,14 +19,14 @@ def answer_however_few_the_rests():
     GUIDE has to answer too, wherever ROUTE isn't stopped by a lack of rests.
     """
     rng = random.Random(2)
-    write_uneven_segments(rng)
+    rows = uneven_rows(rng)
     endings = []
     for share_of_rests in (0.005, 0.003, 0.002, 0.01):
-        write_places(rng, share_of_rests)
+        write_map(rows, draw_rests(rng, share_of_rests))
         trips = [(0, CENTER, POWER_CHAIR, 1200), (0, CORNER, POWER_CHAIR, 1200)]
         for chair in (CHAIR, POWER_CHAIR):
             trips += [(rng.randint(0, CORNER), rng.randint(0, CORNER), chair, size) for size in (800, 1200)]
-        with serving():
+        with serving_afresh(MAP):
             for start, end, chair, size in trips:
                 routed = ask(f"ROUTE {start} {end} {chair}", size).split()
                 ending = routed[0]
@@ -39,5 +40,4 @@ def answer_however_few_the_rests():
 
 with tempfile.TemporaryDirectory() as folder:
     os.chdir(folder)
-    os.mkdir("map")
     answer_however_few_the_rests()

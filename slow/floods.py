@@ -9,13 +9,14 @@ import tempfile
 import time
 
 sys.path.append(os.path.join(os.path.dirname(os.path.abspath(__file__)), "..", "test"))
-from city import serving, take_short_trips_during_flood, write_map
+from grids import MAP, write_city_with_lift
+from harness import serving_afresh
+from load import take_short_trips_during_flood
 
 with tempfile.TemporaryDirectory() as folder:
     os.chdir(folder)
-    os.mkdir("map")
-    write_map()
-    with serving():
+    write_city_with_lift()
+    with serving_afresh(MAP):
         for addresses, per_second in [(50, 20), (500, 100), (1000, 200)]:
             take_short_trips_during_flood(addresses, per_second, seconds=20)
             time.sleep(5)  # By now, every search in the flood has had its time.

@@ -4,28 +4,13 @@ import contextlib
 import os
 import random
 import shutil
-import subprocess
 import threading
 
-from city import KEY, PORT, ask, connect, signed
-
-DEMO_MAP = os.path.join(os.path.dirname(os.path.abspath(__file__)), "..", "demo", "lisbon")
-
-
-@contextlib.contextmanager
-def started(folder, *options):
-    """Gives the server and whether it listens, and kills it afterward."""
-    command = [os.environ["PROGRAM"], "--listen", f"127.0.0.1:{PORT}", "--map", DEMO_MAP, "--data", folder, *options]
-    pipes = {"stdout": subprocess.PIPE, "stderr": subprocess.PIPE}
-    with subprocess.Popen(command, env={**os.environ, "OPERATOR_KEY": KEY}, **pipes) as server:
-        try:
-            yield server, server.stdout.readline().startswith(b"listening")
-        finally:
-            server.kill()
+from harness import DEMO_MAP, ask, connect, signed, started
 
 
 def cut_each_file_at_each_byte():
-    with started("whole", "--first-start"):
+    with started(DEMO_MAP, "whole", "--first-start"):
         assert ask(signed("MARK santa-justa closed 1")) == "MARKED santa-justa closed 1\n"
     for name in os.listdir("whole"):
         with open(f"whole/{name}", "rb") as file:
@@ -35,7 +20,7 @@ def cut_each_file_at_each_byte():
             shutil.rmtree("cut", ignore_errors=True)
             shutil.copytree("whole", "cut")
             os.remove(f"cut/{name}") if size is None else os.truncate(f"cut/{name}", size)
-            with started("cut") as (server, is_listening):
+            with started(DEMO_MAP, "cut") as (server, is_listening):
                 if is_listening:
                     assert ask("STATUS santa-justa").startswith("ELEVATOR santa-justa closed 1 "), (name, size)
                 else:
@@ -56,7 +41,7 @@ def mark_until_killed(confirmed):
 def kill_during_marks():
     rng, confirmed = random.Random(1), 0
     for run in range(40):
-        with started("data", *([] if run else ["--first-start"])) as (server, is_listening):
+        with started(DEMO_MAP, "data", *([] if run else ["--first-start"])) as (server, is_listening):
             assert is_listening, server.stderr.read()
             saved = int(ask("STATUS castelo").split()[3])
             assert confirmed <= saved <= confirmed + 1, (confirmed, saved)
