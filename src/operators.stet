@@ -1,9 +1,9 @@
 // Operators mark elevators as open or closed. They sign each mark, so their key is never sent.
 import keys
-import server/config
 import server/rules
 import server/saved_state
 import ./elevators { database, Mark, Stamp }
+import ./exits
 import ./ids { Id }
 
 const min_key_size = 16
@@ -20,7 +20,7 @@ pub fn read_key() -> keys.Key {
   }
 
   if Keys.get("OPERATOR_KEY") is some(key) and keys.has_min_size(key, min_key_size) { return key }
-  fail config.exit_error(2, "OPERATOR_KEY must be set to a secret of {min_key_size} bytes or more")
+  fail exits.wrong_setup("OPERATOR_KEY must be set to a secret of {min_key_size} bytes or more")
 }
 
 spec fn is_signed(key: keys.Key, elevator: Str, mark: Mark, seen: Stamp?, signature: [u8]) -> Bool {

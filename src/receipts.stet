@@ -4,14 +4,13 @@
 import codec
 import io
 import sha256
-import server/config
 import server/rules
 import server/saved_state
 import server/slots
 import ./elevators { database, State }
+import ./exits
 
-const damaged_code = 4  // as for the damage that the library finds
-const disk_wait = 30s   // as long as the store waits for the disk
+const disk_wait = 30s  // as long as the store waits for the disk
 
 // The file has two slots, each in a disk block of its own. Overwriting the older one takes a
 // quarter of the time that replacing the file does, and a power cut can only spoil that one.
@@ -68,7 +67,7 @@ pub fn check(folder: Path) {
   }
 
   advice: LogLine = "move it away, give --first-start, and mark the closed elevators again"
-  fail config.exit_error(damaged_code, "{folder} {problem}. Restore the whole folder, or {advice}")
+  fail exits.damaged_store("{folder} {problem}. Restore the whole folder, or {advice}")
 }
 
 // From now on, the store is refused without a receipt.

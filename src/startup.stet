@@ -1,23 +1,19 @@
 // Refuses a start that could open a closed elevator without an operator's say-so.
 import io
-import server/config
 import server/saved_state
 import ./elevators { database, State }
+import ./exits
 import ./ids { Id }
 import ./receipts
 import ./town { Segment, Town }
 
-const refused_code = 2
-
 // Opening a folder that has no store creates one, so this has to come first.
 pub fn check_data_folder(folder: Path, is_first_start: Bool) {
   match (has_store(folder), is_first_start) {
-    (false, false) => fail config.exit_error(
-      refused_code,
-      "{folder} has no store. Check --data, or give --first-start to begin with every elevator open",
+    (false, false) => fail exits.wrong_setup(
+      "{folder} has no store. Check --data, or give --first-start to begin with every elevator open"
     )
-    (true, true) =>
-      fail config.exit_error(refused_code, "{folder} already has a store. Leave out --first-start")
+    (true, true) => fail exits.wrong_setup("{folder} already has a store. Leave out --first-start")
     (false, true) => receipts.discard(folder)
     (true, false) => {}
   }
@@ -122,7 +118,7 @@ pub fn check_gone(town: Town, gone: [Text], strays: [Stray]) {
 
   for elevator in gone {
     if town.has_elevator(elevator) and not has_one_of(strays, elevator) {
-      fail config.exit_error(refused_code, "the map has elevator {elevator}. Leave out its --gone")
+      fail exits.wrong_setup("the map has elevator {elevator}. Leave out its --gone")
     }
   }
 }
@@ -156,8 +152,7 @@ pub fn check_closures(town: Town, gone: [Text]) {
     Log.line("elevator {stray.elevator} is closed, but its segment {stray.segment} is reassigned")
   }
 
-  fail config.exit_error(
-    refused_code,
-    "the map would undo a closure. Restore those ids, or give --gone ID if the change is real",
+  fail exits.wrong_setup(
+    "the map would undo a closure. Restore those ids, or give --gone ID if the change is real"
   )
 }
