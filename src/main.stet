@@ -7,6 +7,7 @@ import system
 import tasks
 import server/saved_state
 import ./elevators { database }
+import ./map_changes
 import ./map_files
 import ./operators
 import ./receipts
@@ -37,7 +38,7 @@ claim before Server.serve(server) {
 
 // The map that's served has been checked against the closures, and only `--gone` excused any.
 claim before Server.serve(server) {
-  any startup.check_closures(town, gone) returned _ {
+  any map_changes.check(town, gone) returned _ {
     identical(town, server.town)
       and any cli.read<Options>(_, _, _, _, _) returned options { gone == options.gone }
   }
@@ -70,12 +71,12 @@ fn main() {
   options = cli.read<Options>("step-free")
   operator_key = operators.read_key()
   town = map_files.load(options.map.path())
-  if options.first_start { startup.check_gone(town, options.gone, strays: []) }
+  if options.first_start { map_changes.check_gone(town, options.gone, reassigned: []) }
   data_folder = options.data.path()
   startup.check_data_folder(data_folder, options.first_start)
   with saved_state.Store = database.open_in(data_folder) {
     receipts.check(data_folder)
-    startup.check_closures(town, options.gone)
+    map_changes.check(town, options.gone)
     _serving = serving.begin()
     socket = net.listen_udp(options.listen.host, options.listen.port)
 
