@@ -124,16 +124,27 @@ pub spec fn State.is_unchanged(self, before: State, elevator: Str) -> Bool {
     and @segments.row(elevator) == before.segments.row(elevator)
 }
 
-// Gives each of the map's elevators a new stamp, and its segments if it was closed without them.
-pub fn take_up(elevators: Map<Text, List<Id>>) {
-  drawn = elevators.map((id, _) => (id, new_stamp()))
+// Gives each of these elevators a new stamp, so that no open from before this start fits.
+pub fn draw_stamps(elevators: [Text]) {
+  drawn = elevators.map(id => (id, new_stamp()))
+  database.change(rules.no_caller(), (state, _) => {
+    claim every id: Text {
+      state.latest_mark(id) == (old state).latest_mark(id)
+        and state.segments.row(id) == (old state).segments.row(id)
+    }
+
+    for (id, stamp) in drawn { state.stamps.put(id, stamp) }
+  })
+}
+
+// Gives a closure that an earlier build saved the segments that its elevator has on this map.
+pub fn fill_in_segments(elevators: Map<Text, List<Id>>) {
   database.change(rules.no_caller(), (state, _) => {
     claim every id: Text {
       state.latest_mark(id) == (old state).latest_mark(id)
         and if (old state).segments.row(id) is some(saved) { state.segments.row(id) == saved }
     }
 
-    for (id, stamp) in drawn { state.stamps.put(id, stamp) }
     for id, segments in elevators {
       if state.latest_mark(id).condition is :closed and not state.segments.has(id) {
         state.segments.put(id, segments)

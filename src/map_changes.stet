@@ -11,7 +11,7 @@ spec fn is_on_map(town: Town, elevator: Str) -> Bool {
 }
 
 // A segment that an elevator's closure stands for, but that the map no longer gives to it.
-pub data Reassigned { id: Id, elevator: Text }
+data Reassigned { id: Id, elevator: Text }
 
 fn has_one_of(reassigned: [Reassigned], elevator: Str) -> Bool {
   reassigned.any(segment => segment.elevator == elevator)
@@ -90,7 +90,7 @@ fn closed_elevators_by_segment(state: State) -> Map<Text, List<Text>> {
 }
 
 // `--gone` can't be left in a script, where it would excuse some later map.
-pub fn check_gone(town: Town, gone: [Text], reassigned: [Reassigned]) {
+fn check_gone(town: Town, gone: [Text], reassigned: [Reassigned]) {
   claim fails == gone.any(elevator => {
     is_on_map(town, elevator) and not has_one_of(reassigned, elevator)
   })
@@ -101,6 +101,10 @@ pub fn check_gone(town: Town, gone: [Text], reassigned: [Reassigned]) {
     }
   }
 }
+
+// Refuses just what `check` would in a new store, which has no closures, but before that's made.
+// Otherwise a first start that's refused for its `--gone` would leave a store behind.
+pub fn check_for_new_store(town: Town, gone: [Text]) { check_gone(town, gone, reassigned: []) }
 
 // A closure can only keep travelers from the segments that the map gives to the same id.
 pub fn check(town: Town, gone: [Text]) {

@@ -70,7 +70,8 @@ pub fn check(folder: Path) {
   fail exits.damaged_store("{folder} {problem}. Restore the whole folder, or {advice}")
 }
 
-// From now on, the store is refused without a receipt.
+// Gives a new store, or an earlier build's, its receipt and then its first revision. From then on,
+// it's refused without a receipt.
 pub fn require_from_now_on(folder: Path) {
   if read(folder) is :whole(confirmed, _) and confirmed > 0 { return }
   create(folder, 0)
@@ -97,7 +98,7 @@ pub fn update(folder: Path) {
   }) else fail NoAnswer {}
 }
 
-// A new store doesn't answer for one that was lost.
+// Removes a lost store's receipt, which a new store would be behind.
 pub fn discard(folder: Path) {
   if read(folder) is not :missing { io.remove(path_in(folder)) }
 }
