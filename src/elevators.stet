@@ -16,6 +16,18 @@ pub type Stamp = Text where it.size == 16 and is_lowercase_hex(it)
 
 pub fn new_stamp() -> Stamp { codec.hex(Random.bytes(8)) }
 
+// Only an open quotes a stamp, which is the one that its operator has seen.
+pub type Action = close | open(seen: Stamp)
+
+// What an operator asks for, and signs.
+pub data MarkRequest { elevator: Id, action: Action, number: Size }
+
+pub fn MarkRequest.mark(self) -> Mark {
+  claim result.number == @number and (result.condition is :closed) == (@action is :close)
+
+  Mark { condition: if @action is :open(_) { :open } else { :closed }, number: @number }
+}
+
 pub type State {
   marks: store.Table<Text, Mark> = store.Table(),
   stamps: store.Table<Text, Stamp, store.Unsaved> = store.Table(),
@@ -80,38 +92,34 @@ pub spec fn State.closes(self, elevator: Str, segment: Str) -> Bool {
     and any id in ids { id == segment }
 }
 
-// Records a mark with its `segments` and the stamp `fresh`, if it's the elevator's next one. To
-// open it, `seen` has to be its current stamp too. So an early, late or replayed packet can't undo
-// a closure.
-// Returns whether the mark now stands, which is also true of a repeat of the latest.
-pub fn State.record(
-  edit self,
-  elevator: Str,
-  segments: [Id],
-  mark: Mark,
-  seen: Stamp?,
-  fresh: Stamp,
-) -> Bool {
-  spec before = (old self).latest_mark(elevator)
-  spec stamp_before = (old self).stamp(elevator)
-  spec has_seen_it = seen is some(quoted) and stamp_before == quoted
-  claim if mark.number == before.number + 1 and (mark.condition is :closed or has_seen_it) {
-    @latest_mark(elevator) == mark
-      and @stamp(elevator) == fresh
-      and @segments.row(elevator) == segments
+// Records a mark with its elevator's `segments` and the stamp `fresh`, if it's the next one. An
+// open has to quote the current stamp too. So an early, late or replayed packet can't undo a
+// closure. Returns whether the mark now stands, which is also true of a repeat of the latest.
+pub fn State.record(edit self, request: MarkRequest, segments: [Id], fresh: Stamp) -> Bool {
+  spec is_next = request.number == (old self).latest_mark(request.elevator).number + 1
+  spec is_current = match request.action {
+    :close => true
+    :open(seen) => (old self).stamp(request.elevator) == seen
+  }
+
+  claim if is_next and is_current {
+    @latest_mark(request.elevator) == request.mark()
+      and @stamp(request.elevator) == fresh
+      and @segments.row(request.elevator) == segments
   } else {
-    @is_unchanged(old self, elevator)
+    @is_unchanged(old self, request.elevator)
   }
 
-  claim result == (@latest_mark(elevator) == mark)
+  claim result == (@latest_mark(request.elevator) == request.mark())
   claim every other: Text {
-    if other != elevator { @is_unchanged(old self, other) }
+    if other != request.elevator { @is_unchanged(old self, other) }
   }
 
+  elevator = request.elevator
   latest = @latest_mark(elevator)
-  if mark.number != latest.number + 1 { return mark == latest }
-  if mark.condition is :open and (seen is none or seen != @stamp(elevator)) { return false }
-  @marks.put(elevator, mark)
+  if request.number != latest.number + 1 { return request.mark() == latest }
+  if request.action is :open(seen) and @stamp(elevator) != seen { return false }
+  @marks.put(elevator, request.mark())
   @stamps.put(elevator, fresh)
   @segments.put(elevator, segments)
   @revise()

@@ -5,11 +5,11 @@ with Fs, Disk, FileInfo, FileControl = FakeDisk.new()
 test "an elevator that's closed during a search is avoided too" {
   with saved_state.Store = database.open_in("data") {
     reply = avoiding_closures(closed => {
-      mark = Mark { condition: :closed, number: 1 }
+      request = MarkRequest { elevator: "bica", action: :close, number: 1 }
       fresh = new_stamp()
       expect database.change(
         rules.no_caller(),
-        (state, _) => state.record("bica", ["s1"], mark, none, fresh),
+        (state, _) => state.record(request, ["s1"], fresh),
       ) catch _ {
         false
       }

@@ -30,7 +30,7 @@ claim never uses saved_state.Database.change except [
 claim never uses saved_state.Database.write
 claim never uses operators.save except [operators.submit]
 
-claim before operators.submit(key, _, _, _, _, _) {
+claim before operators.submit(key, _, _) {
   any operators.read_key returned operator_key { identical(key, operator_key) }
 }
 

@@ -2,11 +2,13 @@
 import keys
 import server/rules
 import server/saved_state
-import ./elevators { database, Mark, Stamp }
+import ./elevators { database, MarkRequest }
 import ./exits
 import ./ids { Id }
 
 const min_key_size = 16
+
+pub data SignedMark { request: MarkRequest, signature: List<u8> }
 
 pub type Outcome =
   | recorded
@@ -23,54 +25,43 @@ pub fn read_key() -> keys.Key {
   fail exits.wrong_setup("OPERATOR_KEY must be set to a secret of {min_key_size} bytes or more")
 }
 
-spec fn is_signed(key: keys.Key, elevator: Str, mark: Mark, seen: Stamp?, signature: [u8]) -> Bool {
+spec fn is_signed(key: keys.Key, signed: SignedMark) -> Bool {
+  request = signed.request
   any keys.verify(used_key, message, given) returned some(_) {
-    identical(used_key, key) and given == signature and match (mark.condition, seen) {
-      (:open, some(stamp)) => message == "MARK {elevator} open {mark.number} {stamp}"
-      (:closed, none) => message == "MARK {elevator} closed {mark.number}"
-      else => false
+    identical(used_key, key) and given == signed.signature and match request.action {
+      :open(stamp) => message == "MARK {request.elevator} open {request.number} {stamp}"
+      :close => message == "MARK {request.elevator} closed {request.number}"
     }
   }
 }
 
-pub fn submit(
-  key: keys.Key,
-  elevator: Str,
-  segments: [Id],
-  mark: Mark,
-  seen: Stamp?,
-  signature: [u8],
-) -> Outcome {
-  proved require (seen is none) == (mark.condition is :closed)
-
+// `segments` are those that the map gives the elevator.
+pub fn submit(key: keys.Key, signed: SignedMark, segments: [Id]) -> Outcome {
   // Only this mark is saved, and only if the signature is that of all of it, under this key.
-  claim before save(saved_elevator, saved_segments, saved_mark, saved_seen) {
-    saved_elevator == elevator
-      and saved_segments == segments
-      and saved_mark == mark
-      and saved_seen == seen
-      and is_signed(key, elevator, mark, seen, signature)
+  claim before save(saved, saved_segments) {
+    saved == signed.request and saved_segments == segments and is_signed(key, signed)
   }
 
   // It's denied just when that check fails, and confirmed just when it has been saved.
   claim (result is :denied) == (keys.verify returned none)
   claim (result is :recorded) == (save returned true)
 
-  var message = "MARK {elevator} {mark.condition.name} {mark.number}"
-  if seen is some(stamp) { message.add(" {stamp}") }
+  request = signed.request
+  var message = "MARK {request.elevator} {request.mark().condition.name} {request.number}"
+  if request.action is :open(stamp) { message.add(" {stamp}") }
   {
-    if keys.verify(key, message, signature) is none { return :denied }
-    if save(elevator, segments, mark, seen) { Outcome.recorded } else { Outcome.out_of_turn }
+    if keys.verify(key, message, signed.signature) is none { return :denied }
+    if save(request, segments) { Outcome.recorded } else { Outcome.out_of_turn }
   } catch e {
-    Log.line("couldn't mark {elevator}: {e}")
+    Log.line("couldn't mark {request.elevator}: {e}")
     :unconfirmed
   }
 }
 
-fn save(elevator: Str, segments: [Id], mark: Mark, seen: Stamp?) -> Bool {
+fn save(request: MarkRequest, segments: [Id]) -> Bool {
   claim if succeeds and result {
     saved_state.Database.change returned _ and any elevators.new_stamp returned drawn {
-      elevators.State.record(_, elevator, segments, mark, seen, drawn) returned true
+      elevators.State.record(_, request, segments, drawn) returned true
     }
   }
 
@@ -79,8 +70,8 @@ fn save(elevator: Str, segments: [Id], mark: Mark, seen: Stamp?) -> Bool {
     // The change is this mark with its new stamp and its segments, or else nothing.
     claim every id: Text {
       state.is_unchanged(old state, id)
-        or (id == elevator
-          and state.latest_mark(id) == mark
+        or (id == request.elevator
+          and state.latest_mark(id) == request.mark()
           and state.stamp(id) == fresh
           and state.segments.row(id) == segments)
     }
@@ -89,10 +80,10 @@ fn save(elevator: Str, segments: [Id], mark: Mark, seen: Stamp?) -> Bool {
     claim every id: Text {
       if (old state).latest_mark(id).condition is :closed
           and state.latest_mark(id).condition is :open {
-        seen is some(quoted) and (old state).stamp(id) == quoted
+        request.action is :open(quoted) and (old state).stamp(id) == quoted
       }
     }
 
-    state.record(elevator, segments, mark, seen, fresh)
+    state.record(request, segments, fresh)
   })
 }

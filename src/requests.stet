@@ -1,8 +1,9 @@
 // Reads a datagram, which holds `TAG VERB ARGUMENTS` and then spaces as padding.
 import codec
 import ./access { Limits }
-import ./elevators { Condition, Mark, Stamp }
+import ./elevators { Action, MarkRequest, Stamp }
 import ./ids { Id, is_printable }
+import ./operators { SignedMark }
 import ./styles { Style }
 import ./town { Cobbles, Incline, Millimeters, Percent, Slope }
 
@@ -24,10 +25,7 @@ pub data Envelope { tag: Tag, verb: Verb, arguments: List<Text> }
 
 pub data RouteRequest { style: Style, from: Id, to: Id, limits: Limits }
 
-pub type Request =
-  | route(RouteRequest)
-  | status(elevator: Id)
-  | mark(elevator: Id, mark: Mark, seen: Stamp?, signature: List<u8>)
+pub type Request = route(RouteRequest) | status(elevator: Id) | mark(SignedMark)
 
 // `part` is the name of what's missing or malformed.
 pub data BadRequest { part: Text } where part.size <= 16
@@ -59,6 +57,17 @@ spec fn gives_millimeters(words: [Text], name: Str, millimeters: Int) -> Bool {
   }
 }
 
+// A signature is checked against the mark written out again, so that has to give the same words.
+spec fn gives_mark(words: [Text], request: MarkRequest) -> Bool {
+  words is [id, condition, number, ..]
+    and id == request.elevator
+    and number == "{request.number}"
+    and match request.action {
+      :open(seen) => condition == "open" and words is [_, _, _, stamp, _] and stamp == seen
+      :close => condition == "closed" and words.size == 4
+    }
+}
+
 // Returns none if the datagram isn't in this protocol.
 pub fn open(datagram: [u8]) -> Envelope? {
   words: List<Text> = datagram.words().map(word => word.utf8_lossy())
@@ -84,18 +93,8 @@ pub fn parse(envelope: Envelope) -> Request {
     envelope.verb.word == if request.style is :by_street { "GUIDE" } else { "ROUTE" }
   }
 
-  // A signature is checked against the mark written out again, so that has to give the same words.
-  claim if succeeds and result is :mark(elevator, mark, seen, _) {
-    envelope.verb is :mark
-      and envelope.arguments[..] is [id, condition, number, ..]
-      and id == elevator
-      and condition == mark.condition.name
-      and number == "{mark.number}"
-      and match mark.condition {
-        :open =>
-          envelope.arguments[..] is [_, _, _, stamp, _] and seen is some(quoted) and quoted == stamp
-        :closed => envelope.arguments.size == 4 and seen is none
-      }
+  claim if succeeds and result is :mark(signed) {
+    envelope.verb is :mark and gives_mark(envelope.arguments, signed.request)
   }
 
   match (envelope.verb, envelope.arguments[..]) {
@@ -106,18 +105,7 @@ pub fn parse(envelope: Envelope) -> Request {
       limits: parse_limits(envelope.arguments[2..]),
     })
     (:status, [elevator]) => :status(parse_id(elevator, "elevator"))
-    (:mark, [elevator, "open", number, stamp, signature]) => :mark(
-      parse_id(elevator, "elevator"),
-      parse_mark("open", number) else fail BadRequest { part: "mark" },
-      some(Stamp.of(stamp) else fail BadRequest { part: "mark" }),
-      parse_signature(signature),
-    )
-    (:mark, [elevator, condition, number, signature]) if condition != "open" => :mark(
-      parse_id(elevator, "elevator"),
-      parse_mark(condition, number) else fail BadRequest { part: "mark" },
-      none,
-      parse_signature(signature),
-    )
+    (:mark, words) => :mark(parse_mark(words))
     else => fail BadRequest { part: "arguments" }
   }
 }
@@ -164,17 +152,32 @@ fn parse_millimeters(words: [Text], name: Str) -> Millimeters {
   value_of(words, name).parse_digits(10) else fail BadRequest { part: name }
 }
 
-fn parse_mark(condition: Str, number: Str) -> Mark? {
-  mark = Mark {
-    condition: try Condition.from_name(condition),
-    number: try Size.of(try number.parse_digits(10)),
+fn parse_mark(words: [Text]) -> SignedMark {
+  claim if succeeds { gives_mark(words, result.request) }
+
+  word_count = if words.get(1) == "open" { 5 } else { 4 }
+  if words.size != word_count { fail BadRequest { part: "arguments" } }
+  request = MarkRequest {
+    elevator: parse_id(words[0], "elevator"),
+    action: parse_action(words) else fail BadRequest { part: "mark" },
+    number: parse_number(words[2]) else fail BadRequest { part: "mark" },
   }
 
-  if number == "{mark.number}" { mark } else { none }
+  signature = codec.from_hex(words[word_count - 1]) else fail BadRequest { part: "signature" }
+  SignedMark { request, signature }
 }
 
-fn parse_signature(word: Str) -> List<u8> {
-  codec.from_hex(word) else fail BadRequest { part: "signature" }
+fn parse_action(words: [Text]) -> Action? {
+  match words {
+    [_, "open", _, stamp, _] => :open(try Stamp.of(stamp))
+    [_, "closed", _, _] => :close
+    else => none
+  }
+}
+
+fn parse_number(word: Str) -> Size? {
+  number = try Size.of(try word.parse_digits(10))
+  if word == "{number}" { number } else { none }
 }
 
 fn parse_id(word: Str, part: Str) -> Id { Id.of(word) else fail BadRequest { part } }

@@ -6,7 +6,8 @@ import tasks
 import server/saved_state
 import ./budgets { Budget }
 import ./elevators { database, Mark }
-import ./operators
+import ./ids { Id }
+import ./operators { SignedMark }
 import ./receipts
 import ./requests { Envelope, RouteRequest, Tag }
 import ./routes
@@ -82,16 +83,13 @@ fn Server.respond(self, envelope: Envelope, datagram: Datagram) -> Text {
 
   // A mark is submitted as it was sent, with the elevator's segments on this map, and is only
   // confirmed once it has been recorded and the receipt has then been brought up to date.
-  claim before operators.submit(_, elevator, segments, mark, seen, signature) {
-    requests.parse(envelope) returns :mark(named, sent, quoted, signed)
-      and named == elevator
-      and sent == mark
-      and quoted == seen
-      and signed == signature
-      and @town.elevators.get(elevator) == segments
+  claim before operators.submit(_, signed, segments) {
+    requests.parse(envelope) returns :mark(sent)
+      and sent == signed
+      and @town.elevators.get(signed.request.elevator) == segments
   }
 
-  claim if requests.parse(envelope) returns :mark(_, _, _, _) and result.starts_with("MARKED") {
+  claim if requests.parse(envelope) returns :mark(_) and result.starts_with("MARKED") {
     operators.submit returned :recorded
       and after operators.submit returned _ { receipts.update(@data_folder) returned _ }
   }
@@ -100,26 +98,26 @@ fn Server.respond(self, envelope: Envelope, datagram: Datagram) -> Text {
   request = requests.parse(envelope) catch e { return "BAD {e.part}\n" }
   match request {
     :route(route) => @find_route(route, envelope.tag, datagram) else "RETRY\n"
-    :status(elevator) | :mark(elevator, _, _, _) if not @town.has_elevator(elevator) =>
-      "UNKNOWN {elevator}\n"
-    :status(elevator) => {
-      state = database.state()
-      stamp = state.stamp(elevator) else panic("the map's elevators were stamped at startup")
-      "ELEVATOR {describe(elevator, state.latest_mark(elevator))} {stamp}\n"
-    }
-    :mark(elevator, mark, seen, signature) => match operators.submit(
-      @operator_key,
-      elevator,
-      @town.elevators[elevator],
-      mark,
-      seen,
-      signature,
-    ) {
-      :recorded => @confirm(elevator, mark)
-      :out_of_turn => "CONFLICT {describe(elevator, database.state().latest_mark(elevator))}\n"
-      :denied => "DENIED\n"
-      :unconfirmed => "RETRY\n"
-    }
+    :status(elevator) => @report_status(elevator)
+    :mark(signed) => @take_mark(signed)
+  }
+}
+
+fn Server.report_status(self, elevator: Id) -> Text {
+  if not @town.has_elevator(elevator) { return "UNKNOWN {elevator}\n" }
+  state = database.state()
+  stamp = state.stamp(elevator) else panic("the map's elevators were stamped at startup")
+  "ELEVATOR {describe(elevator, state.latest_mark(elevator))} {stamp}\n"
+}
+
+fn Server.take_mark(self, signed: SignedMark) -> Text {
+  elevator = signed.request.elevator
+  segments = @town.elevators.get(elevator) else return "UNKNOWN {elevator}\n"
+  match operators.submit(@operator_key, signed, segments) {
+    :recorded => @confirm(elevator, signed.request.mark())
+    :out_of_turn => "CONFLICT {describe(elevator, database.state().latest_mark(elevator))}\n"
+    :denied => "DENIED\n"
+    :unconfirmed => "RETRY\n"
   }
 }
 
