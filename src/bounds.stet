@@ -2,7 +2,7 @@
 // search works back from the destination, and these bounds tell it which trails are worth its time.
 part proofs/bounds
 
-import ./budgets { Budget }
+import ./budgets { Meter }
 import ./promises { is_passable, is_rest, length_of }
 import ./search { Trip }
 import ./styles { Room }
@@ -51,7 +51,7 @@ data Visit { place: Size, cost: Size }
 fn is_cheaper(a: Visit, b: Visit) -> Bool { a.cost < b.cost }
 
 // Lengths are only measured as far out as the destination, so that a short trip stays cheap.
-pub fn survey(town: Town, trip: Trip, measure: Measure, edit budget: Budget) -> Bounds {
+pub fn survey(town: Town, trip: Trip, measure: Measure, edit meter: Meter) -> Bounds {
   require trip.from < town.places.size
   claim if succeeds { are_bounds(town, trip, measure, result) }
 
@@ -68,7 +68,7 @@ pub fn survey(town: Town, trip: Trip, measure: Measure, edit budget: Budget) -> 
     if costs[place] != cost { continue }
 
     ways = town.ways_into[place]
-    budget.spend(ways.size)
+    meter.spend(ways.size)
     for at, way_in in ways {
       invariant are_passed_on(town, trip, measure, costs, queue.items() + [visit])
       invariant every done in ways[..at] {

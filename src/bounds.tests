@@ -8,8 +8,8 @@ const line_size = "s0-1 p1 sidewalk - 10 0 Rua Direita\n".size
 fn survey_street(to: Size, measure: Measure) -> List<Int> {
   stairs = Segment { ..sidewalk(0, 4), kind: :stairs }
   town = town_of(7, [2], List.filled_by(6, i => sidewalk(i, i + 1)) + [stairs])
-  var budget = budgets.unlimited
-  bounds = survey(town, Trip { from: 0, to, access: traveler() }, measure, edit budget)
+  var meter = budgets.unlimited.start_meter()
+  bounds = survey(town, Trip { from: 0, to, access: traveler() }, measure, edit meter)
   List.filled_by(7, place => bounds.at(place))
 }
 
@@ -27,17 +27,17 @@ test "a guide's bytes are those of its lines so far, without the last TO" {
   var segments = blocks(4)
   segments[2].name = ""
   room = Room { style: :by_street, bytes: 208 }
-  var budget = budgets.unlimited
+  var meter = budgets.unlimited.start_meter()
   trip = Trip { from: 0, to: 4, access: traveler() }
-  bounds = survey(street_of(segments), trip, :bytes(room), edit budget)
+  bounds = survey(street_of(segments), trip, :bytes(room), edit meter)
   expect bounds.at(2) == "s1  N s50,s50 Rua Direita\n".size
   expect bounds.at(3) == "s1 p2 N s50,s50 Rua Direita\ns3  N s50\n".size
 }
 
 test "a survey spends a step on each way that it looks at" {
-  var budget = Budget { steps: 7 }
+  var meter = budgets.Budget { steps: 7 }.start_meter()
   trip = Trip { from: 0, to: 4, access: traveler() }
-  _ = survey(street_of(blocks(4)), trip, :length, edit budget)
-  expect budget.steps == 0
-  expect survey(street_of(blocks(4)), trip, :length, edit budget) fails budgets.OverBudget {}
+  _ = survey(street_of(blocks(4)), trip, :length, edit meter)
+  expect meter.steps_left == 0
+  expect survey(street_of(blocks(4)), trip, :length, edit meter) fails budgets.OverBudget {}
 }

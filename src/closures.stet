@@ -78,8 +78,8 @@ pub fn in_the_way(town: Town, trip: Trip, budget: Budget) -> List<Closure> {
   if closed.is_empty() { return [] }  // This saves a search.
 
   all_open = Access { limits: trip.access.limits, closed_elevators: Set() }
-  var left = copy budget
-  route = search.shortest_route(town, Trip { ..trip, access: all_open }, edit left) else return []
+  var meter = budget.start_meter()
+  route = search.shortest_route(town, Trip { ..trip, access: all_open }, edit meter) else return []
   along(town, closed, route)
 }
 

@@ -45,12 +45,12 @@ pub fn plan(town: Town, trip: Trip, room: Room, budget: Budget) -> Plan {
       and size_of(town, room.style, leg.directions) <= room.bytes
   }
 
-  var left = copy budget
-  var route = search.shortest_route(town, trip, edit left) else return :no_route
+  var meter = budget.start_meter()
+  var route = search.shortest_route(town, trip, edit meter) else return :no_route
 
   // Later legs count too, or we'd send the traveler off only to strand them halfway.
   if not can_split(town, route, room) {
-    route = search.shortest_route(town, trip, edit left, room) else return :no_rest
+    route = search.shortest_route(town, trip, edit meter, room) else return :no_rest
   }
 
   prove is_best_route(town, trip, room, route)

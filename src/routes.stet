@@ -42,7 +42,7 @@ spec fn is_hopeless(town: Town, trip: Trip) -> Bool {
   every closed: Set<Text> { not has_route(town, with_closed(trip, closed)) }
 }
 
-// Returns the reply, without its tag. The plan may use the budget, and so may the `CLOSED` lines.
+// Returns the reply, without its tag. The plan and the `CLOSED` lines each get the whole budget.
 pub fn answer(
   town: Town,
   request: RouteRequest,

@@ -4,7 +4,7 @@ part proofs/search
 
 import ./access { Access }
 import ./bounds { are_bounds, Bounds }
-import ./budgets { Budget }
+import ./budgets { Meter }
 import ./promises {
   bytes_to_rest, can_follow, can_send, distance, fits_after_rests, is_on_map, is_passable, is_rest,
   is_route, length_of, place_after,
@@ -51,7 +51,7 @@ pub spec fn fits(town: Town, route: [Direction], room: Room?) -> Bool {
 pub fn shortest_route(
   town: Town,
   trip: Trip,
-  edit budget: Budget,
+  edit meter: Meter,
   room: Room? = none,
 ) -> List<Direction>? {
   require trip.from < town.places.size, trip.to < town.places.size
@@ -69,7 +69,7 @@ pub fn shortest_route(
   length_before = if room is none {
     Bounds.zero()
   } else {
-    bounds.survey(town, trip, :length, edit budget)
+    bounds.survey(town, trip, :length, edit meter)
   }
 
   var bytes_before = Bounds.zero()
@@ -132,11 +132,11 @@ pub fn shortest_route(
 
     // This survey may cover the whole map, so it waits until the search has done as much work.
     if room is some(limit) and settled.size == town.places.size {
-      bytes_before = bounds.survey(town, trip, :bytes(limit), edit budget)
+      bytes_before = bounds.survey(town, trip, :bytes(limit), edit meter)
     }
 
     ways = town.ways_into[trail.place]
-    budget.spend(ways.size)
+    meter.spend(ways.size)
     for at, direction in ways {
       invariant is_queue_sound(town, trip, room, queue.items(), settled)
       invariant are_in_order(length_before, settled, reached, queue.items())

@@ -3,8 +3,8 @@ import ./town { Incline, Segment }
 
 // Returns the indexes of the route's segments.
 fn route(town: Town, from: Size, to: Size) -> List<Size>? {
-  var budget = budgets.unlimited
-  directions = try shortest_route(town, Trip { from, to, access: traveler() }, edit budget)
+  var meter = budgets.unlimited.start_meter()
+  directions = try shortest_route(town, Trip { from, to, access: traveler() }, edit meter)
   directions.map(direction => direction.segment)
 }
 
