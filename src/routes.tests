@@ -4,6 +4,7 @@ import random
 import ./access { Limits }
 import ./samples { add_corner, as_elevator, blocks, sidewalk, street_of, town_of, traveler }
 import ./town { Cobbles, Direction, Incline, Meters, Percent, Place, Segment }
+import ./segment_lines
 
 const place_count = 10
 
@@ -85,8 +86,8 @@ fn least_length(town: Town, access: Access, from: Size, to: Size, room: Size?) -
       there = if here == segment.from { segment.to } else { segment.from }
       var needed = 0
       if room is some(limit) {
-        needed =
-          carried + wording.line(town, Direction { segment: index, from: here, to: there }).size
+        needed = carried
+          + segment_lines.line(town, Direction { segment: index, from: here, to: there }).size
         if needed > limit { continue }
       }
 
@@ -413,7 +414,7 @@ fn goes_on_same_line(town: Town, way: Direction, next: Direction) -> Bool {
 // Rewrites the words of ROUTE's line, so it shares nothing with the way that GUIDE is written.
 fn street_line(town: Town, stretch: [Direction]) -> Text {
   pieces = stretch.map(way => {
-    text = wording.line(town, way)
+    text = segment_lines.line(town, way)
     words = text.words().list()
     "{Char(words[2][0])}{words[4]}{if words[5] == "0" { "" } else { words[5] }}"
   })

@@ -9,7 +9,7 @@ import ./promises {
   bytes_to_rest, can_follow, can_send, distance, fits_after_rests, is_on_map, is_passable, is_rest,
   is_route, length_of, place_after,
 }
-import ./streets
+import ./street_lines
 import ./styles { Room }
 import ./town { Direction, Meters, Town }
 

@@ -2,9 +2,10 @@
 part proofs/styles
 
 import ./promises { are_on_map, bytes_to_rest, is_on_map, is_rest }
-import ./streets
+import ./street_lines
 import ./town { Direction, Town }
 import ./wording
+import ./segment_lines
 
 // ROUTE has a line for each segment, and GUIDE has one for each stretch of street.
 pub type Style = by_segment | by_street
@@ -17,8 +18,8 @@ pub spec fn line_size(town: Town, style: Style, direction: Direction) -> Int {
   claim result >= 0
 
   match style {
-    :by_segment => wording.line_size(town, direction)
-    :by_street => streets.line_size(town, direction)
+    :by_segment => segment_lines.line_size(town, direction)
+    :by_street => street_lines.line_size(town, direction)
   }
 }
 
@@ -28,7 +29,7 @@ pub spec fn saving(town: Town, style: Style, way: Direction, onward: [Direction]
 
   next = onward.first() else return 0
   if style is :by_street and promises.joins(town, way, next) {
-    streets.overlap(town, next)
+    street_lines.overlap(town, next)
   } else {
     0
   }
@@ -37,12 +38,12 @@ pub spec fn saving(town: Town, style: Style, way: Direction, onward: [Direction]
 // The part of the first line that stays, however the directions go on.
 pub spec fn frame_size(town: Town, style: Style, directions: [Direction]) -> Int {
   first = directions.first() else return 0
-  if style is :by_street { streets.frame_size(town, first) } else { 0 }
+  if style is :by_street { street_lines.frame_size(town, first) } else { 0 }
 }
 
 pub spec fn size_of(town: Town, style: Style, directions: [Direction]) -> Int {
   claim result >= frame_size(town, style, directions) >= 0
-  claim if style is :by_segment { result == wording.size_of(town, directions) }
+  claim if style is :by_segment { result == segment_lines.size_of(town, directions) }
 
   first = directions.first() else return 0
   line_size(town, style, first)
@@ -65,19 +66,19 @@ pub spec fn least_size(town: Town, style: Style, start: Int, way: Direction) -> 
 
   claim result >= 0
 
-  if style is :by_segment { return wording.line_size(town, way) }
-  if is_joinable(town, way) { return streets.piece_size(town, way) + 1 }
+  if style is :by_segment { return segment_lines.line_size(town, way) }
+  if is_joinable(town, way) { return street_lines.piece_size(town, way) + 1 }
 
   is_first = way.from == start or is_rest(town, way.from)
-  streets.line_size(town, way)
-    - streets.id_size(town, way.to)
-    + if is_first { 0 } else { streets.id_size(town, way.from) }
+  street_lines.line_size(town, way)
+    - street_lines.id_size(town, way.to)
+    + if is_first { 0 } else { street_lines.id_size(town, way.from) }
 }
 
 pub spec fn text_of(town: Town, style: Style, directions: [Direction]) -> [u8] {
   match style {
-    :by_segment => wording.text_of(town, directions)
-    :by_street => streets.text_of(town, directions)
+    :by_segment => segment_lines.text_of(town, directions)
+    :by_street => street_lines.text_of(town, directions)
   }
 }
 
@@ -87,8 +88,8 @@ pub fn lines(town: Town, style: Style, directions: [Direction]) -> Text {
   claim result.size == size_of(town, style, directions)
 
   match style {
-    :by_segment => wording.lines(town, directions)
-    :by_street => streets.lines(town, directions)
+    :by_segment => segment_lines.lines(town, directions)
+    :by_street => street_lines.lines(town, directions)
   }
 }
 
@@ -117,7 +118,9 @@ pub fn Style.least_size(self, town: Town, start: Size, way: Direction) -> Size {
 fn can_be_joined(town: Town, way: Direction) -> Bool {
   proved require is_on_map(town.segments, way)
   claim result == is_joinable(town, way)
-  claim if result { streets.most_saving(town, way) == streets.overlap(town, way) }
+  claim if result {
+    street_lines.most_saving(town, way) == street_lines.overlap(town, way)
+  }
 
   if town.overlap(way) == 0 { return false }
   ways = town.ways_into[way.from]

@@ -3,8 +3,9 @@ part proofs/town
 
 import ./ids { Id }
 import ./promises
-import ./streets
+import ./street_lines
 import ./wording
+import ./segment_lines
 
 pub type Percent = Decimal(2)
 pub type Slope = Percent where it >= 0
@@ -82,7 +83,7 @@ data LineSizes { going: Size, returning: Size }
 
 // A segment's line in a guide, on the way to the end with the higher index and on the way back. A
 // search can then pick one without fetching the segment.
-data StreetLines { ascending: streets.Line, descending: streets.Line }
+data StreetLines { ascending: street_lines.Line, descending: street_lines.Line }
 
 // How many segments leave a place with some heading.
 type Exits = zero | one | several
@@ -138,21 +139,23 @@ pub type Town {
   claim @line_sizes.size == @segments.size
   claim every index, segment in @segments {
     (from, to) = (@places[segment.from], @places[segment.to])
-    wording.line_between(segment, segment.from, from, to) returns _
-      and wording.line_between(segment, segment.to, to, from) returns _
-      and @line_sizes[index].going == wording.line_between(segment, segment.from, from, to).size
-      and @line_sizes[index].returning == wording.line_between(segment, segment.to, to, from).size
+    segment_lines.line_between(segment, segment.from, from, to) returns _
+      and segment_lines.line_between(segment, segment.to, to, from) returns _
+      and @line_sizes[index].going
+        == segment_lines.line_between(segment, segment.from, from, to).size
+      and @line_sizes[index].returning
+        == segment_lines.line_between(segment, segment.to, to, from).size
   }
 
   claim @street_lines.size == @segments.size
   claim every index, segment in @segments {
     (low, high) = (min(segment.from, segment.to), max(segment.from, segment.to))
-    streets.measure(segment, low, @places[low], @places[high]) returns _
-      and streets.measure(segment, high, @places[high], @places[low]) returns _
+    street_lines.measure(segment, low, @places[low], @places[high]) returns _
+      and street_lines.measure(segment, high, @places[high], @places[low]) returns _
       and @street_lines[index].ascending
-        == streets.measure(segment, low, @places[low], @places[high])
+        == street_lines.measure(segment, low, @places[low], @places[high])
       and @street_lines[index].descending
-        == streets.measure(segment, high, @places[high], @places[low])
+        == street_lines.measure(segment, high, @places[high], @places[low])
   }
 
   claim @exits.size == @places.size
@@ -200,13 +203,13 @@ pub fn Town.add_segment(edit self, take segment: Segment) {
   @ways_into[from].push(Direction { segment: @segments.size, from: to, to: from })
   if segment.elevator is some(elevator) { @elevators.get_or_insert(elevator, []).push(segment.id) }
   @line_sizes.push(LineSizes {
-    going: wording.line_between(segment, from, @places[from], @places[to]).size,
-    returning: wording.line_between(segment, to, @places[to], @places[from]).size,
+    going: segment_lines.line_between(segment, from, @places[from], @places[to]).size,
+    returning: segment_lines.line_between(segment, to, @places[to], @places[from]).size,
   })
 
   (low, high) = (min(from, to), max(from, to))
-  ascending = streets.measure(segment, low, @places[low], @places[high])
-  descending = streets.measure(segment, high, @places[high], @places[low])
+  ascending = street_lines.measure(segment, low, @places[low], @places[high])
+  descending = street_lines.measure(segment, high, @places[high], @places[low])
   @street_lines.push(StreetLines { ascending, descending })
   @exits[low][Int(ascending.heading)] = @exits[low][Int(ascending.heading)].and_another()
   @exits[high][Int(descending.heading)] = @exits[high][Int(descending.heading)].and_another()
@@ -224,22 +227,26 @@ pub fn Town.add_segment(edit self, take segment: Segment) {
 // A search asks this millions of times, which is too often to write the line.
 pub fn Town.line_size(self, direction: Direction) -> Size {
   proved require promises.is_on_map(@segments, direction)
-  claim result == wording.line_size(self, direction)
+  claim result == segment_lines.line_size(self, direction)
 
   sizes = @line_sizes[direction.segment]
   if direction.from == @segments[direction.segment].from { sizes.going } else { sizes.returning }
 }
 
-pub fn Town.street_line(self, direction: Direction) -> streets.Line {
+pub fn Town.street_line(self, direction: Direction) -> street_lines.Line {
   proved require promises.is_on_map(@segments, direction)
   claim result.heading == promises.heading_of(@places, direction)
-  claim result.size == streets.line_size(self, direction)
+  claim result.size == street_lines.line_size(self, direction)
   claim result.overlap
-    == if streets.begins_line(self, direction) { 0 } else { streets.overlap(self, direction) }
+    == if street_lines.begins_line(self, direction) {
+      0
+    } else {
+      street_lines.overlap(self, direction)
+    }
 
   lines = @street_lines[direction.segment]
   line = if direction.from < direction.to { lines.ascending } else { lines.descending }
-  prove line == streets.measure(
+  prove line == street_lines.measure(
     @segments[direction.segment],
     direction.from,
     @places[direction.from],
@@ -251,7 +258,7 @@ pub fn Town.street_line(self, direction: Direction) -> streets.Line {
 // The bytes that are saved if `next` joins the line before it, or 0 if it could join none.
 pub fn Town.overlap(self, next: Direction) -> Size {
   proved require promises.is_on_map(@segments, next)
-  claim result == streets.most_saving(self, next)
+  claim result == street_lines.most_saving(self, next)
 
   line = @street_line(next)
   proof counts_forks(@places, @segments, next, @exits[next.from][Int(line.heading)])

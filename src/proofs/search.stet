@@ -17,7 +17,7 @@ spec fn overlap_of(town: Town, room: Room?, way: Direction?) -> Int {
   claim result >= 0
 
   if room is some(limit) and limit.style is :by_street and way is some(first) {
-    streets.most_saving(town, first)
+    street_lines.most_saving(town, first)
   } else {
     0
   }

@@ -15,7 +15,7 @@ pub proof fn sizes_add_up(town: Town, style: Style, route: [Direction], count: I
 // The bytes to the next rest that are left once `least_size` has been counted for the way so far.
 pub spec fn bytes_ahead(town: Town, style: Style, start: Int, route: [Direction]) -> Int {
   first = route.first() else return 0
-  to_size = if style is :by_street { streets.id_size(town, first.to) } else { 0 }
+  to_size = if style is :by_street { street_lines.id_size(town, first.to) } else { 0 }
   least_size(town, style, start, first)
     + to_size
     + bytes_to_rest(town, style, route)
@@ -27,7 +27,7 @@ pub proof fn bounds_bytes_ahead(town: Town, style: Style, start: Int, route: [Di
   spec bytes = bytes_to_rest(town, style, route)
   claim ahead >= 0
   claim if route.first() is some(first) {
-    ahead >= bytes - if style is :by_street { streets.most_saving(town, first) } else { 0 }
+    ahead >= bytes - if style is :by_street { street_lines.most_saving(town, first) } else { 0 }
   }
 
   claim if route.first() is some(first) and (first.from == start or is_rest(town, first.from)) {

@@ -1,5 +1,5 @@
 // Why a line is as large as the search takes it to be.
-part of streets
+part of street_lines
 
 proof fn line_has_its_size(town: Town, directions: [Direction], count: Int) {
   require count > 0, count == stretch_size(town, directions), are_on_map(town, directions)

@@ -1,5 +1,5 @@
-// Writes each stretch of street as a line: `SEGMENT TO HEADING PIECES NAME`.
-part proofs/streets
+// Writes GUIDE's lines, one for each stretch of street: `SEGMENT TO HEADING PIECES NAME`.
+part proofs/street_lines
 
 import ./promises { are_on_map, heading_of, is_on_map, is_only_way, is_rest, joins }
 import ./styles { size_of }
