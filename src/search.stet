@@ -17,13 +17,13 @@ pub data Trip { from: Size, to: Size, access: Access }
 
 // A way from `place` to the destination. The destination's own has no first step. `bytes` is the
 // size of its directions as far as its first resting place, and is only counted if there's a
-// `room`. A step that joins its first line would save `overlap` bytes, which is 0 if none can.
+// `room`. A step that joins its first line would save `most_saving` bytes, which is 0 if none can.
 // `route` is all of its directions.
 data Trail {
   place: Size,
   length: Meters,
   bytes: Size,
-  overlap: Size,
+  most_saving: Size,
   first_step: Step?,
   route: ProofOnly<List<Direction>>,
 }
@@ -79,7 +79,7 @@ pub fn shortest_route(
     place: trip.to,
     length: 0,
     bytes: 0,
-    overlap: 0,
+    most_saving: 0,
     first_step: none,
     route: proof_only([]),
   }
@@ -172,7 +172,7 @@ pub fn shortest_route(
           trip,
           room,
           direction.from,
-          bytes_with(town, room, trail, direction) - overlap_of(town, room, direction),
+          bytes_with(town, room, trail, direction) - most_saving_of(town, room, direction),
         )
         continue
       }
@@ -215,8 +215,8 @@ fn Trail.is_complete(self, trip: Trip, room: Room?) -> Bool {
   @place == trip.from and if room is some(limit) { @bytes <= limit.bytes } else { true }
 }
 
-// The fewest bytes of the settled trails from each place, and of those with an overlap that begin
-// with each direction.
+// The fewest bytes of the settled trails from each place, and of the joinable ones that begin with
+// each direction.
 data FewestBytes { by_place: List<Size?>, by_way: List<Size?> }
 
 fn FewestBytes.new(town: Town, room: Room?) -> FewestBytes {
@@ -232,7 +232,7 @@ fn FewestBytes.new(town: Town, room: Room?) -> FewestBytes {
 fn FewestBytes.outdoes(self, trail: Trail) -> Bool {
   claim if result { is_covered(trail, self) }
 
-  is_outdone(trail.bytes - trail.overlap, @by_place[trail.place])
+  is_outdone(trail.bytes - trail.most_saving, @by_place[trail.place])
     or (trail.joinable_way() is some(way) and is_outdone(trail.bytes, @by_way[way.index()]))
 }
 
@@ -244,7 +244,7 @@ fn FewestBytes.record(edit self, trail: Trail) {
 fn is_outdone(bytes: Int, fewest: Size?) -> Bool { fewest is some(earlier) and earlier <= bytes }
 
 fn Trail.joinable_way(self) -> Direction? {
-  if @overlap > 0 { @first_step?.direction } else { none }
+  if @most_saving > 0 { @first_step?.direction } else { none }
 }
 
 fn Trail.saving(self, town: Town, way: Direction) -> Size {
@@ -252,7 +252,7 @@ fn Trail.saving(self, town: Town, way: Direction) -> Size {
   proved require if @first_step is some(step) { is_on_map(town.segments, step.direction) }
   claim result == saving_for(town, self, way)
 
-  if @joinable_way() is some(next) and town.joins(way, next) { @overlap } else { 0 }
+  if @joinable_way() is some(next) and town.joins(way, next) { @most_saving } else { 0 }
 }
 
 // The trail that takes `step` and then this one, unless there can't be room for it.
@@ -267,18 +267,18 @@ fn Trail.extended(self, town: Town, step: Step, room: Room?, bytes_before: Bound
     room is some(limit)
       and bytes_before.at(step.direction.from)
           + bytes_with(town, room, self, step.direction)
-          - overlap_of(town, room, step.direction)
+          - most_saving_of(town, room, step.direction)
         > limit.bytes
   }
 
   direction = step.direction
-  var bytes: Size = 0, overlap: Size = 0
+  var bytes: Size = 0, most_saving: Size = 0
   if room is some(limit) {
     needed = @bytes + limit.style.line_size(town, direction) - @saving(town, direction)
-    if limit.style is :by_street { overlap = town.overlap(direction) }
+    if limit.style is :by_street { most_saving = town.most_saving(direction) }
 
-    // The step before may join this line, and a rest has no overlap.
-    if bytes_before.at(direction.from) + needed - overlap > limit.bytes { return none }
+    // The step before may join this line, unless it starts at a rest.
+    if bytes_before.at(direction.from) + needed - most_saving > limit.bytes { return none }
     if not town.places[direction.from].is_resting_place { bytes = needed }
   }
 
@@ -287,7 +287,7 @@ fn Trail.extended(self, town: Town, step: Step, room: Room?, bytes_before: Bound
     place: direction.from,
     length,
     bytes,
-    overlap,
+    most_saving,
     first_step: step,
     route: proof_only([direction] + @route),
   }

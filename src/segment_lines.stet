@@ -2,7 +2,8 @@
 import ./town { Direction, Place, Segment, Town }
 import ./wording
 
-pub spec fn line_size(town: Town, direction: Direction) -> Int {
+// The size of a direction's line, which it never shares.
+pub spec fn size_alone(town: Town, direction: Direction) -> Int {
   claim result >= 0
 
   segment = town.segments.get(direction.segment) else return 0
@@ -12,7 +13,7 @@ pub spec fn line_size(town: Town, direction: Direction) -> Int {
 }
 
 pub spec fn size_of(town: Town, directions: [Direction]) -> Int {
-  directions.sum(direction => line_size(town, direction))
+  directions.sum(direction => size_alone(town, direction))
 }
 
 // Each direction's line, once and in order.
@@ -34,7 +35,7 @@ pub fn line(town: Town, direction: Direction) -> Text {
   // The first two words are the segment to take, and the place that it leads to.
   claim result.starts_with("{town.segments[direction.segment].id} {town.places[direction.to].id} ")
   claim result.ends_with("\n")
-  claim result.size == line_size(town, direction)
+  claim result.size == size_alone(town, direction)
 
   segment = town.segments[direction.segment]
   line_between(segment, direction.from, town.places[direction.from], town.places[direction.to])

@@ -25,7 +25,7 @@ pub spec fn frame_size(town: Town, first: Direction) -> Int {
 pub spec fn id_size(town: Town, place: Int) -> Int { town.places.get(place)?.id.size else 0 }
 
 // The size of a direction that has a line to itself.
-pub spec fn line_size(town: Town, direction: Direction) -> Int {
+pub spec fn size_alone(town: Town, direction: Direction) -> Int {
   frame_size(town, direction) + id_size(town, direction.to) + piece_size(town, direction)
 }
 
@@ -111,9 +111,9 @@ pub proof fn has_one_way_on(town: Town, directions: [Direction]) {
   }
 }
 
-// What a search has to know of a direction that has a line to itself. `overlap` is 0 if it
-// couldn't join the line before it, even without a fork.
-pub data Line { heading: Heading, size: u16, overlap: u16 }
+// What a search has to know of a direction that has a line to itself. It's measured without the
+// rest of the map, so it takes `Town.most_saving` to allow for a fork.
+pub data Line { heading: Heading, size: u16, saving_if_no_fork: u16 }
 
 // `start` is the index of `from`.
 pub fn measure(segment: Segment, start: Size, from: Place, to: Place) -> Line {
@@ -126,7 +126,7 @@ pub fn measure(segment: Segment, start: Size, from: Place, to: Place) -> Line {
   Line {
     heading,
     size: u16(frame + to.id.size + piece(segment, start).size),
-    overlap: if is_apart { 0 } else { u16(frame + from.id.size - 1) },
+    saving_if_no_fork: if is_apart { 0 } else { u16(frame + from.id.size - 1) },
   }
 }
 

@@ -18,8 +18,8 @@ pub spec fn line_size(town: Town, style: Style, direction: Direction) -> Int {
   claim result >= 0
 
   match style {
-    :by_segment => segment_lines.line_size(town, direction)
-    :by_street => street_lines.line_size(town, direction)
+    :by_segment => segment_lines.size_alone(town, direction)
+    :by_street => street_lines.size_alone(town, direction)
   }
 }
 
@@ -66,11 +66,11 @@ pub spec fn least_size(town: Town, style: Style, start: Int, way: Direction) -> 
 
   claim result >= 0
 
-  if style is :by_segment { return segment_lines.line_size(town, way) }
+  if style is :by_segment { return segment_lines.size_alone(town, way) }
   if is_joinable(town, way) { return street_lines.piece_size(town, way) + 1 }
 
   is_first = way.from == start or is_rest(town, way.from)
-  street_lines.line_size(town, way)
+  street_lines.size_alone(town, way)
     - street_lines.id_size(town, way.to)
     + if is_first { 0 } else { street_lines.id_size(town, way.from) }
 }
@@ -98,7 +98,7 @@ pub fn Style.line_size(self, town: Town, direction: Direction) -> Size {
   claim result == line_size(town, self, direction)
 
   match self {
-    :by_segment => town.line_size(direction)
+    :by_segment => town.segment_line_size(direction)
     :by_street => town.street_line(direction).size
   }
 }
@@ -107,10 +107,10 @@ pub fn Style.least_size(self, town: Town, start: Size, way: Direction) -> Size {
   proved require is_on_map(town.segments, way)
   claim result == least_size(town, self, start, way)
 
-  if self is :by_segment { return town.line_size(way) }
+  if self is :by_segment { return town.segment_line_size(way) }
   from = town.places[way.from]
   without_to = town.street_line(way).size - town.places[way.to].id.size
-  if can_be_joined(town, way) { return without_to + from.id.size - town.overlap(way) }
+  if can_be_joined(town, way) { return without_to + from.id.size - town.most_saving(way) }
 
   if way.from == start or from.is_resting_place { without_to } else { without_to + from.id.size }
 }
@@ -122,7 +122,7 @@ fn can_be_joined(town: Town, way: Direction) -> Bool {
     street_lines.most_saving(town, way) == street_lines.overlap(town, way)
   }
 
-  if town.overlap(way) == 0 { return false }
+  if town.most_saving(way) == 0 { return false }
   ways = town.ways_into[way.from]
   prove every before: Direction {
     if is_on_map(town.segments, before) and before.to == way.from { ways.has(before) }

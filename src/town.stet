@@ -78,12 +78,13 @@ pub fn Direction.index(self) -> Size {
   2 * @segment + if @from < @to { 0 } else { 1 }
 }
 
-// The sizes of a segment's line in a reply, on the way from `from` to `to` and on the way back.
-data LineSizes { going: Size, returning: Size }
+// Something that's known of a segment, on the way to the end with the higher index and on the way
+// back. A search can then pick one without fetching the segment.
+data BothWays<T: Copy> { ascending: T, descending: T }
 
-// A segment's line in a guide, on the way to the end with the higher index and on the way back. A
-// search can then pick one without fetching the segment.
-data StreetLines { ascending: street_lines.Line, descending: street_lines.Line }
+fn BothWays.along(self, direction: Direction) -> T {
+  if direction.from < direction.to { @ascending } else { @descending }
+}
 
 // How many segments leave a place with some heading.
 type Exits = zero | one | several
@@ -95,10 +96,10 @@ fn Exits.and_another(self) -> Exits {
 pub type Town {
   pub readonly places: List<Place> = [],
   pub readonly segments: List<Segment> = [],
-  pub readonly ways_into: List<List<Direction>> = [],  // for each place
-  line_sizes: List<LineSizes> = [],                    // for each segment
-  street_lines: List<StreetLines> = [],                // for each segment
-  exits: List<[Exits; 9]> = [],                        // for each place and heading
+  pub readonly ways_into: List<List<Direction>> = [],    // for each place
+  segment_line_sizes: List<BothWays<Size>> = [],         // ROUTE's, for each segment
+  street_lines: List<BothWays<street_lines.Line>> = [],  // GUIDE's, for each segment
+  exits: List<[Exits; 9]> = [],                          // for each place and heading
   place_indexes: Map<Text, Size> = Map(),
   pub readonly elevators: Map<Text, List<Id>> = Map(),  // the ids of each one's segments
 }
@@ -136,15 +137,15 @@ pub type Town {
     every way in ways { way.to == place and promises.is_on_map(@segments, way) }
   }
 
-  claim @line_sizes.size == @segments.size
+  claim @segment_line_sizes.size == @segments.size
   claim every index, segment in @segments {
-    (from, to) = (@places[segment.from], @places[segment.to])
-    segment_lines.line_between(segment, segment.from, from, to) returns _
-      and segment_lines.line_between(segment, segment.to, to, from) returns _
-      and @line_sizes[index].going
-        == segment_lines.line_between(segment, segment.from, from, to).size
-      and @line_sizes[index].returning
-        == segment_lines.line_between(segment, segment.to, to, from).size
+    (low, high) = (min(segment.from, segment.to), max(segment.from, segment.to))
+    segment_lines.line_between(segment, low, @places[low], @places[high]) returns _
+      and segment_lines.line_between(segment, high, @places[high], @places[low]) returns _
+      and @segment_line_sizes[index].ascending
+        == segment_lines.line_between(segment, low, @places[low], @places[high]).size
+      and @segment_line_sizes[index].descending
+        == segment_lines.line_between(segment, high, @places[high], @places[low]).size
   }
 
   claim @street_lines.size == @segments.size
@@ -202,15 +203,16 @@ pub fn Town.add_segment(edit self, take segment: Segment) {
   @ways_into[to].push(Direction { segment: @segments.size, from, to })
   @ways_into[from].push(Direction { segment: @segments.size, from: to, to: from })
   if segment.elevator is some(elevator) { @elevators.get_or_insert(elevator, []).push(segment.id) }
-  @line_sizes.push(LineSizes {
-    going: segment_lines.line_between(segment, from, @places[from], @places[to]).size,
-    returning: segment_lines.line_between(segment, to, @places[to], @places[from]).size,
-  })
 
   (low, high) = (min(from, to), max(from, to))
+  @segment_line_sizes.push(BothWays {
+    ascending: segment_lines.line_between(segment, low, @places[low], @places[high]).size,
+    descending: segment_lines.line_between(segment, high, @places[high], @places[low]).size,
+  })
+
   ascending = street_lines.measure(segment, low, @places[low], @places[high])
   descending = street_lines.measure(segment, high, @places[high], @places[low])
-  @street_lines.push(StreetLines { ascending, descending })
+  @street_lines.push(BothWays { ascending, descending })
   @exits[low][Int(ascending.heading)] = @exits[low][Int(ascending.heading)].and_another()
   @exits[high][Int(descending.heading)] = @exits[high][Int(descending.heading)].and_another()
   prove every place, exits in @exits {
@@ -225,27 +227,25 @@ pub fn Town.add_segment(edit self, take segment: Segment) {
 }
 
 // A search asks this millions of times, which is too often to write the line.
-pub fn Town.line_size(self, direction: Direction) -> Size {
+pub fn Town.segment_line_size(self, direction: Direction) -> Size {
   proved require promises.is_on_map(@segments, direction)
-  claim result == segment_lines.line_size(self, direction)
+  claim result == segment_lines.size_alone(self, direction)
 
-  sizes = @line_sizes[direction.segment]
-  if direction.from == @segments[direction.segment].from { sizes.going } else { sizes.returning }
+  @segment_line_sizes[direction.segment].along(direction)
 }
 
 pub fn Town.street_line(self, direction: Direction) -> street_lines.Line {
   proved require promises.is_on_map(@segments, direction)
   claim result.heading == promises.heading_of(@places, direction)
-  claim result.size == street_lines.line_size(self, direction)
-  claim result.overlap
+  claim result.size == street_lines.size_alone(self, direction)
+  claim result.saving_if_no_fork
     == if street_lines.begins_line(self, direction) {
       0
     } else {
       street_lines.overlap(self, direction)
     }
 
-  lines = @street_lines[direction.segment]
-  line = if direction.from < direction.to { lines.ascending } else { lines.descending }
+  line = @street_lines[direction.segment].along(direction)
   prove line == street_lines.measure(
     @segments[direction.segment],
     direction.from,
@@ -256,13 +256,13 @@ pub fn Town.street_line(self, direction: Direction) -> street_lines.Line {
 }
 
 // The bytes that are saved if `next` joins the line before it, or 0 if it could join none.
-pub fn Town.overlap(self, next: Direction) -> Size {
+pub fn Town.most_saving(self, next: Direction) -> Size {
   proved require promises.is_on_map(@segments, next)
   claim result == street_lines.most_saving(self, next)
 
   line = @street_line(next)
   proof counts_forks(@places, @segments, next, @exits[next.from][Int(line.heading)])
-  if @exits[next.from][Int(line.heading)] is :one { line.overlap } else { 0 }
+  if @exits[next.from][Int(line.heading)] is :one { line.saving_if_no_fork } else { 0 }
 }
 
 // Whether a guide puts `next` on the same line as `way`.
@@ -272,7 +272,7 @@ pub fn Town.joins(self, way: Direction, next: Direction) -> Bool {
 
   way.to == next.from
     and @street_line(way).heading == @street_line(next).heading
-    and @overlap(next) > 0
+    and @most_saving(next) > 0
     and @segments[way.segment].kind is not :elevator
     and @segments[way.segment].name == @segments[next.segment].name
 }

@@ -10,8 +10,8 @@ spec fn bytes_from(town: Town, room: Room?, place: Int, route: [Direction]) -> I
   }
 }
 
-// What a trail counts in `overlap`, if it begins with `way`.
-spec fn overlap_of(town: Town, room: Room?, way: Direction?) -> Int {
+// What a trail counts in `most_saving`, if it begins with `way`.
+spec fn most_saving_of(town: Town, room: Room?, way: Direction?) -> Int {
   opaque
 
   claim result >= 0
@@ -35,7 +35,7 @@ spec fn is_sound(town: Town, trip: Trip, room: Room?, trail: Trail, settled: [Tr
     and fits_so_far(town, room, trail.place, trail.route)
     and trail.length.units == distance(town, trail.route)
     and trail.bytes == bytes_from(town, room, trail.place, trail.route)
-    and trail.overlap == overlap_of(town, room, trail.first_step?.direction)
+    and trail.most_saving == most_saving_of(town, room, trail.first_step?.direction)
 }
 
 spec fn is_linked(town: Town, trip: Trip, trail: Trail, settled: [Trail]) -> Bool {
@@ -89,24 +89,24 @@ spec fn may_have_room(town: Town, trip: Trip, room: Room?, place: Size, bytes: I
 }
 
 // The figures of a trail that the search may not have made.
-spec data Goal { place: Int, length: Int, bytes: Int, overlap: Int, way: Direction? }
+spec data Goal { place: Int, length: Int, bytes: Int, most_saving: Int, way: Direction? }
 
 spec fn goal_for(town: Town, room: Room?, place: Int, route: [Direction]) -> Goal {
   Goal {
     place,
     length: distance(town, route),
     bytes: bytes_from(town, room, place, route),
-    overlap: overlap_of(town, room, route.first()),
+    most_saving: most_saving_of(town, room, route.first()),
     way: route.first(),
   }
 }
 
 // Whatever step comes before them, the trail takes no more bytes than the goal, and is no longer.
 spec fn meets(trail: Trail, goal: Goal) -> Bool {
-  begins_alike = trail.first_step?.direction == goal.way and trail.overlap == goal.overlap
+  begins_alike = trail.first_step?.direction == goal.way and trail.most_saving == goal.most_saving
   trail.place == goal.place
     and trail.length.units <= goal.length
-    and trail.bytes + (if begins_alike { 0 } else { goal.overlap }) <= goal.bytes
+    and trail.bytes + (if begins_alike { 0 } else { goal.most_saving }) <= goal.bytes
 }
 
 spec fn has_match(trails: [Trail], goal: Goal) -> Bool {
@@ -136,7 +136,8 @@ spec fn are_recorded(fewest: FewestBytes, settled: [Trail]) -> Bool {
 }
 
 spec fn is_covered(trail: Trail, fewest: FewestBytes) -> Bool {
-  (fewest.by_place.get(trail.place) is some(some(bytes)) and bytes + trail.overlap <= trail.bytes)
+  (fewest.by_place.get(trail.place) is some(some(bytes))
+      and bytes + trail.most_saving <= trail.bytes)
     or (trail.first_step is some(step)
       and fewest.by_way.get(step.direction.index()) is some(some(bytes))
       and bytes <= trail.bytes)
@@ -163,9 +164,9 @@ proof fn outdone_is_met(
 
   prove any done in settled {
     done.place == trail.place
-      and (done.bytes + trail.overlap <= trail.bytes
+      and (done.bytes + trail.most_saving <= trail.bytes
         or (done.bytes <= trail.bytes
-          and done.overlap == trail.overlap
+          and done.most_saving == trail.most_saving
           and done.first_step?.direction == trail.first_step?.direction))
   }
 }
@@ -209,7 +210,7 @@ proof fn unjoined_is_tried(
 
 spec fn saving_for(town: Town, trail: Trail, way: Direction) -> Int {
   if trail.first_step is some(step) and promises.joins(town, way, step.direction) {
-    trail.overlap
+    trail.most_saving
   } else {
     0
   }
@@ -230,7 +231,7 @@ spec fn goal_with(town: Town, room: Room?, trail: Trail, way: Direction) -> Goal
     place: way.from,
     length: trail.length.units + length_of(town, way),
     bytes: if is_rest(town, way.from) { 0 } else { bytes_with(town, room, trail, way) },
-    overlap: overlap_of(town, room, way),
+    most_saving: most_saving_of(town, room, way),
     way,
   }
 }
@@ -242,7 +243,7 @@ spec fn follows(town: Town, room: Room?, trail: Trail, way: Direction, next: Tra
     and next.route == [way] + trail.route
     and next.length.units == trail.length.units + length_of(town, way)
     and next.bytes == goal.bytes
-    and next.overlap == goal.overlap
+    and next.most_saving == goal.most_saving
     and if room is some(limit) and is_rest(town, way.from) {
       bytes_with(town, room, trail, way) <= limit.bytes
     }
@@ -290,7 +291,7 @@ proof fn unhelpful_is_tried(
   require fewest.by_place.get(way.from) is some(some(bytes)) and bytes <= trail.bytes
   claim is_tried(town, trip, room, trail, way, settled, queue)
 
-  prove overlap_of(town, room, way) == 0 and trail.overlap == 0
+  prove most_saving_of(town, room, way) == 0 and trail.most_saving == 0
   prove if is_passable(town, trip.access, way) {
     has_match(settled, goal_with(town, room, trail, way))
   }
@@ -307,7 +308,7 @@ spec fn is_tried(
   queue: [Candidate],
 ) -> Bool {
   if not is_passable(town, trip.access, way) { return true }
-  needed = bytes_with(town, room, trail, way) - overlap_of(town, room, way)
+  needed = bytes_with(town, room, trail, way) - most_saving_of(town, room, way)
   if not may_have_room(town, trip, room, way.from, needed) { return true }
   is_matched(goal_with(town, room, trail, way), settled, queue)
 }
@@ -352,7 +353,7 @@ proof fn keeps_room_ahead(town: Town, trip: Trip, room: Room?, from: Size, route
       trip,
       room,
       from,
-      bytes_to_rest(town, limit.style, route) - overlap_of(town, room, route[0]),
+      bytes_to_rest(town, limit.style, route) - most_saving_of(town, room, route[0]),
     )
   }
 
